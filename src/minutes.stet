@@ -1,0 +1,79 @@
+// Keeps the record of a survey's minutes, in which each is working, quiet or rejected.
+import ./energy { Energy }
+
+// These ranges hold any real sea, and leave out fill values such as 99 and -999, which would
+// otherwise be matched with each other as similar conditions.
+pub type Measure = Decimal(3)
+pub type Tide = Measure where -50 <= it <= 50  // metres
+pub type Wind = Measure where 0 <= it <= 90    // metres per second
+
+pub data Conditions { tide: Tide, wind: Wind }
+
+// What was heard in one minute, with an energy for each band.
+pub data Reading { conditions: Conditions, energies: List<Energy> }
+
+pub table Reason   | message: Str {
+  malformed_row    | "the row isn't valid CSV"
+  wrong_size       | "the row and the header have different numbers of cells"
+  bad_time         | "the time can't be read"
+  other_activity   | "the activity isn't working or quiet"
+  bad_tide         | "the tide is missing or out of range"
+  bad_wind         | "the wind is missing or out of range"
+  bad_level        | "a level is missing or out of range"
+  conflicting_rows | "the minute has rows that disagree"
+}
+
+pub type Outcome = working(Reading) | quiet(Reading) | rejected(Reason)
+
+// A row whose time can't be read is a minute of its own, and is known by its line.
+pub type MinuteId = starting(Moment) | on_line(Int)
+
+// `line` is the first line that has this minute.
+pub data Minute { line: Int, outcome: Outcome }
+
+pub type Ledger { pub readonly minutes: Map<MinuteId, Minute>, pub readonly repeated_rows: Int }
+
+pub fn Ledger.new() -> Ledger { Ledger { minutes: Map(), repeated_rows: 0 } }
+
+// Records a row. A minute that has several rows still counts once, and is rejected if they
+// disagree, since there's no telling which is right.
+pub fn Ledger.record(edit self, id: MinuteId, line: Int, outcome: Outcome) {
+  claim @minutes.size == old @minutes.size + if (old @minutes).has(id) { 0 } else { 1 }
+  claim @minutes.size + @repeated_rows == old @minutes.size + old @repeated_rows + 1
+  claim @minutes.get(id) is some(minute)
+    and minute.outcome == match (old @minutes).get(id) {
+      some(earlier) if earlier.outcome != outcome => :rejected(:conflicting_rows)
+      else => outcome
+    }
+
+  claim every other: MinuteId {
+    other == id or @minutes.get(other) == (old @minutes).get(other)
+  }
+
+  if edit @minutes.get(id) is some(earlier) {
+    if earlier.outcome != outcome { earlier.outcome = :rejected(:conflicting_rows) }
+    @repeated_rows += 1
+  } else {
+    @minutes[id] = Minute { line, outcome }
+  }
+}
+
+pub data Groups { working: List<Reading>, quiet: List<Reading>, rejected: List<Reason> }
+
+// Sorts every minute into its one group.
+pub fn Ledger.groups(self) -> Groups {
+  claim result.working.size + result.quiet.size + result.rejected.size == @minutes.size
+  claim result.working.size == @minutes.values().count(minute => minute.outcome is :working(_))
+  claim result.quiet.size == @minutes.values().count(minute => minute.outcome is :quiet(_))
+
+  var groups = Groups { working: [], quiet: [], rejected: [] }
+  for minute in @minutes.values() {
+    match minute.outcome {
+      :working(reading) => groups.working.push(reading)
+      :quiet(reading) => groups.quiet.push(reading)
+      :rejected(reason) => groups.rejected.push(reason)
+    }
+  }
+
+  groups
+}
