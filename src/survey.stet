@@ -1,0 +1,93 @@
+// Reads a survey's CSV file a line at a time, and keeps only each minute's bands.
+import csv
+import time
+import ./bands { Millihertz, Ranges, Spacing }
+import ./energy { Density }
+import ./minutes { Conditions, Ledger, Measure, MinuteId, Outcome, Reading, Reason, Tide, Wind }
+
+const leading_names: List<Text> = ["time", "activity", "tide", "wind"]
+
+pub table HeaderProblem | message: Str {
+  missing               | "there's no header row"
+  wrong_names           | "the header has to begin with time,activity,tide,wind"
+  bad_frequency         | "each column after wind has to be headed by a frequency from 0 to 1000000 Hz"
+  bad_frequencies       | "the header needs two or more frequencies, in rising order"
+}
+
+pub type Survey { columns: Ranges, pub readonly bands: Ranges, pub readonly ledger: Ledger }
+
+// Starts a survey that has no minutes yet.
+pub fn Survey.new(header: [u8], spacing: Spacing) -> Survey {
+  names = cells_of(header) else fail HeaderProblem.wrong_names
+  if names.first_items(leading_names.size).map(name => name.trim().lower_ascii()) != leading_names {
+    fail HeaderProblem.wrong_names
+  }
+
+  var centers = List<Millihertz>()
+  for name in names[leading_names.size..] {
+    centers.push(bands.parse_frequency(name) else fail HeaderProblem.bad_frequency)
+  }
+
+  columns = bands.columns_around(centers) else fail HeaderProblem.bad_frequencies
+  Survey { columns, bands: bands.bands_over(columns, spacing), ledger: Ledger.new() }
+}
+
+// A damaged row doesn't stop the survey. Its minute is rejected.
+pub fn Survey.add_row(edit self, line_number: Int, line: [u8]) {
+  // Every row is accounted for, as a new minute or as a repeat of one.
+  claim @ledger.minutes.size + @ledger.repeated_rows
+    == old @ledger.minutes.size + old @ledger.repeated_rows + 1
+
+  outcome = @outcome_of(line) catch reason { Outcome.rejected(reason) }
+
+  // The time is read apart from the other cells, so that a damaged row still names its minute.
+  start = parse_minute(line.cut(',').0.trim().trim_chars("\""))
+  id: MinuteId = if start is some(moment) { :starting(moment) } else { :on_line(line_number) }
+  @ledger.record(id, line_number, if start is none { :rejected(:bad_time) } else { outcome })
+}
+
+fn Survey.outcome_of(self, line: [u8]) -> Outcome {
+  cells = cells_of(line) else fail Reason.malformed_row
+  if cells.size != leading_names.size + @columns.count() { fail Reason.wrong_size }
+
+  match cells[1].trim().lower_ascii() {
+    "working" => :working(@reading_of(cells))
+    "quiet" => :quiet(@reading_of(cells))
+    else => fail Reason.other_activity
+  }
+}
+
+fn Survey.reading_of(self, cells: [Text]) -> Reading {
+  tide = Tide.of(parse_measure(cells[2]) else fail Reason.bad_tide) else fail Reason.bad_tide
+  wind = Wind.of(parse_measure(cells[3]) else fail Reason.bad_wind) else fail Reason.bad_wind
+  var densities = List<Density>()
+  for cell in cells[leading_names.size..] {
+    level = cell.trim().to_float() else fail Reason.bad_level
+    densities.push(energy.density_of(level) else fail Reason.bad_level)
+  }
+
+  energies = energy.regroup(@columns, densities, @bands)
+  Reading { conditions: Conditions { tide, wind }, energies }
+}
+
+// Each line is parsed by itself, so that an unclosed quote can't swallow the minutes after it.
+fn cells_of(line: [u8]) -> List<Text>? {
+  var rows = csv.rows(try line.utf8(), ',') catch _ { return none }
+  rows.pop()
+}
+
+fn parse_measure(cell: Str) -> Measure? {
+  Measure.from_float(try cell.trim().to_float(), :half_even)
+}
+
+// Returns the start of the minute that a time is in. The seconds and the offset may be left out.
+fn parse_minute(text: [u8]) -> Moment? {
+  seconds_at = "2027-01-08T10:00".size
+  var full = copy text
+  if text.size >= seconds_at and text.get(seconds_at) != ':' {
+    full = concat([text[..seconds_at], ":00", text[seconds_at..]])
+  }
+
+  moment = try (time.parse(full) else time.parse(concat([full, "Z"])))
+  Moment.from_seconds(moment.seconds().floor_div(60) * 60)
+}

@@ -1,0 +1,56 @@
+const header = "time,activity,tide,wind,999,1000"
+
+fn outcome_of_row(row: [u8]) -> Outcome {
+  var survey = Survey.new(header, :third)
+  survey.add_row(2, row)
+  survey.ledger.minutes.values()[0].outcome
+}
+
+test "a row gives its activity, its conditions and its bands' energy" {
+  :working(reading) = outcome_of_row(`"2027-01-08T10:00:00Z", Working ,-0.4,"5.25",60, 6e1`)
+    else panic("the row is usable")
+  expect reading.conditions == Conditions { tide: -0.4, wind: 5.25 }
+  expect reading.energies.map(each => energy.level_of(each)) == [63.01]
+}
+
+test "a damaged row is rejected with its reason" {
+  at = "2027-01-08T10:00Z"
+  expect outcome_of_row("{at},quiet,1,5,\"60,60") == :rejected(:malformed_row)
+  expect outcome_of_row(concat([at, ",quiet,1,5,60,", [0xff]])) == :rejected(:malformed_row)
+  expect outcome_of_row("{at},quiet,1,5,{each("60", "60,60,60")}") == :rejected(:wrong_size)
+  expect outcome_of_row("2027-02-30T10:00Z,quiet,1,5,60,60") == :rejected(:bad_time)
+  expect outcome_of_row("{at},ship,1,5,60,60") == :rejected(:other_activity)
+  expect outcome_of_row("{at},quiet,1,-0.1,60,60") == :rejected(:bad_wind)
+}
+
+test "a gap or a fill value is never taken for a measurement" {
+  at = "2027-01-08T10:00Z"
+  gap = each("", "NaN", "inf", "-999", "9999", "1e300")
+  expect outcome_of_row("{at},quiet,{gap},5,60,60") == :rejected(:bad_tide)
+  expect outcome_of_row("{at},quiet,1,{gap},60,60") == :rejected(:bad_wind)
+  expect outcome_of_row("{at},quiet,1,5,60,{gap}") == :rejected(:bad_level)
+}
+
+test "every way of writing a time in a minute names that minute" {
+  text = each(
+    "2027-01-08T10:07:59.9Z",
+    "2027-01-08T11:07+01:00",
+    "2027-01-08T10:07",
+    "2027-01-08 10:07:30",
+  )
+  expect parse_minute(text) == time.parse("2027-01-08T10:07:00Z")
+}
+
+test "a time before 1970 is rounded down too" {
+  expect parse_minute("1969-12-31T23:59:59.5Z") == time.parse("1969-12-31T23:59:00Z")
+}
+
+test "a header that can't be used is refused" {
+  expect Survey.new("time,activity,wind,tide,1,2", :third) fails :wrong_names
+  expect Survey.new("time", :third) fails :wrong_names
+  expect Survey.new("time,activity,tide,wind,1,high", :third) fails :bad_frequency
+  expect Survey.new(
+    "time,activity,tide,wind{each("", ",1", ",2,1")}",
+    :third,
+  ) fails :bad_frequencies
+}
