@@ -8,7 +8,6 @@ import ./minutes { Conditions, Ledger, Measure, MinuteId, Outcome, Reading, Reas
 const leading_names: List<Text> = ["time", "activity", "tide", "wind"]
 
 pub table HeaderProblem | message: Str {
-  missing               | "there's no header row"
   wrong_names           | "the header has to begin with time,activity,tide,wind"
   bad_frequency         | "each column after wind has to be headed by a frequency from 0 to 1000000 Hz"
   bad_frequencies       | "the header needs two or more frequencies, in rising order"
