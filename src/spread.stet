@@ -2,6 +2,8 @@
 import ./energy { Decibels, Energy }
 import ./matching { Weight }
 
+const million = 1_000_000
+
 pub data Sample { energy: Energy, weight: Weight }
 
 // The 5th, 50th and 95th percentiles, and the level of the average energy.
@@ -14,12 +16,16 @@ pub fn spread_of(samples: [Sample]) -> Spread? {
   if total_weight(levels) <= 0 { return none }
 
   Spread {
-    low: percentile(levels, 5),
-    median: percentile(levels, 50),
-    high: percentile(levels, 95),
+    low: level_at(levels, rank_of(5)),
+    median: level_at(levels, rank_of(50)),
+    high: level_at(levels, rank_of(95)),
     average: average_level(samples),
   }
 }
+
+// A percentile's rank in millionths. It's one short, so that the rounding of the weights can't tip
+// an even split, as between calm and windy minutes, to its louder side.
+fn rank_of(percent: Int) -> Int { percent * 10_000 - 1 }
 
 fn average_level(samples: [Sample]) -> Decibels {
   var total = 0.0, weight = 0.0
@@ -39,14 +45,14 @@ spec fn weight_up_to(levels: [Level], hundredths: Int) -> Int {
   levels.sum(level => if level.decibels.units <= hundredths { level.weight } else { 0 })
 }
 
-// Returns the lowest level that at least `percent` of the weight doesn't exceed. That's always a
+// Returns the lowest level that at least `rank` millionths of the weight doesn't exceed. That's always a
 // level that was measured, so no decibels are averaged.
-fn percentile(levels: [Level], percent: Int) -> Decibels {
-  require 1 <= percent <= 100 and total_weight(levels) > 0
-  claim 100 * weight_up_to(levels, result.units) >= percent * levels.sum(level => level.weight)
-  claim 100 * weight_up_to(levels, result.units - 1) < percent * levels.sum(level => level.weight)
+fn level_at(levels: [Level], rank: Int) -> Decibels {
+  require 1 <= rank <= million and total_weight(levels) > 0
+  claim million * weight_up_to(levels, result.units) >= rank * levels.sum(level => level.weight)
+  claim million * weight_up_to(levels, result.units - 1) < rank * levels.sum(level => level.weight)
 
-  needed = i128(total_weight(levels)) * percent
+  needed = i128(total_weight(levels)) * rank
   hundredths = levels.map(level => level.decibels.units)
   var too_low = (hundredths.min() else panic("there's some weight")) - 1
   var enough = hundredths.max() else panic("there's some weight")
@@ -54,11 +60,11 @@ fn percentile(levels: [Level], percent: Int) -> Decibels {
   prove weight_up_to(levels, enough) == levels.sum(level => level.weight)
   while enough - too_low > 1 {
     invariant too_low < enough
-    invariant 100 * weight_up_to(levels, too_low) < needed <= 100 * weight_up_to(levels, enough)
+    invariant million * weight_up_to(levels, too_low) < needed <= million * weight_up_to(levels, enough)
 
     middle = too_low + (enough - too_low) / 2
     weight = levels.sum(level => if level.decibels.units <= middle { level.weight } else { 0 })
-    if i128(weight) * 100 >= needed { enough = middle } else { too_low = middle }
+    if i128(weight) * million >= needed { enough = middle } else { too_low = middle }
   }
 
   Decibels.units(enough)
