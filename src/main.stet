@@ -3,6 +3,8 @@ import cli
 import io
 import system
 import ./bands { Spacing }
+import ./comparison { Margin }
+import ./matching { MinQuiet, Rule, Tolerance }
 import ./survey { HeaderProblem, Survey }
 import ./tables
 
@@ -10,12 +12,18 @@ import ./tables
 // or - for standard input, with the columns time,activity,tide,wind and then one for each
 // frequency.
 data Options {
-  out: cli.File?,             // save to this file, and don't print
-  spacing: Spacing = :third,  // third-octave or octave bands
+  out: cli.File?,                 // save to this file, and don't print
+  spacing: Spacing = :third,      // third-octave or octave bands
+  tide_within: Tolerance = 0.25,  // how far apart similar tides may be, in metres
+  wind_within: Tolerance = 1,     // how far apart similar winds may be, in metres per second
+  min_quiet: MinQuiet = 3,        // how many similar quiet minutes a working minute needs
+  margin: Margin = 3,             // the smallest rise that counts as louder, in dB
   command: Command,
 }
 
 type Command =
+  | bands(spectra: cli.FileOrDash)  // list each band's levels and verdict, as CSV
+
   | minutes(spectra: cli.FileOrDash)  // list how each minute was counted, as CSV
 
 Options is cli.Cli {
@@ -69,6 +77,27 @@ data Product { output: Text, summary: Text }
 
 fn make(options: Options) -> Product {
   match options.command {
+    :bands(file) => {
+      measured = read_survey(file, options)
+      groups = measured.ledger.groups()
+      rule = Rule {
+        tide: options.tide_within,
+        wind: options.wind_within,
+        min_quiet: options.min_quiet,
+      }
+
+      compared = comparison.compare(
+        groups,
+        bands.describe(measured.bands, options.spacing),
+        rule,
+        options.margin,
+      )
+      counts = tables.counts_line(groups, measured.ledger.repeated_rows)
+      Product {
+        output: tables.bands_csv(compared),
+        summary: "{counts}\n{tables.matching_line(compared, groups)}",
+      }
+    }
     :minutes(file) => {
       ledger = read_survey(file, options).ledger
       summary = tables.counts_line(ledger.groups(), ledger.repeated_rows)

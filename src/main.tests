@@ -36,6 +36,41 @@ test "minutes lists each minute once" with scenarios {
   })
 }
 
+// The columns are 200 Hz wide. Of the working minute's loud one, 91.251 Hz is in the first band,
+// and 108.749 Hz in the second.
+test "bands lists each band's levels and verdict" with scenarios {
+  listing = """
+    low_hz,high_hz,quiet_p5,quiet_p50,quiet_p95,quiet_average,working_p5,working_p50,working_p95,working_average,rise,verdict
+    800,891.251,79.60,79.60,79.60,79.60,99.60,99.60,99.60,99.60,20.00,louder
+    891.251,1122.018,83.63,83.63,83.63,83.63,100.41,100.41,100.41,100.41,16.78,louder
+    1122.018,1400,84.44,84.44,84.44,84.44,84.44,84.44,84.44,84.44,0.00,not_louder
+
+    """
+  with_tool(() => {
+    expect run_command("bands in --min-quiet 1") == CommandResult {
+      stdout: listing,
+      stderr: "{counts}1 of 1 working minute matched with 1 quiet minute\n",
+    }
+
+    expect run_command("bands in --min-quiet 1 --margin 17").stdout.count(",louder") == 1
+    expect run_command("bands in --min-quiet 1 --bands octave").stdout.contains("\n800,1400,")
+  })
+}
+
+test "no band is louder unless the rule finds enough similar quiet minutes" with scenarios {
+  with_tool(() => {
+    for rule in ["", "--min-quiet 1 --tide-within 0.09", "--min-quiet 1 --wind-within 0.4"] {
+      result = run_command("bands in {rule}")
+      expect result.stdout.count(",,not_compared\n") == 3
+      expect result.stderr.contains("Nothing is compared")
+    }
+
+    for rule in ["--min-quiet 0", "--margin 0", "--tide-within=-1"] {
+      expect run_command("bands in {rule}").exit_code == 2
+    }
+  })
+}
+
 test "the output never replaces the input" with scenarios {
   with_tool(() => {
     expect run_command("minutes in --out ./in")

@@ -14,8 +14,8 @@ pub data Rule { tide: Tolerance, wind: Tolerance, min_quiet: MinQuiet }
 pub type Weight = Int where it >= 0
 
 // Every number up to 26 divides this, so that a small survey's shares are exact. Other shares are
-// rounded up, so that none is 0. That adds less than a millionth to a vote that's split among half a
-// year of minutes.
+// rounded up, so that none is 0. That adds less than a millionth to a vote that's split among half
+// a year of minutes.
 const vote = 267_711_444_000
 
 // A weight for each minute. One whose weight is 0 has no say in the comparison.

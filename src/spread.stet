@@ -45,8 +45,8 @@ spec fn weight_up_to(levels: [Level], hundredths: Int) -> Int {
   levels.sum(level => if level.decibels.units <= hundredths { level.weight } else { 0 })
 }
 
-// Returns the lowest level that at least `rank` millionths of the weight doesn't exceed. That's always a
-// level that was measured, so no decibels are averaged.
+// Returns the lowest level that at least `rank` millionths of the weight doesn't exceed. That's
+// always a level that was measured, so no decibels are averaged.
 fn level_at(levels: [Level], rank: Int) -> Decibels {
   require 1 <= rank <= million and total_weight(levels) > 0
   claim million * weight_up_to(levels, result.units) >= rank * levels.sum(level => level.weight)
@@ -60,7 +60,9 @@ fn level_at(levels: [Level], rank: Int) -> Decibels {
   prove weight_up_to(levels, enough) == levels.sum(level => level.weight)
   while enough - too_low > 1 {
     invariant too_low < enough
-    invariant million * weight_up_to(levels, too_low) < needed <= million * weight_up_to(levels, enough)
+    invariant million * weight_up_to(levels, too_low)
+      < needed
+      <= million * weight_up_to(levels, enough)
 
     middle = too_low + (enough - too_low) / 2
     weight = levels.sum(level => if level.decibels.units <= middle { level.weight } else { 0 })

@@ -1,7 +1,11 @@
 // Writes the results as CSV, and the counts as a line of text. No cell comes from the input as it
 // was written, so none needs quotes.
 import time
+import ./bands { Millihertz }
+import ./comparison { Comparison }
+import ./energy { Decibels }
 import ./minutes { Groups, Ledger }
+import ./spread { Spread }
 
 fn minute_text(start: Moment) -> Text {
   clock = time.time_of_day(start)
@@ -25,6 +29,29 @@ pub fn minutes_csv(ledger: Ledger) -> Text {
   out
 }
 
+// Lists each band, from the lowest. A cell is empty if there's nothing to measure it from.
+pub fn bands_csv(comparison: Comparison) -> Text {
+  var out = "low_hz,high_hz,quiet_p5,quiet_p50,quiet_p95,quiet_average,"
+  out.add("working_p5,working_p50,working_p95,working_average,rise,verdict\n")
+  for finding in comparison.findings {
+    out.add("{hertz_cell(finding.band.low)},{hertz_cell(finding.band.high)},")
+    out.add("{spread_cells(finding.quiet)},{spread_cells(finding.working)},")
+    out.add("{level_cell(finding.rise)},{finding.verdict.name}\n")
+  }
+
+  out
+}
+
+fn hertz_cell(frequency: Millihertz) -> Text { bands.hertz(frequency).without_exponent() }
+
+fn level_cell(level: Decibels?) -> Text { level?.text() else "" }
+
+fn spread_cells(levels: Spread?) -> Text {
+  [levels?.low, levels?.median, levels?.high, levels?.average]
+    .map(level => level_cell(level))
+    .join(",")
+}
+
 pub fn counts_line(groups: Groups, repeated_rows: Int) -> Text {
   total = groups.working.size + groups.quiet.size + groups.rejected.size
   var line = "{total.with_noun("minute", "minutes")}: {groups.working.size} working, "
@@ -34,4 +61,14 @@ pub fn counts_line(groups: Groups, repeated_rows: Int) -> Text {
   }
 
   line
+}
+
+pub fn matching_line(comparison: Comparison, groups: Groups) -> Text {
+  if comparison.matched_working == 0 {
+    return "Nothing is compared: no working minute has enough quiet ones at a similar tide and wind"
+  }
+
+  working = groups.working.size.with_noun("working minute", "working minutes")
+  quiet = comparison.matched_quiet.with_noun("quiet minute", "quiet minutes")
+  "{comparison.matched_working} of {working} matched with {quiet}"
 }

@@ -1,0 +1,69 @@
+import ./minutes { Conditions, Measure }
+
+const usual = Rule { tide: 0.25, wind: 1, min_quiet: 1 }
+const one_band = Band { low: 1000, high: 2000, is_whole: false }
+
+// A minute with one band that's 1 Hz wide.
+fn heard(level: F64, wind: Int) -> Reading {
+  density = energy.density_of(level) else panic("the level is in range")
+  Reading {
+    conditions: Conditions { tide: 0, wind: Measure.units(wind * 1000) },
+    energies: [density * 1000],
+  }
+}
+
+fn finding_for(working: [Reading], quiet: [Reading]) -> Finding {
+  compare(Groups { working, quiet, rejected: [] }, [one_band], usual, 3).findings[0]
+}
+
+test "a band is louder from the margin up" {
+  expect finding_for([heard(63.0, 5)], [heard(60.0, 5)]).verdict == :louder
+  expect finding_for([heard(each(62.99, 60.0, 40.0), 5)], [heard(60.0, 5)]).verdict == :not_louder
+}
+
+test "loud work with no counterpart is shown but isn't judged" {
+  finding = finding_for([heard(120.0, 12)], [heard(60.0, 5)])
+  expect finding.verdict == :not_compared and finding.rise is none
+  expect finding.working?.median == 120 and finding.quiet?.median == 60
+  expect finding_for([heard(120.0, 12)], []).verdict == :not_compared
+  expect finding_for([], [heard(60.0, 5)]).verdict == :not_compared
+  expect finding_for([], []).verdict == :not_compared
+}
+
+test "a gale with no counterpart doesn't make the matched work louder" {
+  gale = heard(90.0, 20)
+  expect finding_for([gale, gale, gale, heard(60.0, 5)], [heard(60.0, 5)]).rise == 0
+}
+
+test "windy quiet minutes don't hide work that was done in a calm" {
+  gale = heard(90.0, 20)
+  expect finding_for([heard(70.0, 5)], [gale, gale, gale, heard(60.0, 5)]).rise == 10
+}
+
+type Weather = Int where 0 <= it <= 3
+type Added = Int where 0 <= it <= 6
+
+// Each kind of weather is 10 dB louder than the last, and too different from it to be matched.
+test "the rise is what the work added, whatever the mix of weather" (
+  working: List<Weather>,
+  quiet: List<Weather>,
+  added: Added,
+) {
+  finding = finding_for(
+    working.map(weather => heard(F64(60 + 10 * weather + added), 5 * weather)),
+    quiet.map(weather => heard(F64(60 + 10 * weather), 5 * weather)),
+  )
+  if working.any(weather => quiet.has(weather)) {
+    expect finding.rise == Decibels.units(100 * added)
+    expect (finding.verdict == :louder) == (added >= 3)
+  } else {
+    expect finding.verdict == :not_compared
+  }
+}
+
+test "an even split of the weather isn't tipped by rounding the votes" {
+  calm = heard(60.0, 0)
+  windy = heard(90.0, 15)
+  quiet = List.filled(each(1, 29, 31), calm) + List.filled(each(1, 29, 31), windy)
+  expect finding_for([calm, windy], quiet).rise == 0
+}
