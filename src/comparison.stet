@@ -3,19 +3,43 @@ import ./bands { Band }
 import ./energy { Decibels }
 import ./matching { Rule, Weight, Weights, are_alike }
 import ./minutes { Groups, Reading }
+import ./noise_floor { Floor }
 import ./spread { Sample, Spread }
 
 // The smallest rise of the median that counts as louder.
 pub type Margin = Decibels where it > 0
 
-pub type Verdict = louder | not_louder | not_compared
+// Closer to the floor than this, the instrument makes more of the noise than the sea does.
+const floor_clearance: Decibels = 3
+
+pub type Verdict = louder | not_louder | at_floor | not_compared
 
 // `rise` is the working median less the quiet one, if the minutes behind them were matched.
-pub data Finding { band: Band, quiet: Spread?, working: Spread?, rise: Decibels?, verdict: Verdict }
+pub data Finding {
+  band: Band,
+  quiet: Spread?,
+  working: Spread?,
+  floor: Decibels?,
+  rise: Decibels?,
+  verdict: Verdict,
+}
 
 pub data Comparison { findings: List<Finding>, matched_working: Int, matched_quiet: Int }
 
-pub fn compare(groups: Groups, bands: [Band], rule: Rule, margin: Margin) -> Comparison {
+spec fn stands_out(finding: Finding, margin: Margin) -> Bool {
+  finding.quiet is some(before)
+    and finding.working is some(during)
+    and during.median.units >= before.median.units + margin.units
+    and if finding.floor is some(level) { during.median.units >= level.units + 300 } else { true }
+}
+
+pub fn compare(
+  groups: Groups,
+  bands: [Band],
+  floor: Floor,
+  rule: Rule,
+  margin: Margin,
+) -> Comparison {
   claim result.findings.size == bands.size
 
   // No band is louder unless some work has quiet minutes from similar conditions.
@@ -23,6 +47,12 @@ pub fn compare(groups: Groups, bands: [Band], rule: Rule, margin: Margin) -> Com
     finding.verdict != :louder or any work in groups.working {
       any other in groups.quiet { are_alike(work.conditions, other.conditions, rule) }
     }
+  }
+
+  // If anything is matched, a band is louder exactly if its median rose by the margin and is clear
+  // of the floor.
+  claim every finding in result.findings {
+    (finding.verdict == :louder) == (result.matched_working > 0 and stands_out(finding, margin))
   }
 
   working = groups.working.map(reading => reading.conditions)
@@ -37,7 +67,17 @@ pub fn compare(groups: Groups, bands: [Band], rule: Rule, margin: Margin) -> Com
   findings = List.filled_by(bands.size, i => {
     quiet_spread = spread_in_band(groups.quiet, shown.quiet, i)
     working_spread = spread_in_band(groups.working, shown.working, i)
-    judge(bands[i], quiet_spread, working_spread, is_matched, margin)
+    floor_level = floor.level_in(bands[i])
+    rise = if is_matched { rise_between(quiet_spread, working_spread) } else { none }
+    verdict = judge(working_spread, rise, floor_level, margin)
+    Finding {
+      band: bands[i],
+      quiet: quiet_spread,
+      working: working_spread,
+      floor: floor_level,
+      rise,
+      verdict,
+    }
   })
 
   Comparison { findings, matched_working, matched_quiet }
@@ -56,21 +96,13 @@ fn spread_in_band(readings: [Reading], weights: [Weight], band: Int) -> Spread? 
   }))
 }
 
-fn judge(
-  band: Band,
-  quiet: Spread?,
-  working: Spread?,
-  is_matched: Bool,
-  margin: Margin,
-) -> Finding {
-  claim (result.verdict == :louder)
-    == (is_matched
-      and quiet is some(before)
-      and working is some(during)
-      and during.median.units >= before.median.units + margin.units)
+fn rise_between(quiet: Spread?, working: Spread?) -> Decibels? {
+  (try working).median - (try quiet).median
+}
 
-  uncompared = Finding { band, quiet, working, rise: none, verdict: :not_compared }
-  (true, some(before), some(during)) = (is_matched, quiet, working) else return uncompared
-  rise = during.median - before.median
-  Finding { ..uncompared, rise, verdict: if rise >= margin { :louder } else { :not_louder } }
+fn judge(working: Spread?, rise: Decibels?, floor: Decibels?, margin: Margin) -> Verdict {
+  (some(during), some(amount)) = (working, rise) else return :not_compared
+  if floor is some(level) and during.median < level + floor_clearance { return :at_floor }
+
+  if amount >= margin { :louder } else { :not_louder }
 }

@@ -12,8 +12,8 @@ fn heard(level: F64, wind: Int) -> Reading {
   }
 }
 
-fn finding_for(working: [Reading], quiet: [Reading]) -> Finding {
-  compare(Groups { working, quiet, rejected: [] }, [one_band], usual, 3).findings[0]
+fn finding_for(working: [Reading], quiet: [Reading], floor: Floor = Floor.unknown()) -> Finding {
+  compare(Groups { working, quiet, rejected: [] }, [one_band], floor, usual, 3).findings[0]
 }
 
 test "a band is louder from the margin up" {
@@ -38,6 +38,12 @@ test "a gale with no counterpart doesn't make the matched work louder" {
 test "windy quiet minutes don't hide work that was done in a calm" {
   gale = heard(90.0, 20)
   expect finding_for([heard(70.0, 5)], [gale, gale, gale, heard(60.0, 5)]).rise == 10
+}
+
+test "a rise that the instrument's own noise could explain isn't louder" {
+  floor = noise_floor.parse("frequency,level\n1,60\n2,60")
+  expect finding_for([heard(62.99, 5)], [heard(55.0, 5)], floor).verdict == :at_floor
+  expect finding_for([heard(63.0, 5)], [heard(55.0, 5)], floor).verdict == :louder
 }
 
 type Weather = Int where 0 <= it <= 3

@@ -20,9 +20,11 @@ const energy_offset = 110.0
 // A band's level in dB re 1 µPa², or the difference between two levels.
 pub type Decibels = Decimal(2)
 
+pub fn is_allowed(level: F64) -> Bool { F64(min_level) <= level <= F64(max_level) }
+
 // Returns none if the level is outside the allowed range, or isn't a number.
 pub fn density_of(level: F64) -> Density? {
-  if not (F64(min_level) <= level <= F64(max_level)) { return none }
+  if not is_allowed(level) { return none }
   Density.of(i128(power_of(level + density_offset).round()))
 }
 

@@ -5,6 +5,7 @@ import system
 import ./bands { Spacing }
 import ./comparison { Margin }
 import ./matching { MinQuiet, Rule, Tolerance }
+import ./noise_floor { BadFloor, Floor }
 import ./survey { HeaderProblem, Survey }
 import ./tables
 
@@ -12,12 +13,13 @@ import ./tables
 // or - for standard input, with the columns time,activity,tide,wind and then one for each
 // frequency.
 data Options {
-  out: cli.File?,                 // save to this file, and don't print
-  spacing: Spacing = :third,      // third-octave or octave bands
+  out: cli.File?,  // save to this file, and don't print
+  floor: cli.File?,  // the instrument's own noise, as CSV with the columns frequency,level
+  spacing: Spacing = :third,  // third-octave or octave bands
   tide_within: Tolerance = 0.25,  // how far apart similar tides may be, in metres
-  wind_within: Tolerance = 1,     // how far apart similar winds may be, in metres per second
-  min_quiet: MinQuiet = 3,        // how many similar quiet minutes a working minute needs
-  margin: Margin = 3,             // the smallest rise that counts as louder, in dB
+  wind_within: Tolerance = 1,  // how far apart similar winds may be, in metres per second
+  min_quiet: MinQuiet = 3,  // how many similar quiet minutes a working minute needs
+  margin: Margin = 3,  // the smallest rise that counts as louder, in dB
   command: Command,
 }
 
@@ -72,12 +74,22 @@ fn read_survey(file: cli.FileOrDash, options: Options) -> Survey {
   started else fail BadInput { message: "{file.text()}: there's no header row" }
 }
 
+fn read_floor(options: Options) -> Floor {
+  file = options.floor else return Floor.unknown()
+  noise_floor.parse(io.read_text(file.path())) catch BadFloor(bad) {
+    fail BadInput { message: "{file.text()}: line {bad.line}: {bad.problem.message}" }
+  }
+}
+
 // `summary` is for standard error, so that it can't end up in the output.
 data Product { output: Text, summary: Text }
 
 fn make(options: Options) -> Product {
+  if options.floor is some(file) { refuse_to_overwrite(io.stat(file.path()), options) }
+
   match options.command {
     :bands(file) => {
+      floor = read_floor(options)
       measured = read_survey(file, options)
       groups = measured.ledger.groups()
       rule = Rule {
@@ -89,6 +101,7 @@ fn make(options: Options) -> Product {
       compared = comparison.compare(
         groups,
         bands.describe(measured.bands, options.spacing),
+        floor,
         rule,
         options.margin,
       )

@@ -11,11 +11,13 @@ const spectra = """
   2027-01-08T11:00+01:00,quiet,1.0,4,60,60,60
   """
 
+const floor_points = "frequency,level\n850,59\n2000,59\n"
+
 const counts = "4 minutes: 1 working, 1 quiet, 2 rejected (1 row repeats a minute)\n"
 
 // Runs a test's commands on a machine that starts with these files.
 fn with_tool(scene: fn()) {
-  scenarios.run(main, autostart: false, files: [("in", spectra)], scene)
+  scenarios.run(main, autostart: false, files: [("in", spectra), ("floor", floor_points)], scene)
 }
 
 test "minutes lists each minute once" with scenarios {
@@ -40,10 +42,10 @@ test "minutes lists each minute once" with scenarios {
 // and 108.749 Hz in the second.
 test "bands lists each band's levels and verdict" with scenarios {
   listing = """
-    low_hz,high_hz,quiet_p5,quiet_p50,quiet_p95,quiet_average,working_p5,working_p50,working_p95,working_average,rise,verdict
-    800,891.251,79.60,79.60,79.60,79.60,99.60,99.60,99.60,99.60,20.00,louder
-    891.251,1122.018,83.63,83.63,83.63,83.63,100.41,100.41,100.41,100.41,16.78,louder
-    1122.018,1400,84.44,84.44,84.44,84.44,84.44,84.44,84.44,84.44,0.00,not_louder
+    low_hz,high_hz,quiet_p5,quiet_p50,quiet_p95,quiet_average,working_p5,working_p50,working_p95,working_average,floor,rise,verdict
+    800,891.251,79.60,79.60,79.60,79.60,99.60,99.60,99.60,99.60,,20.00,louder
+    891.251,1122.018,83.63,83.63,83.63,83.63,100.41,100.41,100.41,100.41,,16.78,louder
+    1122.018,1400,84.44,84.44,84.44,84.44,84.44,84.44,84.44,84.44,,0.00,not_louder
 
     """
   with_tool(() => {
@@ -71,11 +73,27 @@ test "no band is louder unless the rule finds enough similar quiet minutes" with
   })
 }
 
+test "the floor is listed for the bands that it covers" with scenarios {
+  with_tool(() => {
+    rows = run_command("bands in --min-quiet 1 --floor floor").stdout
+    for ending in [",,20.00,louder", ",82.63,16.78,louder", ",83.44,0.00,at_floor"] {
+      expect rows.contains("{ending}\n")
+    }
+
+    expect run_command("bands in --floor in") == CommandResult {
+      exit_code: 1,
+      stderr: "seanoise: in: line 1: the header has to be frequency,level\n",
+    }
+  })
+}
+
 test "the output never replaces the input" with scenarios {
   with_tool(() => {
     expect run_command("minutes in --out ./in")
       == CommandResult { exit_code: 1, stderr: "seanoise: --out is one of the inputs\n" }
     expect read_file("in") == spectra
+    expect run_command("bands in --floor floor --out floor").exit_code == 1
+    expect read_file("floor") == floor_points
   })
 }
 

@@ -32,11 +32,11 @@ pub fn minutes_csv(ledger: Ledger) -> Text {
 // Lists each band, from the lowest. A cell is empty if there's nothing to measure it from.
 pub fn bands_csv(comparison: Comparison) -> Text {
   var out = "low_hz,high_hz,quiet_p5,quiet_p50,quiet_p95,quiet_average,"
-  out.add("working_p5,working_p50,working_p95,working_average,rise,verdict\n")
+  out.add("working_p5,working_p50,working_p95,working_average,floor,rise,verdict\n")
   for finding in comparison.findings {
     out.add("{hertz_cell(finding.band.low)},{hertz_cell(finding.band.high)},")
     out.add("{spread_cells(finding.quiet)},{spread_cells(finding.working)},")
-    out.add("{level_cell(finding.rise)},{finding.verdict.name}\n")
+    out.add("{level_cell(finding.floor)},{level_cell(finding.rise)},{finding.verdict.name}\n")
   }
 
   out

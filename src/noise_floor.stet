@@ -1,0 +1,86 @@
+// Reads the instrument's own noise, as a data sheet gives it, and works out its level in a band.
+import csv
+import ./bands { Band, Millihertz }
+import ./energy { Decibels }
+
+// `level` is in dB re 1 µPa²/Hz.
+data Point { frequency: Millihertz, level: F64 }
+
+// Between its points, the floor is a straight line on a logarithmic frequency axis. Beyond them, it
+// isn't known.
+pub type Floor { points: List<Point> }
+
+pub fn Floor.unknown() -> Floor { Floor { points: [] } }
+
+pub table Problem | message: Str {
+  not_csv         | "the row isn't valid CSV"
+  wrong_names     | "the header has to be frequency,level"
+  wrong_size      | "a row has to have a frequency and a level"
+  bad_frequency   | "the frequencies have to rise, from above 0 to at most 1000000 Hz"
+  bad_level       | "a level has to be from -40 to 210 dB"
+  too_few         | "the floor needs two or more frequencies"
+}
+
+pub data BadFloor { line: Int, problem: Problem }
+
+pub fn parse(text: Str) -> Floor {
+  var rows = csv.reader(text, ',')
+  points = read_points(edit rows) catch e {
+    match e {
+      csv.ParseError(error) => fail BadFloor { line: error.line, problem: :not_csv }
+      Problem(problem) => fail BadFloor { line: rows.line, problem }
+    }
+  }
+
+  Floor { points }
+}
+
+fn read_points(edit rows: csv.Reader) -> List<Point> {
+  if not rows.next() or rows.row.map(name => name.trim().lower_ascii()) != ["frequency", "level"] {
+    fail Problem.wrong_names
+  }
+
+  var points = List<Point>()
+  while rows.next() {
+    [frequency_cell, level_cell] = rows.row else fail Problem.wrong_size
+    frequency = bands.parse_frequency(frequency_cell) else fail Problem.bad_frequency
+    if frequency <= (points.last()?.frequency else 0) { fail Problem.bad_frequency }
+
+    level = level_cell.trim().to_float() else fail Problem.bad_level
+    if not energy.is_allowed(level) { fail Problem.bad_level }
+    points.push(Point { frequency, level })
+  }
+
+  if points.size < 2 { fail Problem.too_few }
+
+  points
+}
+
+// Returns none unless the floor is known across the whole band.
+pub fn Floor.level_in(self, band: Band) -> Decibels? {
+  if band.low < (try @points.first()).frequency or band.high > (try @points.last()).frequency {
+    return none
+  }
+
+  var total = 0.0
+  for i in 1..@points.size {
+    low = max(band.low, @points[i - 1].frequency)
+    high = min(band.high, @points[i].frequency)
+    if low < high { total += energy_along(@points[i - 1], @points[i], low, high) }
+  }
+
+  energy.decibels_of(total)
+}
+
+// The energy from `low` to `high` under the line between two points, in µPa². The density there is
+// a power of the frequency, so this is its exact integral.
+fn energy_along(from: Point, to: Point, low: Millihertz, high: Millihertz) -> F64 {
+  slope = (to.level - from.level) / log_ratio(from.frequency, to.frequency)
+  level_at_low = from.level + slope * log_ratio(from.frequency, low)
+  span = log_ratio(low, high)
+  growth = span * (1.0 + slope * F64(10.0).ln() / 10.0)
+  mean_gain = if growth == 0.0 { 1.0 } else { growth.expm1() / growth }
+  energy.power_of(level_at_low) * bands.hertz(low) * span * mean_gain
+}
+
+fn log_ratio(low: Millihertz, high: Millihertz) -> F64 { (F64(high - low) / F64(low)).log1p() }
