@@ -6,7 +6,7 @@ import ./bands { Spacing }
 import ./comparison { Margin }
 import ./matching { MinQuiet, Rule, Tolerance }
 import ./noise_floor { BadFloor, Floor }
-import ./survey { HeaderProblem, Survey }
+import ./survey { HeaderProblem, LevelUnit, Survey }
 import ./tables
 
 // Shows which pitches construction work raises above the sea's background. SPECTRA is a CSV file,
@@ -15,6 +15,7 @@ import ./tables
 data Options {
   out: cli.File?,  // save to this file, and don't print
   floor: cli.File?,  // the instrument's own noise, as CSV with the columns frequency,level
+  levels: LevelUnit = :density,  // whether a level is per hertz, or its column's total
   spacing: Spacing = :third,  // third-octave or octave bands
   tide_within: Tolerance = 0.25,  // how far apart similar tides may be, in metres
   wind_within: Tolerance = 1,  // how far apart similar winds may be, in metres per second
@@ -29,7 +30,7 @@ type Command =
   | minutes(spectra: cli.FileOrDash)  // list how each minute was counted, as CSV
 
 Options is cli.Cli {
-  out as "-o --out FILE", spacing as "--bands", command as "COMMAND"
+  out as "-o --out FILE", levels as "--levels", spacing as "--bands", command as "COMMAND"
 }
 
 // An input that can't be used, with the message for the user.
@@ -65,7 +66,7 @@ fn read_survey(file: cli.FileOrDash, options: Options) -> Survey {
     if edit started is some(so_far) {
       so_far.add_row(line_number, line)
     } else {
-      started = Survey.new(line, options.spacing)
+      started = Survey.new(line, options.spacing, options.levels)
     }
   }) catch HeaderProblem(problem) {
     fail BadInput { message: "{file.text()}: line {line_number}: {problem.message}" }

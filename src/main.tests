@@ -55,6 +55,7 @@ test "bands lists each band's levels and verdict" with scenarios {
     }
 
     expect run_command("bands in --min-quiet 1 --margin 17").stdout.count(",louder") == 1
+    expect run_command("bands in --levels total --bands octave").stdout.contains("1400,64.77,")
     expect run_command("bands in --min-quiet 1 --bands octave").stdout.contains("\n800,1400,")
   })
 }

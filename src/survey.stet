@@ -13,10 +13,26 @@ pub table HeaderProblem | message: Str {
   bad_frequencies       | "the header needs two or more frequencies, in rising order"
 }
 
-pub type Survey { columns: Ranges, pub readonly bands: Ranges, pub readonly ledger: Ledger }
+// Whether a level is that of each hertz in its column, or of the whole column.
+pub type LevelUnit = density | total
+
+// Taking a column's offset from its level gives the level per hertz.
+fn offsets_for(columns: Ranges, unit: LevelUnit) -> List<F64> {
+  List.filled_by(columns.count(), i => match unit {
+    :density => 0.0
+    :total => 10.0 * bands.hertz(columns.edges[i + 1] - columns.edges[i]).log10()
+  })
+}
+
+pub type Survey {
+  columns: Ranges,
+  offsets: List<F64>,
+  pub readonly bands: Ranges,
+  pub readonly ledger: Ledger,
+}
 
 // Starts a survey that has no minutes yet.
-pub fn Survey.new(header: [u8], spacing: Spacing) -> Survey {
+pub fn Survey.new(header: [u8], spacing: Spacing, unit: LevelUnit = :density) -> Survey {
   names = cells_of(header) else fail HeaderProblem.wrong_names
   if names.first_items(leading_names.size).map(name => name.trim().lower_ascii()) != leading_names {
     fail HeaderProblem.wrong_names
@@ -28,7 +44,12 @@ pub fn Survey.new(header: [u8], spacing: Spacing) -> Survey {
   }
 
   columns = bands.columns_around(centers) else fail HeaderProblem.bad_frequencies
-  Survey { columns, bands: bands.bands_over(columns, spacing), ledger: Ledger.new() }
+  Survey {
+    columns,
+    offsets: offsets_for(columns, unit),
+    bands: bands.bands_over(columns, spacing),
+    ledger: Ledger.new(),
+  }
 }
 
 // A damaged row doesn't stop the survey. Its minute is rejected.
@@ -60,9 +81,9 @@ fn Survey.reading_of(self, cells: [Text]) -> Reading {
   tide = Tide.of(parse_measure(cells[2]) else fail Reason.bad_tide) else fail Reason.bad_tide
   wind = Wind.of(parse_measure(cells[3]) else fail Reason.bad_wind) else fail Reason.bad_wind
   var densities = List<Density>()
-  for cell in cells[leading_names.size..] {
+  for column, cell in cells[leading_names.size..] {
     level = cell.trim().to_float() else fail Reason.bad_level
-    densities.push(energy.density_of(level) else fail Reason.bad_level)
+    densities.push(energy.density_of(level - @offsets[column]) else fail Reason.bad_level)
   }
 
   energies = energy.regroup(@columns, densities, @bands)

@@ -1,3 +1,5 @@
+import ./energy { Decibels }
+
 const header = "time,activity,tide,wind,999,1000"
 
 fn outcome_of_row(row: [u8]) -> Outcome {
@@ -11,6 +13,13 @@ test "a row gives its activity, its conditions and its bands' energy" {
     else panic("the row is usable")
   expect reading.conditions == Conditions { tide: -0.4, wind: 5.25 }
   expect reading.energies.map(each => energy.level_of(each)) == [63.01]
+}
+
+test "a column's level is per hertz, or for the whole column" {
+  (unit, expected) = each((LevelUnit.density, Decibels(83.01)), (LevelUnit.total, Decibels(63.01)))
+  var survey = Survey.new("time,activity,tide,wind,950,1050", :octave, unit)
+  survey.add_row(2, "2027-01-08T10:00Z,quiet,1,5,60,60")
+  expect survey.ledger.groups().quiet[0].energies.map(band => energy.level_of(band)) == [expected]
 }
 
 test "a damaged row is rejected with its reason" {
