@@ -6,6 +6,7 @@ import ./bands { Spacing }
 import ./comparison { Margin }
 import ./matching { MinQuiet, Rule, Tolerance }
 import ./noise_floor { BadFloor, Floor }
+import ./sample
 import ./survey { HeaderProblem, LevelUnit, Survey }
 import ./tables
 
@@ -25,9 +26,9 @@ data Options {
 }
 
 type Command =
-  | bands(spectra: cli.FileOrDash)  // list each band's levels and verdict, as CSV
-
+  | bands(spectra: cli.FileOrDash)    // list each band's levels and verdict, as CSV
   | minutes(spectra: cli.FileOrDash)  // list how each minute was counted, as CSV
+  | sample                            // make up three days of spectra, to try the other commands on
 
 Options is cli.Cli {
   out as "-o --out FILE", levels as "--levels", spacing as "--bands", command as "COMMAND"
@@ -117,6 +118,7 @@ fn make(options: Options) -> Product {
       summary = tables.counts_line(ledger.groups(), ledger.repeated_rows)
       Product { output: tables.minutes_csv(ledger), summary }
     }
+    :sample => Product { output: sample.spectra_csv(), summary: "These spectra are made up" }
   }
 }
 

@@ -54,8 +54,8 @@ fn spread_cells(levels: Spread?) -> Text {
 
 pub fn counts_line(groups: Groups, repeated_rows: Int) -> Text {
   total = groups.working.size + groups.quiet.size + groups.rejected.size
-  var line = "{total.with_noun("minute", "minutes")}: {groups.working.size} working, "
-  line.add("{groups.quiet.size} quiet, {groups.rejected.size} rejected")
+  var line = "{total.with_noun("minute", "minutes")}: {groups.working.size.with_commas()} working, "
+  line.add("{groups.quiet.size.with_commas()} quiet, {groups.rejected.size.with_commas()} rejected")
   if repeated_rows > 0 {
     line.add(" ({repeated_rows.with_noun("row repeats", "rows repeat")} a minute)")
   }
@@ -70,5 +70,5 @@ pub fn matching_line(comparison: Comparison, groups: Groups) -> Text {
 
   working = groups.working.size.with_noun("working minute", "working minutes")
   quiet = comparison.matched_quiet.with_noun("quiet minute", "quiet minutes")
-  "{comparison.matched_working} of {working} matched with {quiet}"
+  "{comparison.matched_working.with_commas()} of {working} matched with {quiet}"
 }

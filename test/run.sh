@@ -31,6 +31,14 @@ expect_exit 1 "$PROGRAM" minutes in --out link
 expect_exit 1 "$PROGRAM" minutes - --out in < in
 expect_text in 'time,activity'
 
+# The sample's hammer is loudest at 180 Hz, and can't be heard at 10 Hz or 16 kHz.
+expect_exit 0 "$PROGRAM" sample --out sample.csv
+expect_exit 0 "$PROGRAM" bands sample.csv
+expect_text err '4,320 minutes: 1,177 working, 3,058 quiet, 85 rejected'
+grep -q '^177.828,.*,louder$' out
+grep -q '^11.22,.*,not_louder$' out
+grep -q '^14125.375,.*,not_louder$' out
+
 expect_exit 2 "$PROGRAM" minutes missing
 expect_text err 'no such file or folder'
 

@@ -1,0 +1,7 @@
+frequency,level
+5,74
+10,66
+100,47
+1000,37
+10000,35
+30000,36
