@@ -7,6 +7,7 @@ import ./comparison { Margin }
 import ./matching { MinQuiet, Rule, Tolerance }
 import ./noise_floor { BadFloor, Floor }
 import ./sample
+import ./study { Settings, Study }
 import ./survey { HeaderProblem, LevelUnit, Survey }
 import ./tables
 
@@ -86,33 +87,21 @@ fn read_floor(options: Options) -> Floor {
 // `summary` is for standard error, so that it can't end up in the output.
 data Product { output: Text, summary: Text }
 
+fn study_and_write(file: cli.FileOrDash, options: Options, write: fn(Study) -> Text) -> Product {
+  floor = read_floor(options)
+  measured = read_survey(file, options)
+  rule = Rule { tide: options.tide_within, wind: options.wind_within, min_quiet: options.min_quiet }
+  results =
+    Study.new(measured, floor, Settings { spacing: options.spacing, rule, margin: options.margin })
+  counts = tables.counts_line(results.groups, measured.ledger.repeated_rows)
+  Product { output: write(results), summary: "{counts}\n{results.matching_line()}" }
+}
+
 fn make(options: Options) -> Product {
   if options.floor is some(file) { refuse_to_overwrite(io.stat(file.path()), options) }
 
   match options.command {
-    :bands(file) => {
-      floor = read_floor(options)
-      measured = read_survey(file, options)
-      groups = measured.ledger.groups()
-      rule = Rule {
-        tide: options.tide_within,
-        wind: options.wind_within,
-        min_quiet: options.min_quiet,
-      }
-
-      compared = comparison.compare(
-        groups,
-        bands.describe(measured.bands, options.spacing),
-        floor,
-        rule,
-        options.margin,
-      )
-      counts = tables.counts_line(groups, measured.ledger.repeated_rows)
-      Product {
-        output: tables.bands_csv(compared),
-        summary: "{counts}\n{tables.matching_line(compared, groups)}",
-      }
-    }
+    :bands(file) => study_and_write(file, options, results => tables.bands_csv(results.comparison))
     :minutes(file) => {
       ledger = read_survey(file, options).ledger
       summary = tables.counts_line(ledger.groups(), ledger.repeated_rows)

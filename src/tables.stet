@@ -62,13 +62,3 @@ pub fn counts_line(groups: Groups, repeated_rows: Int) -> Text {
 
   line
 }
-
-pub fn matching_line(comparison: Comparison, groups: Groups) -> Text {
-  if comparison.matched_working == 0 {
-    return "Nothing is compared: no working minute has enough quiet ones at a similar tide and wind"
-  }
-
-  working = groups.working.size.with_noun("working minute", "working minutes")
-  quiet = comparison.matched_quiet.with_noun("quiet minute", "quiet minutes")
-  "{comparison.matched_working.with_commas()} of {working} matched with {quiet}"
-}
