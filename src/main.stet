@@ -3,6 +3,7 @@ import cli
 import io
 import system
 import ./bands { Spacing }
+import ./chart
 import ./comparison { Margin }
 import ./matching { MinQuiet, Rule, Tolerance }
 import ./noise_floor { BadFloor, Floor }
@@ -27,6 +28,7 @@ data Options {
 }
 
 type Command =
+  | chart(spectra: cli.FileOrDash)    // draw the chart, as SVG
   | bands(spectra: cli.FileOrDash)    // list each band's levels and verdict, as CSV
   | minutes(spectra: cli.FileOrDash)  // list how each minute was counted, as CSV
   | sample                            // make up three days of spectra, to try the other commands on
@@ -101,6 +103,7 @@ fn make(options: Options) -> Product {
   if options.floor is some(file) { refuse_to_overwrite(io.stat(file.path()), options) }
 
   match options.command {
+    :chart(file) => study_and_write(file, options, chart.svg)
     :bands(file) => study_and_write(file, options, results => tables.bands_csv(results.comparison))
     :minutes(file) => {
       ledger = read_survey(file, options).ledger

@@ -88,6 +88,14 @@ test "the floor is listed for the bands that it covers" with scenarios {
   })
 }
 
+test "chart saves an SVG picture" with scenarios {
+  with_tool(() => {
+    expect run_command("chart in --min-quiet 1 --floor floor -o saved")
+      == CommandResult { stderr: "{counts}1 of 1 working minute matched with 1 quiet minute\n" }
+    expect read_file("saved") is some(picture) and picture.starts_with("<svg ")
+  })
+}
+
 test "the output never replaces the input" with scenarios {
   with_tool(() => {
     expect run_command("minutes in --out ./in")

@@ -1,0 +1,71 @@
+import xml
+import ./matching { Rule }
+import ./noise_floor { Floor }
+import ./study { Settings }
+import ./survey { Survey }
+
+// These columns make three whole bands, between two partial ones, from 600 to 1500 Hz.
+const header = "time,activity,tide,wind,650,750,850,950,1050,1150,1250,1350,1450"
+const flat = "60,60,60,60,60,60,60,60,60"
+const loud_at_1_khz = "60,60,60,60,80,60,60,60,60"
+
+// Each row is a minute, without its time.
+fn chart_of(rows: [Text], floor: Floor = Floor.unknown()) -> Text {
+  var measured = Survey.new(header, :third)
+  for i, row in rows {
+    measured.add_row(i + 2, "{Moment.from_seconds(60 * i)},{row}")
+  }
+
+  rule = Rule { tide: 0.25, wind: 1, min_quiet: 1 }
+  svg(Study.new(measured, floor, Settings { spacing: :third, rule, margin: 3 }))
+}
+
+// The source of the group with this id, and of all that follows it.
+fn from_group(picture: Str, id: Str) -> Str {
+  picture.cut_text("<g id='{id}'>\n").1 else panic("the picture has that group")
+}
+
+fn group(picture: Str, id: Str) -> Str { from_group(picture, id).cut_text("</g>").0 }
+
+// The axis runs from 600 to 1500 Hz over 980 pixels, and the band from 891.251 to 1122.018 Hz.
+test "just the louder band is shaded" {
+  shading = group(chart_of(["quiet,1,5,{flat}", "working,1,5,{loud_at_1_khz}"]), "louder")
+  expect shading.count("<rect") == 1
+  expect shading.contains(`x="503.2"`) and shading.contains(`width="246.3"`)
+}
+
+test "nothing is shaded without quiet minutes from similar conditions" {
+  other = each("quiet,1,9", "quiet,2,5", "quiet,1,", "ship,1,5")
+  picture = chart_of(["{other},{flat}", "working,1,5,{loud_at_1_khz}"])
+  expect group(picture, "louder") == ""
+  expect group(picture, "working").contains("<polyline")
+}
+
+test "the floor is marked where it's known, and nothing under it is shaded" {
+  rows: List<Text> = ["quiet,1,5,{flat}", "working,1,5,{loud_at_1_khz}"]
+  picture = chart_of(rows, noise_floor.parse("frequency,level\n800,80\n1200,80"))
+  expect group(picture, "floor").contains(`<polyline points="503.2,`)
+  expect group(picture, "louder") == ""
+  expect group(chart_of(rows), "floor") == "" and chart_of(rows).contains("Noise floor unknown")
+}
+
+// The first band is 107.946 Hz wide, which adds 20.33 dB. The axis runs from 75 to 105 dB.
+test "each percentile is drawn at its level" {
+  rows = [60, 70, 80].map(level => "quiet,1,5,{level},{level},60,60,60,60,60,60,60")
+  curves = group(chart_of(rows), "quiet")
+  for y in ["441.8", "313.8", "185.8"] { expect curves.contains("<polyline points=\"80.0,{y} ") }
+}
+
+type Level = Int where energy.min_level <= it <= energy.max_level
+
+test "any survey makes well-formed XML with no missing numbers" (
+  minutes: List<(Bool, Bool, Level)>,
+) {
+  picture = chart_of(minutes.map(((is_working, is_windy, level)) => {
+    activity = if is_working { "working" } else { "quiet" }
+    "{activity},1,{if is_windy { 9 } else { 5 }},{flat.replace("60", "{level}")}"
+  }))
+
+  _ = xml.read_all(picture, xml.Limits {})
+  expect not picture.contains("NaN") and not picture.contains("inf")
+}
