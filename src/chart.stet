@@ -1,17 +1,20 @@
 // Draws a study as an SVG picture.
 import markup
 import ./axes { LevelAxis, PitchAxis, Span }
+import ./captions
 import ./comparison { Finding }
 import ./energy { Decibels }
 import ./spread { Spread }
 import ./study { Study }
+import ./tables
 
 const width = 1100
-const height = 580
+const height = 640
 const left = 80.0
 const right = 1060.0
 const levels_top = 126.0
 const levels_bottom = 510.0
+const footnotes_top = 574.0
 
 // The decibels that keep a curve off the panel's edge.
 const headroom = 2.0
@@ -22,6 +25,7 @@ const working_color = "#cf4a12"
 const louder_color = "#fff1cc"
 const floor_color = "#5c6470"
 const text_color = "#1f2933"
+const note_color = "#52606d"
 
 pub fn svg(results: Study) -> Text {
   findings = results.comparison.findings
@@ -30,7 +34,7 @@ pub fn svg(results: Study) -> Text {
     <svg xmlns="http://www.w3.org/2000/svg" width="{width}" height="{height}" viewBox="0 0 {width} {height}" font-family="Helvetica, Arial, sans-serif" font-size="13" fill="{text_color}">
     <title>Underwater noise by pitch</title>
     <rect width="{width}" height="{height}" fill="white"/>
-    {legend(findings)}{levels_panel(findings, pitches)}{pitch_labels(pitches, levels_bottom)}</svg>
+    {heading(results)}{footnotes(results)}{legend(findings)}{levels_panel(findings, pitches)}{pitch_labels(pitches, levels_bottom)}</svg>
 
     """
   picture.xml()
@@ -199,6 +203,21 @@ fn floor_curve(points: [Text], span: Span, bottom: F64) -> Html {
     <polyline points="{points.join(" ")}" fill="none" stroke="{floor_color}" stroke-width="1.8" stroke-dasharray="6 3"/>
 
     """
+}
+
+fn heading(results: Study) -> Html {
+  headline = label(left, 42.0, captions.headline(results.comparison.findings))
+  counts = label(left, 67.0, "{tables.counts_line(results.groups, 0)}. {results.matching_line()}.")
+  "<g font-size='22' font-weight='bold'>{headline}</g>\n<g fill='{note_color}'>{counts}</g>\n"
+}
+
+fn footnotes(results: Study) -> Html {
+  var lines = List<Html>()
+  for i, note in captions.footnotes(results) {
+    lines.push(label(left, footnotes_top + 18.0 * F64(i), note))
+  }
+
+  "<g font-size='12' fill='{note_color}'>\n{lines}</g>\n"
 }
 
 fn legend(findings: [Finding]) -> Html {

@@ -41,6 +41,13 @@ test "nothing is shaded without quiet minutes from similar conditions" {
   expect group(picture, "working").contains("<polyline")
 }
 
+test "the picture says how the minutes were counted and matched" {
+  picture = chart_of(["quiet,1,5,{flat}", "working,1,5,{flat}", "working,1,9,{flat}", "ship"])
+  expect picture.contains("4 minutes: 2 working, 1 quiet, 1 rejected.")
+  expect picture.contains("1 of 2 working minutes matched with 1 quiet minute.")
+  expect picture.contains("within 0.25 m of its tide and 1 m/s of its wind.")
+}
+
 test "the floor is marked where it's known, and nothing under it is shaded" {
   rows: List<Text> = ["quiet,1,5,{flat}", "working,1,5,{loud_at_1_khz}"]
   picture = chart_of(rows, noise_floor.parse("frequency,level\n800,80\n1200,80"))

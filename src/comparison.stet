@@ -10,7 +10,7 @@ import ./spread { Sample, Spread }
 pub type Margin = Decibels where it > 0
 
 // Closer to the floor than this, the instrument makes more of the noise than the sea does.
-const floor_clearance: Decibels = 3
+pub const floor_clearance: Decibels = 3
 
 pub type Verdict = louder | not_louder | at_floor | not_compared
 

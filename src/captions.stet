@@ -1,0 +1,52 @@
+// The sentences on the chart: what was found, and how.
+import ./axes { pitch_text }
+import ./comparison { Finding }
+import ./study { Study }
+import ./bands
+
+pub fn headline(findings: [Finding]) -> Text {
+  if findings.all(finding => finding.verdict is :not_compared) {
+    return "The work can't be compared with the sea's background"
+  }
+
+  louder = findings.filter(finding => finding.verdict is :louder)
+  largest = louder.filter_map(finding => finding.rise).max()
+    else return "No band is shown to be louder during the work"
+  low = pitch_text(bands.hertz(louder[0].band.low))
+  high = pitch_text(bands.hertz(louder[louder.size - 1].band.high))
+  has_gaps = any i in 1..louder.size { louder[i - 1].band.high != louder[i].band.low }
+  pitches = if has_gaps {
+    "{louder.size} bands between {low} and {high}"
+  } else {
+    "{low} to {high}"
+  }
+
+  "Construction work raised {pitches}, by up to {short(largest.text())} dB"
+}
+
+pub fn footnotes(results: Study) -> List<Text> {
+  rule = results.settings.rule
+  findings = results.comparison.findings
+  var notes: List<Text> = [
+    "A working minute is matched if it has at least {rule.min_quiet.with_noun("quiet minute", "quiet minutes")} "
+      + "within {short(rule.tide.text())} m of its tide and {short(rule.wind.text())} m/s of its wind. "
+      + if results.comparison.matched_working > 0 {
+        "The curves show just the matched minutes."
+      } else {
+        "None is, so the curves show all minutes, in any conditions."
+      },
+    "Each {results.settings.spacing.title} band is shaded if its median rose by {short(results.settings.margin.text())} dB or more, "
+      + "and is at least {short(comparison.floor_clearance.text())} dB above the noise floor where that's known.",
+  ]
+
+  if findings.any(finding => not finding.band.is_whole) {
+    from_zero = if findings[0].band.low == 0 { " The first one reaches down to 0 Hz." } else { "" }
+    notes.push(
+      "An end band that isn't of the standard width is drawn apart, as its level depends on its width.{from_zero}"
+    )
+  }
+
+  notes
+}
+
+fn short(number: Str) -> Text { number.without_trailing_zeros() }
