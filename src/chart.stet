@@ -7,14 +7,17 @@ import ./energy { Decibels }
 import ./spread { Spread }
 import ./study { Study }
 import ./tables
+import ./bands
 
 const width = 1100
-const height = 640
+const height = 780
 const left = 80.0
 const right = 1060.0
 const levels_top = 126.0
 const levels_bottom = 510.0
-const footnotes_top = 574.0
+const rises_top = 552.0
+const rises_bottom = 662.0
+const footnotes_top = 718.0
 
 // The decibels that keep a curve off the panel's edge.
 const headroom = 2.0
@@ -23,6 +26,7 @@ const headroom = 2.0
 const quiet_color = "#16689e"
 const working_color = "#cf4a12"
 const louder_color = "#fff1cc"
+const not_louder_color = "#9aa5b1"
 const floor_color = "#5c6470"
 const text_color = "#1f2933"
 const note_color = "#52606d"
@@ -34,7 +38,7 @@ pub fn svg(results: Study) -> Text {
     <svg xmlns="http://www.w3.org/2000/svg" width="{width}" height="{height}" viewBox="0 0 {width} {height}" font-family="Helvetica, Arial, sans-serif" font-size="13" fill="{text_color}">
     <title>Underwater noise by pitch</title>
     <rect width="{width}" height="{height}" fill="white"/>
-    {heading(results)}{footnotes(results)}{legend(findings)}{levels_panel(findings, pitches)}{pitch_labels(pitches, levels_bottom)}</svg>
+    {heading(results)}{footnotes(results)}{legend(findings)}{levels_panel(findings, pitches)}{rises_panel(results, pitches)}</svg>
 
     """
   picture.xml()
@@ -73,11 +77,14 @@ fn grid(pitches: PitchAxis, levels: LevelAxis, title: Str) -> Html {
 
   for level in levels.low..=levels.high by levels.step {
     y = levels.y(F64(level))
-    parts.push(grid_line(left, y, right, y, if level == levels.low { 0.6 } else { 0.12 }))
+    parts.push(
+      grid_line(left, y, right, y, if level == 0 or level == levels.low { 0.6 } else { 0.12 })
+    )
     parts.push(label(left - 8.0, y + 4.5, "{level}", "end"))
   }
 
   middle = pixels((levels.top + levels.bottom) / 2.0)
+  parts.push(pitch_labels(pitches, levels.bottom))
   "{parts}<g transform='translate(34 {middle}) rotate(-90)'>{label(0.0, 0.0, title, "middle")}</g>\n"
 }
 
@@ -114,6 +121,44 @@ fn levels_panel(findings: [Finding], pitches: PitchAxis) -> Html {
     plot.percentiles("quiet", quiet_color, finding => finding.quiet),
     plot.percentiles("working", working_color, finding => finding.working),
   ])
+}
+
+// A bar for each band that was compared. Each has its numbers as a tooltip.
+fn rises_panel(results: Study, pitches: PitchAxis) -> Html {
+  findings = results.comparison.findings
+  margin = float_of(results.settings.margin)
+  rises = findings.filter_map(finding => finding.rise).map(rise => float_of(rise))
+  levels = LevelAxis.holding(rises + [0.0, margin], 5, rises_top, rises_bottom)
+  bars = findings.filter_map(finding => rise_bar(finding, pitches.span_of(finding.band), levels))
+  y = pixels(levels.y(margin))
+  """
+    {grid(pitches, levels, "Median rise (dB)")}<g id='rises'>
+    {bars}</g>
+    <line x1="{pixels(left)}" y1="{y}" x2="{pixels(right)}" y2="{y}" stroke="{text_color}" stroke-dasharray="2 3"/>
+
+    """
+}
+
+fn rise_bar(finding: Finding, span: Span, levels: LevelAxis) -> Html? {
+  rise = try finding.rise
+  (color, remark) = match finding.verdict {
+    :louder => (working_color, "louder")
+    :not_louder => (not_louder_color, "not louder")
+    :at_floor => (not_louder_color, "too close to the noise floor to tell")
+    :not_compared => return none
+  }
+
+  gap = min(span.width() / 8.0, 1.5)
+  bar = box(
+    Span { left: span.left + gap, right: span.right - gap },
+    levels.y(max(float_of(rise), 0.0)),
+    levels.y(min(float_of(rise), 0.0)),
+    color,
+  )
+  low = axes.pitch_text(bands.hertz(finding.band.low))
+  high = axes.pitch_text(bands.hertz(finding.band.high))
+  titled: Html = "<g><title>{low} to {high}: {rise.text()} dB, {remark}</title>{bar}</g>\n"
+  titled
 }
 
 data Plot { findings: [Finding], pitches: PitchAxis, levels: LevelAxis }

@@ -41,6 +41,13 @@ test "nothing is shaded without quiet minutes from similar conditions" {
   expect group(picture, "working").contains("<polyline")
 }
 
+test "each compared band has a bar for its rise" {
+  bars = from_group(chart_of(["quiet,1,5,{flat}", "working,1,5,{loud_at_1_khz}"]), "rises")
+  expect bars.count("<rect") == 5 and bars.count(working_color) == 1
+  expect bars.contains("891 Hz to 1.12 kHz: 16.43 dB, louder")  // from 83.63 to 100.06 dB
+  expect group(chart_of(["working,1,5,{flat}"]), "rises") == ""
+}
+
 test "the picture says how the minutes were counted and matched" {
   picture = chart_of(["quiet,1,5,{flat}", "working,1,5,{flat}", "working,1,9,{flat}", "ship"])
   expect picture.contains("4 minutes: 2 working, 1 quiet, 1 rejected.")
