@@ -82,6 +82,6 @@ pub fn describe(bands: Ranges, spacing: Spacing) -> List<Band> {
   List.filled_by(bands.count(), i => {
     low = bands.edges[i]
     high = bands.edges[i + 1]
-    Band { low, high, is_whole: standard.has(low) and standard.has(high) }
+    Band { low, high, is_whole: low > 0 and standard.has(low) and standard.has(high) }
   })
 }

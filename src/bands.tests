@@ -34,6 +34,11 @@ test "a band that's only partly measured isn't whole" {
   expect describe(bands, :octave).map(band => band.is_whole) == [false, true, false]
 }
 
+test "a band that reaches 0 Hz isn't whole" {
+  spacing = each(Spacing.all)
+  expect not describe(bands_over(columns_at([0, 20]), spacing), spacing)[0].is_whole
+}
+
 test "the column at 0 Hz isn't cut" {
   expect bands_over(columns_at([0, 20]), :third).edges
     == [0, 11_220, 14_125, 17_783, 22_387, 28_184, 30_000]
