@@ -130,3 +130,29 @@ test "a reader that goes away ends the tool with 141" with scenarios {
     expect process.wait_for_exit(1m) == 141
   })
 }
+
+table Row | cells: Str          | counted_as: Str {
+  working | "working,1,4,80,60" | "working"
+  quiet   | "quiet,1,4,60,60"   | "quiet"
+  damaged | "quiet,1,4,60,\""   | "rejected"
+}
+
+type MinuteNumber = Int where 0 <= it <= 5
+
+test "every minute is counted once, whatever rows it has" (rows: List<(MinuteNumber, Row)>)
+    with scenarios {
+  var input = "time,activity,tide,wind,1,2\n", kinds = Map<Int, Set<Text>>()
+  for (minute, row) in rows {
+    input.add("2027-01-08T10:0{minute}Z,{row.cells}\n")
+    _ = kinds.get_or_insert(minute, Set()).add(row.counted_as)
+  }
+
+  expected = kinds.map((minute, seen) => {
+    "2027-01-08T10:0{minute}:00Z,{if seen.size == 1 { seen.keys()[0] } else { "rejected" }}"
+  })
+
+  with_tool(() => {
+    listing = run_command("minutes -", input: input).stdout
+    expect listing.lines()[1..].map(line => line.split(',').list()[1..3].join(",")) == expected
+  })
+}
