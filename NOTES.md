@@ -11,5 +11,17 @@
 3. Every minute is counted once, as working, quiet or rejected.
 4. A band is never shaded as louder unless there are quiet minutes from a similar tide and wind to compare it with.
 5. Weather isn't blamed on the work: a minute with no counterpart in similar conditions has no say in the comparison.
-6. The instrument's own noise is never shaded as the work's.
+6. Where the instrument's own noise is given, it's never shaded as the work's.
 7. A run never overwrites its own input.
+
+## Other rules
+- A time with no offset is in UTC, and its seconds are ignored. A row whose time can't be read counts as one rejected minute.
+- Rows for the same minute count once. If they differ in activity, conditions or band energies, or one is damaged, the minute is rejected.
+- An activity other than `working` or `quiet`, in any case, rejects the minute. That's how to leave out a passing ship.
+- One missing or impossible value rejects its whole minute, so that fill values such as -999 are never used. A level has to be from -40 to 210 dB per hertz, a tide from -50 to 50 m, and a wind from 0 to 90 m/s.
+- Tide and wind are read to three decimal places, and a difference that equals the tolerance is similar.
+- A spectrum has two or more rising frequencies, from 0 to 1 MHz, which are read to the millihertz. They needn't be evenly spaced.
+- A column reaches halfway to its neighbors, and its energy is spread evenly across it. So bands that are narrower than a column show no more detail than it has.
+- The first and last bands keep whatever lies outside the whole ones. A column that reaches 0 Hz stays in one piece, in a band that's drawn one octave wide.
+- A percentile is always a level that was measured, and an even split takes the lower one. Levels are rounded to 0.01 dB before they're compared.
+- The floor runs straight between its points on a logarithmic axis. A band that it doesn't wholly cover has no floor, and is judged without one.
