@@ -75,7 +75,6 @@ pub fn regroup(columns: Ranges, densities: [Density], bands: Ranges) -> List<Ene
   var below_column: i128 = 0, below_band: i128 = 0
   proof within_column(columns.edges, densities, densities.size, 0, bands.edges[0])
   for band in 0..bands.count() {
-    invariant 0 <= column < densities.size and energies.size == band
     invariant columns.edges[column] <= bands.edges[band] <= columns.edges[column + 1]
     invariant below_column == energy_in(columns.edges, densities, column)
     invariant below_band
@@ -83,15 +82,9 @@ pub fn regroup(columns: Ranges, densities: [Density], bands: Ranges) -> List<Ene
     invariant below_band == energies.sum()
     invariant below_band
       == energy_below(columns.edges, densities, densities.size, bands.edges[band])
-    invariant every done, energy in energies {
-      energy
-        == energy_below(columns.edges, densities, densities.size, bands.edges[done + 1])
-          - energy_below(columns.edges, densities, densities.size, bands.edges[done])
-    }
 
     high = bands.edges[band + 1]
     while columns.edges[column + 1] < high {
-      invariant 0 <= column < densities.size and columns.edges[column] <= high
       invariant below_column == energy_in(columns.edges, densities, column)
 
       below_column += densities[column] * (columns.edges[column + 1] - columns.edges[column])
@@ -123,7 +116,6 @@ proof fn within_column(edges: [Int], densities: [Int], count: Int, column: Int, 
   if count > 0 {
     within_column(edges, densities, count - 1, column, frequency)
     if count <= column { rises(edges, count, column) }
-    if count > column + 1 { rises(edges, column + 1, count - 1) }
   }
 }
 

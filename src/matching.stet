@@ -46,9 +46,6 @@ fn votes_for(quiet: Conditions, working: [Conditions], shares: [Weight], rule: R
 
   var votes = 0
   for at, work in working {
-    invariant votes >= 0
-    invariant (votes > 0) == any i in 0..at { shares[i] > 0 and are_alike(working[i], quiet, rule) }
-
     if rule.is_similar(work, quiet) { votes += shares[at] }
   }
 

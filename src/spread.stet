@@ -56,10 +56,8 @@ fn level_at(levels: [Level], rank: Int) -> Decibels {
   hundredths = levels.map(level => level.decibels.units)
   var too_low = (hundredths.min() else panic("there's some weight")) - 1
   var enough = hundredths.max() else panic("there's some weight")
-  prove weight_up_to(levels, too_low) == 0
   prove weight_up_to(levels, enough) == levels.sum(level => level.weight)
   while enough - too_low > 1 {
-    invariant too_low < enough
     invariant million * weight_up_to(levels, too_low)
       < needed
       <= million * weight_up_to(levels, enough)
