@@ -51,7 +51,7 @@ Where the quiet curve lies on the floor, the sea is quieter than the instrument 
 ## What's proved, and what's tested
 Proved, for every input:
 - Regrouping adds and loses no energy, and each band gets exactly the energy between its edges. Converting from and to decibels, which rounds, and placing the edges are only tested.
-- Each row is recorded as a new minute or as a repeat of one, and the working, quiet and rejected counts add up to the number of minutes. Reading a row's time and cells is only tested.
+- Each row that's read is recorded as a new minute or as a repeat of one, and the working, quiet and rejected counts add up to the number of minutes. Splitting the file into rows, and reading their times and cells, are only tested.
 - A working minute is matched exactly if enough quiet minutes are within the tolerances, and a quiet minute has weight exactly if it's within them of a matched one. The sizes of the weights are only tested.
 - No band is judged louder unless some working minute has a quiet one in similar conditions. If any is matched, a band is judged louder exactly if its median rose by the margin and is 3 dB clear of the floor, where that's known. That the medians are those of the matched minutes, and the floor's level in a band, are only tested.
 - The search for a percentile finds the lowest level that has the asked share of the weight at or below it.
