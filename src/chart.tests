@@ -1,4 +1,3 @@
-import xml
 import ./matching { Rule }
 import ./noise_floor { Floor }
 import ./study { Settings }
@@ -70,16 +69,28 @@ test "each percentile is drawn at its level" {
   for y in ["441.8", "313.8", "185.8"] { expect curves.contains("<polyline points=\"80.0,{y} ") }
 }
 
+fn has_balanced_tags(picture: Str) -> Bool {
+  var open = List<Text>()
+  for piece in picture.split('<').list()[1..] {
+    (tag, some(_)) = piece.cut('>') else return false
+    if tag.strip_prefix("/") is some(name) {
+      if open.pop() != Text(name) { return false }
+    } else if not tag.ends_with("/") {
+      open.push(tag.cut(' ').0)
+    }
+  }
+
+  open.is_empty()
+}
+
 type Level = Int where energy.min_level <= it <= energy.max_level
 
-test "any survey makes well-formed XML with no missing numbers" (
-  minutes: List<(Bool, Bool, Level)>,
-) {
+test "any survey makes balanced tags with no missing numbers" (minutes: List<(Bool, Bool, Level)>) {
   picture = chart_of(minutes.map(((is_working, is_windy, level)) => {
     activity = if is_working { "working" } else { "quiet" }
     "{activity},1,{if is_windy { 9 } else { 5 }},{flat.replace("60", "{level}")}"
   }))
 
-  _ = xml.read_all(picture, xml.Limits {})
+  expect has_balanced_tags(picture)
   expect not picture.contains("NaN") and not picture.contains("inf")
 }

@@ -39,6 +39,9 @@ grep -q '^177.828,.*,louder$' out
 grep -q '^11.22,.*,not_louder$' out
 grep -q '^14125.375,.*,not_louder$' out
 
+expect_exit 0 "$PROGRAM" chart sample.csv
+python3 -c 'import sys, xml.dom.minidom; xml.dom.minidom.parse(sys.stdin)' < out
+
 expect_exit 2 "$PROGRAM" minutes missing
 expect_text err 'no such file or folder'
 
