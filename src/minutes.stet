@@ -66,6 +66,19 @@ pub fn Ledger.groups(self) -> Groups {
   claim result.working.size == @minutes.values().count(minute => minute.outcome is :working(_))
   claim result.quiet.size == @minutes.values().count(minute => minute.outcome is :quiet(_))
 
+  // Each group has just its own minutes, unchanged and in the order of the file.
+  claim result.working == @minutes.values().filter_map(minute => {
+    if minute.outcome is :working(reading) { some(reading) } else { none }
+  })
+
+  claim result.quiet == @minutes.values().filter_map(minute => {
+    if minute.outcome is :quiet(reading) { some(reading) } else { none }
+  })
+
+  claim result.rejected == @minutes.values().filter_map(minute => {
+    if minute.outcome is :rejected(reason) { some(reason) } else { none }
+  })
+
   var groups = Groups { working: [], quiet: [], rejected: [] }
   for minute in @minutes.values() {
     match minute.outcome {
