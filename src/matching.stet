@@ -26,6 +26,32 @@ pub spec fn are_alike(a: Conditions, b: Conditions, rule: Rule) -> Bool {
     and a.wind.units - rule.wind.units <= b.wind.units <= a.wind.units + rule.wind.units
 }
 
+pub spec fn counterparts(work: Conditions, quiet: [Conditions], rule: Rule) -> Int {
+  quiet.count(other => are_alike(work, other, rule))
+}
+
+// A working minute weighs 1 if it has enough counterparts, and otherwise nothing.
+pub spec fn working_weight(work: Conditions, quiet: [Conditions], rule: Rule) -> Int {
+  if counterparts(work, quiet, rule) >= rule.min_quiet { 1 } else { 0 }
+}
+
+spec fn even_share(work: Conditions, quiet: [Conditions], rule: Rule) -> Int {
+  similar = counterparts(work, quiet, rule)
+  if similar >= rule.min_quiet { (vote + similar - 1) / similar } else { 0 }
+}
+
+// A quiet minute weighs as much as its shares from all the working minutes like it.
+pub spec fn quiet_weight(
+  other: Conditions,
+  working: [Conditions],
+  quiet: [Conditions],
+  rule: Rule,
+) -> Int {
+  range_list(0, working.size).sum(i => {
+    if are_alike(working[i], other, rule) { even_share(working[i], quiet, rule) } else { 0 }
+  })
+}
+
 fn Rule.is_similar(self, a: Conditions, b: Conditions) -> Bool {
   claim result == are_alike(a, b, self)
 
@@ -35,6 +61,11 @@ fn Rule.is_similar(self, a: Conditions, b: Conditions) -> Bool {
 // What a working minute gives to each quiet minute like it, or 0 if there are too few of those.
 fn share_of(work: Conditions, quiet: [Conditions], rule: Rule) -> Weight {
   claim (result > 0) == (quiet.count(other => are_alike(work, other, rule)) >= rule.min_quiet)
+  claim result == even_share(work, quiet, rule)
+
+  // Weather that has many quiet minutes gets no more say than weather that has few.
+  claim result == 0
+    or 0 <= result * counterparts(work, quiet, rule) - vote < counterparts(work, quiet, rule)
 
   similar = quiet.count(other => rule.is_similar(work, other))
   if similar >= rule.min_quiet { vote.ceil_div(similar) } else { 0 }
@@ -43,6 +74,8 @@ fn share_of(work: Conditions, quiet: [Conditions], rule: Rule) -> Weight {
 fn votes_for(quiet: Conditions, working: [Conditions], shares: [Weight], rule: Rule) -> Weight {
   require shares.size == working.size
   claim (result > 0) == any i, work in working { shares[i] > 0 and are_alike(work, quiet, rule) }
+  claim result == range_list(0, working.size)
+    .sum(i => if are_alike(working[i], quiet, rule) { shares[i] } else { 0 })
 
   var votes = 0
   for at, work in working {
@@ -66,6 +99,10 @@ pub fn weigh(working: [Conditions], quiet: [Conditions], rule: Rule) -> Weights 
     (result.quiet[j] > 0)
       == any i, work in working { result.working[i] > 0 and are_alike(work, other, rule) }
   }
+
+  // These say how much of a say each minute has.
+  claim every i, work in working { result.working[i] == working_weight(work, quiet, rule) }
+  claim every j, other in quiet { result.quiet[j] == quiet_weight(other, working, quiet, rule) }
 
   shares = working.map(work => share_of(work, quiet, rule))
   Weights {

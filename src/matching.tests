@@ -30,6 +30,15 @@ test "a working minute with too few counterparts gives no votes" {
     == Weights { working: [1, 0], quiet: [vote / 2, 0, vote / 2] }
 }
 
+// The work at 4 m/s has two counterparts, and the work at 6 m/s has three.
+test "a quiet minute between two kinds of work gets a share from each" {
+  quiet = [at(0, 3), at(0, 5), at(0, 6.5), at(0, 7), at(0.3, 5)]
+  expect weigh([at(0, 4), at(0, 6)], quiet, usual).quiet
+    == [vote / 2, vote / 2 + vote / 3, vote / 3, vote / 3, 0]
+  expect weigh([at(0, 4), at(0, 6)], quiet, Rule { ..usual, min_quiet: 3 }).quiet
+    == [0, vote / 3, vote / 3, vote / 3, 0]
+}
+
 test "nothing is matched if either side is empty" {
   expect weigh([at(0, 2)], [], usual) == Weights { working: [0], quiet: [] }
   expect weigh([], [at(0, 2)], usual) == Weights { working: [], quiet: [0] }
