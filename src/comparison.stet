@@ -26,6 +26,16 @@ pub data Finding {
 
 pub data Comparison { findings: List<Finding>, matched_working: Int, matched_quiet: Int }
 
+spec fn is_matched(work: Reading, groups: Groups, rule: Rule) -> Bool {
+  groups.quiet.count(other => are_alike(work.conditions, other.conditions, rule)) >= rule.min_quiet
+}
+
+spec fn is_counterpart(other: Reading, groups: Groups, rule: Rule) -> Bool {
+  any work in groups.working {
+    is_matched(work, groups, rule) and are_alike(work.conditions, other.conditions, rule)
+  }
+}
+
 spec fn stands_out(finding: Finding, margin: Margin) -> Bool {
   finding.quiet is some(before)
     and finding.working is some(during)
@@ -41,6 +51,10 @@ pub fn compare(
   margin: Margin,
 ) -> Comparison {
   claim result.findings.size == bands.size
+
+  // The matched minutes are the work that has `min_quiet` counterparts, and those counterparts.
+  claim result.matched_working == groups.working.count(work => is_matched(work, groups, rule))
+  claim result.matched_quiet == groups.quiet.count(other => is_counterpart(other, groups, rule))
 
   // No band is louder unless some work has quiet minutes from similar conditions.
   claim every finding in result.findings {
@@ -58,17 +72,25 @@ pub fn compare(
   working = groups.working.map(reading => reading.conditions)
   quiet = groups.quiet.map(reading => reading.conditions)
   weights = matching.weigh(working, quiet, rule)
+  prove every i, work in groups.working {
+    (weights.working[i] > 0) == is_matched(work, groups, rule)
+  }
+
+  prove every j, other in groups.quiet {
+    (weights.quiet[j] > 0) == is_counterpart(other, groups, rule)
+  }
+
   matched_working = weights.working.count(weight => weight > 0)
   matched_quiet = weights.quiet.count(weight => weight > 0)
 
   // With nothing to compare, the curves still show what was heard, in every minute.
-  is_matched = matched_working > 0
-  shown = if is_matched { weights } else { equal_weights(groups) }
+  has_match = matched_working > 0
+  shown = if has_match { weights } else { equal_weights(groups) }
   findings = List.filled_by(bands.size, i => {
     quiet_spread = spread_in_band(groups.quiet, shown.quiet, i)
     working_spread = spread_in_band(groups.working, shown.working, i)
     floor_level = floor.level_in(bands[i])
-    rise = if is_matched { rise_between(quiet_spread, working_spread) } else { none }
+    rise = if has_match { rise_between(quiet_spread, working_spread) } else { none }
     verdict = judge(working_spread, rise, floor_level, margin)
     Finding {
       band: bands[i],

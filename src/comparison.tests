@@ -30,6 +30,24 @@ test "loud work with no counterpart is shown but isn't judged" {
   expect finding_for([], []).verdict == :not_compared
 }
 
+test "a band is louder only once one working minute has enough counterparts" {
+  rule = Rule { ..usual, min_quiet: 3 }
+  calm_minutes = each(0..=4)
+  groups = Groups {
+    working: [heard(90.0, 5), heard(90.0, 12)],
+    quiet: List.filled(calm_minutes, heard(60.0, 5)) + List.filled(2, heard(60.0, 12)),
+    rejected: [],
+  }
+
+  compared = compare(groups, [one_band], Floor.unknown(), rule, 3)
+  expect (compared.matched_working, compared.matched_quiet, compared.findings[0].verdict)
+    == if calm_minutes >= 3 {
+      (1, calm_minutes, Verdict.louder)
+    } else {
+      (0, 0, Verdict.not_compared)
+    }
+}
+
 test "a gale with no counterpart doesn't make the matched work louder" {
   gale = heard(90.0, 20)
   expect finding_for([gale, gale, gale, heard(60.0, 5)], [heard(60.0, 5)]).rise == 0
