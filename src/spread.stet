@@ -19,7 +19,7 @@ pub fn spread_of(samples: [Sample]) -> Spread? {
     low: level_at(levels, rank_of(5)),
     median: level_at(levels, rank_of(50)),
     high: level_at(levels, rank_of(95)),
-    average: average_level(samples),
+    average: energy.level_of(mean_energy(samples)),
   }
 }
 
@@ -27,14 +27,28 @@ pub fn spread_of(samples: [Sample]) -> Spread? {
 // an even split, as between calm and windy minutes, to its louder side.
 fn rank_of(percent: Int) -> Int { percent * 10_000 - 1 }
 
-fn average_level(samples: [Sample]) -> Decibels {
-  var total = 0.0, weight = 0.0
-  for sample in samples {
-    total += energy.mean_square(sample.energy) * F64(sample.weight)
-    weight += F64(sample.weight)
+// Returns the weighted mean, to the nearest unit. An energy times its weight may not fit in 128
+// bits, so each energy is divided by the total weight first, and the remainders are added up apart.
+fn mean_energy(samples: [Sample]) -> Energy {
+  require samples.sum(sample => sample.weight) > 0
+  claim is_mean(result, samples)
+
+  total = i128(samples.sum(sample => sample.weight))
+  var whole: i128 = 0, remainders: i128 = 0
+  for at, sample in samples {
+    invariant whole * total + remainders == samples[..at].sum(each => each.energy * each.weight)
+    invariant remainders >= 0
+
+    whole += sample.energy / total * sample.weight
+    remainders += sample.energy % total * sample.weight
   }
 
-  energy.decibels_of(total / weight)
+  whole + (remainders + total / 2) / total
+}
+
+spec fn is_mean(mean: Int, samples: [Sample]) -> Bool {
+  total = samples.sum(sample => sample.weight)
+  -total < 2 * (mean * total - samples.sum(sample => sample.energy * sample.weight)) <= total
 }
 
 data Level { decibels: Decibels, weight: Weight }
