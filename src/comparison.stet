@@ -36,6 +36,17 @@ spec fn is_counterpart(other: Reading, groups: Groups, rule: Rule) -> Bool {
   }
 }
 
+// Each minute's energy in one band, with that minute's weight.
+spec fn samples_in(readings: [Reading], weights: [Weight], band: Int) -> [Sample] {
+  range_list(0, readings.size).map(i => {
+    Sample { energy: readings[i].energies.get(band) else 1, weight: weights.get(i) else 0 }
+  })
+}
+
+spec fn has_level(reading: Reading, band: Int, level: Decibels) -> Bool {
+  reading.energies.get(band) is some(heard) and energy.level_of(heard) == level
+}
+
 spec fn stands_out(finding: Finding, margin: Margin) -> Bool {
   finding.quiet is some(before)
     and finding.working is some(during)
@@ -69,9 +80,41 @@ pub fn compare(
     (finding.verdict == :louder) == (result.matched_working > 0 and stands_out(finding, margin))
   }
 
-  working = groups.working.map(reading => reading.conditions)
-  quiet = groups.quiet.map(reading => reading.conditions)
-  weights = matching.weigh(working, quiet, rule)
+  // Each finding is about its own band.
+  claim every i, finding in result.findings {
+    finding.band == bands[i] and finding.floor == floor.level_in(bands[i])
+  }
+
+  // A band's curves sum up that band's energies in the matched minutes, or in all if none is.
+  spec say = if result.matched_working > 0 {
+    weights_of(groups, rule)
+  } else {
+    equal_weights(groups)
+  }
+
+  claim every i, finding in result.findings {
+    spread.sums_up(finding.working, samples_in(groups.working, say.working, i))
+      and spread.sums_up(finding.quiet, samples_in(groups.quiet, say.quiet, i))
+  }
+
+  // Weather isn't blamed on the work: both medians behind a rise were heard in matched minutes.
+  claim every i, finding in result.findings {
+    if finding.rise is some(rise) {
+      finding.working is some(during)
+        and finding.quiet is some(before)
+        and rise.units == during.median.units - before.median.units
+        and (any work in groups.working {
+          is_matched(work, groups, rule) and has_level(work, i, during.median)
+        })
+        and any other in groups.quiet {
+          is_counterpart(other, groups, rule) and has_level(other, i, before.median)
+        }
+    } else {
+      result.matched_working == 0
+    }
+  }
+
+  weights = weights_of(groups, rule)
   prove every i, work in groups.working {
     (weights.working[i] > 0) == is_matched(work, groups, rule)
   }
@@ -85,6 +128,24 @@ pub fn compare(
 
   // With nothing to compare, the curves still show what was heard, in every minute.
   has_match = matched_working > 0
+  prove if has_match {
+    any work in groups.working { is_matched(work, groups, rule) }
+  }
+
+  prove every work in groups.working {
+    if is_matched(work, groups, rule) {
+      any other in groups.quiet { are_alike(work.conditions, other.conditions, rule) }
+    }
+  }
+
+  prove if has_match {
+    any other in groups.quiet { is_counterpart(other, groups, rule) }
+  }
+
+  prove if has_match {
+    any weight in weights.quiet { weight > 0 }
+  }
+
   shown = if has_match { weights } else { equal_weights(groups) }
   findings = List.filled_by(bands.size, i => {
     quiet_spread = spread_in_band(groups.quiet, shown.quiet, i)
@@ -105,7 +166,31 @@ pub fn compare(
   Comparison { findings, matched_working, matched_quiet }
 }
 
+fn weights_of(groups: Groups, rule: Rule) -> Weights {
+  spec all_working = groups.working.map(reading => reading.conditions)
+  spec all_quiet = groups.quiet.map(reading => reading.conditions)
+  claim result.working.size == groups.working.size and result.quiet.size == groups.quiet.size
+  claim every i, work in groups.working {
+    result.working[i] == if is_matched(work, groups, rule) { 1 } else { 0 }
+  }
+
+  claim every j, other in groups.quiet {
+    (result.quiet[j] > 0) == is_counterpart(other, groups, rule)
+  }
+
+  claim every j, other in groups.quiet {
+    result.quiet[j] == matching.quiet_weight(other.conditions, all_working, all_quiet, rule)
+  }
+
+  working = groups.working.map(reading => reading.conditions)
+  quiet = groups.quiet.map(reading => reading.conditions)
+  matching.weigh(working, quiet, rule)
+}
+
 fn equal_weights(groups: Groups) -> Weights {
+  claim result.working.size == groups.working.size and result.quiet.size == groups.quiet.size
+  claim every weight in result.working + result.quiet { weight == 1 }
+
   Weights {
     working: List.filled(groups.working.size, Weight(1)),
     quiet: List.filled(groups.quiet.size, Weight(1)),
@@ -113,6 +198,13 @@ fn equal_weights(groups: Groups) -> Weights {
 }
 
 fn spread_in_band(readings: [Reading], weights: [Weight], band: Int) -> Spread? {
+  require weights.size == readings.size
+  claim spread.sums_up(result, samples_in(readings, weights, band))
+  claim (result is not none) == any weight in weights { weight > 0 }
+  claim if result is some(found) {
+    any i, reading in readings { weights[i] > 0 and has_level(reading, band, found.median) }
+  }
+
   spread.spread_of(List.filled_by(readings.size, i => {
     Sample { energy: readings[i].energies[band], weight: weights[i] }
   }))

@@ -9,18 +9,59 @@ pub data Sample { energy: Energy, weight: Weight }
 // The 5th, 50th and 95th percentiles, and the level of the average energy.
 pub data Spread { low: Decibels, median: Decibels, high: Decibels, average: Decibels }
 
+spec fn weight_at_most(samples: [Sample], hundredths: Int) -> Int {
+  samples.sum(sample => {
+    if energy.level_of(sample.energy).units <= hundredths { sample.weight } else { 0 }
+  })
+}
+
+// Whether this is the lowest level that has that share of the weight, less a millionth, at or below
+// it.
+spec fn is_percentile(level: Decibels, percent: Int, samples: [Sample]) -> Bool {
+  million * weight_at_most(samples, level.units - 1)
+    < (percent * 10_000 - 1) * samples.sum(sample => sample.weight)
+    <= million * weight_at_most(samples, level.units)
+}
+
+pub spec fn sums_up(spread: Spread?, samples: [Sample]) -> Bool {
+  has_weight = samples.sum(sample => sample.weight) > 0
+  found = spread else return not has_weight
+  has_weight
+    and is_percentile(found.low, 5, samples)
+    and is_percentile(found.median, 50, samples)
+    and is_percentile(found.high, 95, samples)
+    and any mean: Energy {
+      is_mean(mean, samples) and found.average == energy.level_of(mean)
+    }
+}
+
 // Returns none if no sample has any weight.
 pub fn spread_of(samples: [Sample]) -> Spread? {
+  claim sums_up(result, samples)
+
+  // The median was measured in a minute that has a say, and is never a blend of decibels.
+  claim if result is some(found) {
+    any sample in samples {
+      sample.weight > 0 and energy.level_of(sample.energy) == found.median
+    }
+  }
+
   levels =
     samples.map(sample => Level { decibels: energy.level_of(sample.energy), weight: sample.weight })
+  prove levels.sum(level => level.weight) == samples.sum(sample => sample.weight)
   if total_weight(levels) <= 0 { return none }
 
-  Spread {
+  spread = Spread {
     low: level_at(levels, rank_of(5)),
     median: level_at(levels, rank_of(50)),
     high: level_at(levels, rank_of(95)),
     average: energy.level_of(mean_energy(samples)),
   }
+
+  proof percentile_of_samples(samples, levels, spread.low, 5)
+  proof percentile_of_samples(samples, levels, spread.median, 50)
+  proof percentile_of_samples(samples, levels, spread.high, 95)
+  spread
 }
 
 // A percentile's rank in millionths. It's one short, so that the rounding of the weights can't tip
@@ -82,4 +123,27 @@ fn level_at(levels: [Level], rank: Int) -> Decibels {
   }
 
   Decibels.units(enough)
+}
+
+// A percentile of the samples' levels is one of the samples, and some sample with weight has it.
+proof fn percentile_of_samples(samples: [Sample], levels: [Level], found: Decibels, percent: Int) {
+  require levels.size == samples.size
+  require every i, sample in samples {
+    levels[i].weight == sample.weight
+      and energy.level_of(sample.energy) returns _
+      and energy.level_of(sample.energy) == levels[i].decibels
+  }
+
+  require million * weight_up_to(levels, found.units - 1)
+    < (percent * 10_000 - 1) * levels.sum(level => level.weight)
+    <= million * weight_up_to(levels, found.units)
+  claim is_percentile(found, percent, samples)
+  claim any sample in samples {
+    sample.weight > 0 and energy.level_of(sample.energy) == found
+  }
+
+  prove levels.sum(level => level.weight) == samples.sum(sample => sample.weight)
+  prove weight_up_to(levels, found.units) == weight_at_most(samples, found.units)
+  prove weight_up_to(levels, found.units - 1) == weight_at_most(samples, found.units - 1)
+  prove any level in levels { level.weight > 0 and level.decibels == found }
 }
