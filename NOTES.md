@@ -24,4 +24,4 @@
 - A column reaches halfway to its neighbors, and its energy is spread evenly across it. So bands that are narrower than a column show no more detail than it has.
 - The first and last bands keep whatever lies outside the whole ones. A column that reaches 0 Hz stays in one piece, in a band that's drawn one octave wide.
 - A percentile is always a level that was measured, and an even split takes the lower one. Levels are rounded to 0.01 dB before they're compared.
-- The floor runs straight between its points on a logarithmic axis. A band that it doesn't wholly cover has no floor, and is judged without one.
+- The floor runs straight between its points on a logarithmic axis. A band that it doesn't wholly cover has no floor drawn or listed, but to be louder it still has to be 3 dB clear of the noise in the part that's covered.

@@ -47,11 +47,11 @@ spec fn has_level(reading: Reading, band: Int, level: Decibels) -> Bool {
   reading.energies.get(band) is some(heard) and energy.level_of(heard) == level
 }
 
-spec fn stands_out(finding: Finding, margin: Margin) -> Bool {
+spec fn stands_out(finding: Finding, floor: Decibels?, margin: Margin) -> Bool {
   finding.quiet is some(before)
     and finding.working is some(during)
     and during.median.units >= before.median.units + margin.units
-    and if finding.floor is some(level) { during.median.units >= level.units + 300 } else { true }
+    and if floor is some(level) { during.median.units >= level.units + 300 } else { true }
 }
 
 pub fn compare(
@@ -75,9 +75,11 @@ pub fn compare(
   }
 
   // If anything is matched, a band is louder exactly if its median rose by the margin and is clear
-  // of the floor.
+  // of all that's known of the floor.
   claim every finding in result.findings {
-    (finding.verdict == :louder) == (result.matched_working > 0 and stands_out(finding, margin))
+    (finding.verdict == :louder)
+      == (result.matched_working > 0
+        and stands_out(finding, floor.known_level_in(finding.band), margin))
   }
 
   // Each finding is about its own band.
@@ -150,14 +152,13 @@ pub fn compare(
   findings = List.filled_by(bands.size, i => {
     quiet_spread = spread_in_band(groups.quiet, shown.quiet, i)
     working_spread = spread_in_band(groups.working, shown.working, i)
-    floor_level = floor.level_in(bands[i])
     rise = if has_match { rise_between(quiet_spread, working_spread) } else { none }
-    verdict = judge(working_spread, rise, floor_level, margin)
+    verdict = judge(working_spread, rise, floor.known_level_in(bands[i]), margin)
     Finding {
       band: bands[i],
       quiet: quiet_spread,
       working: working_spread,
-      floor: floor_level,
+      floor: floor.level_in(bands[i]),
       rise,
       verdict,
     }

@@ -64,6 +64,19 @@ test "a rise that the instrument's own noise could explain isn't louder" {
   expect finding_for([heard(63.0, 5)], [heard(55.0, 5)], floor).verdict == :louder
 }
 
+// The floor is given for half of the band, which makes 56.99 dB whatever the other half adds.
+test "a floor that covers only part of a band still isn't shaded as the work's" {
+  floor = noise_floor.parse("frequency,level\n{each("0.5,60\n1.5,60", "1.5,60\n9,60")}")
+  expect finding_for([heard(59.98, 5)], [heard(50.0, 5)], floor).verdict == :at_floor
+  clear = finding_for([heard(59.99, 5)], [heard(50.0, 5)], floor)
+  expect clear.verdict == :louder and clear.floor is none
+}
+
+test "a floor that ends at a band's edge has no say in it" {
+  floor = noise_floor.parse("frequency,level\n{each("0.5,90\n1,90", "2,90\n9,90")}")
+  expect finding_for([heard(60.0, 5)], [heard(50.0, 5)], floor).verdict == :louder
+}
+
 type Weather = Int where 0 <= it <= 3
 type Added = Int where 0 <= it <= 6
 

@@ -62,6 +62,16 @@ pub fn Floor.level_in(self, band: Band) -> Decibels? {
     return none
   }
 
+  @known_level_in(band)
+}
+
+// The level of as much of the floor as is known in the band, so the instrument makes at least this
+// much noise there. Returns none if the floor doesn't reach the band.
+pub fn Floor.known_level_in(self, band: Band) -> Decibels? {
+  if band.high <= (try @points.first()).frequency or band.low >= (try @points.last()).frequency {
+    return none
+  }
+
   var total = 0.0
   for i in 1..@points.size {
     low = max(band.low, @points[i - 1].frequency)
