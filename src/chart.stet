@@ -163,14 +163,41 @@ fn rise_bar(finding: Finding, span: Span, levels: LevelAxis) -> Html? {
 
 data Plot { findings: [Finding], pitches: PitchAxis, levels: LevelAxis }
 
-// Neighboring louder bands share one box, so that no seams show between them.
-fn Plot.shading(self) -> Html {
-  var boxes = List<Html>()
-  for run in @findings.chunks_by(finding => finding.verdict) {
-    if run[0].verdict is :louder {
-      boxes.push(box(@span_of(run), @levels.top, @levels.bottom, louder_color))
-    }
+// The findings from `start` up to but not including `end`.
+data Stretch { start: Int, end: Int }
+
+spec fn is_covered(stretches: [Stretch], at: Int) -> Bool {
+  any stretch in stretches { stretch.start <= at < stretch.end }
+}
+
+fn louder_stretches(findings: [Finding]) -> List<Stretch> {
+  // Every louder band is shaded, and no other.
+  claim every i, finding in findings { is_covered(result, i) == (finding.verdict == :louder) }
+  claim every stretch in result { 0 <= stretch.start < stretch.end <= findings.size }
+
+  // Neighboring louder bands share one stretch, so that no seams show between them.
+  claim every i in 1..result.size { result[i - 1].end < result[i].start }
+
+  var stretches = List<Stretch>(), start = 0
+  for at, finding in findings {
+    invariant 0 <= start <= at
+    invariant every stretch in stretches { 0 <= stretch.start < stretch.end < start }
+    invariant every i in 0..start { is_covered(stretches, i) == (findings[i].verdict == :louder) }
+    invariant every i in start..at { findings[i].verdict == :louder }
+
+    if finding.verdict is :louder { continue }
+    if start < at { stretches.push(Stretch { start, end: at }) }
+    start = at + 1
   }
+
+  if start < findings.size { stretches.push(Stretch { start, end: findings.size }) }
+  stretches
+}
+
+fn Plot.shading(self) -> Html {
+  boxes = louder_stretches(@findings).map(stretch => {
+    box(@span_of(@findings[stretch.start..stretch.end]), @levels.top, @levels.bottom, louder_color)
+  })
 
   "<g id='louder'>\n{boxes}</g>\n"
 }

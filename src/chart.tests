@@ -1,5 +1,9 @@
+import ./bands { Ranges }
+import ./comparison { Verdict }
 import ./matching { Rule }
+import ./minutes { Conditions, Groups, Reading }
 import ./noise_floor { Floor }
+import ./svg_reader { expect_shading, from_group, group }
 import ./study { Settings }
 import ./survey { Survey }
 
@@ -8,6 +12,12 @@ const header = "time,activity,tide,wind,650,750,850,950,1050,1150,1250,1350,1450
 const flat = "60,60,60,60,60,60,60,60,60"
 const loud_at_1_khz = "60,60,60,60,80,60,60,60,60"
 
+const usual = Settings {
+  spacing: :third,
+  rule: Rule { tide: 0.25, wind: 1, min_quiet: 1 },
+  margin: 3,
+}
+
 // Each row is a minute, without its time.
 fn chart_of(rows: [Text], floor: Floor = Floor.unknown()) -> Text {
   var measured = Survey.new(header, :third)
@@ -15,22 +25,50 @@ fn chart_of(rows: [Text], floor: Floor = Floor.unknown()) -> Text {
     measured.add_row(i + 2, "{Moment.from_seconds(60 * i)},{row}")
   }
 
-  rule = Rule { tide: 0.25, wind: 1, min_quiet: 1 }
-  svg(Study.new(measured, floor, Settings { spacing: :third, rule, margin: 3 }))
+  svg(Study.new(measured, floor, usual))
 }
-
-// The source of the group with this id, and of all that follows it.
-fn from_group(picture: Str, id: Str) -> Str {
-  picture.cut_text("<g id='{id}'>\n").1 else panic("the picture has that group")
-}
-
-fn group(picture: Str, id: Str) -> Str { from_group(picture, id).cut_text("</g>").0 }
 
 // The axis runs from 600 to 1500 Hz over 980 pixels, and the band from 891.251 to 1122.018 Hz.
 test "just the louder band is shaded" {
   shading = group(chart_of(["quiet,1,5,{flat}", "working,1,5,{loud_at_1_khz}"]), "louder")
   expect shading.count("<rect") == 1
   expect shading.contains(`x="503.2"`) and shading.contains(`width="246.3"`)
+}
+
+// A chart of the bands between these edges, as it would be if they had these verdicts.
+fn chart_with(cuts: Ranges, verdicts: [Verdict]) -> Text {
+  heard = Reading {
+    conditions: Conditions { tide: 1, wind: 5 },
+    energies: List.filled(cuts.count(), energy.Energy(1_000_000)),
+  }
+
+  groups = Groups { working: [heard], quiet: [heard], rejected: [] }
+  var compared =
+    comparison.compare(groups, bands.describe(cuts, :third), Floor.unknown(), usual.rule, 3)
+  for i, verdict in verdicts { compared.findings[i].verdict = verdict }
+  svg(Study { settings: usual, groups, comparison: compared })
+}
+
+// The first band is partial, or whole, or reaches 0 Hz and so is drawn one octave wide.
+test "every pattern of louder bands is shaded in its place, out to the end bands" {
+  (lowest, drawn_from) = each((600_000, 600.0), (562_341, 562.341), (0, 353.973))
+  cuts = Ranges { edges: [lowest, 707_946, 891_251, 1_122_018, 1_412_538, 1_500_000] }
+  edges = [drawn_from, 707.946, 891.251, 1122.018, 1412.538, 1500.0]
+  other = each(Verdict.not_louder, Verdict.at_floor, Verdict.not_compared)
+  for pattern in 0..32 {
+    is_louder = List.filled_by(5, band => ((pattern >> band) & 1) == 1)
+    verdicts = is_louder.map(is_shaded => if is_shaded { Verdict.louder } else { other })
+    expect_shading(chart_with(cuts, verdicts), edges, is_louder)
+  }
+}
+
+test "a band at the floor leaves a gap in the shading" {
+  rows: List<Text> = ["quiet,1,5,{flat}", "working,1,5,{flat.replace("60", "80")}"]
+  expect_shading(
+    chart_of(rows, noise_floor.parse("frequency,level\n880,80\n1130,80")),
+    [600.0, 707.946, 891.251, 1122.018, 1412.538, 1500.0],
+    [true, true, false, true, true],
+  )
 }
 
 test "nothing is shaded without quiet minutes from similar conditions" {
