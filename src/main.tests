@@ -1,5 +1,6 @@
 // These tests run the real main on a simulated machine.
 import server/scenarios { CommandResult, read_file, run_command, start_command }
+import ./model
 
 const spectra = """
   time,activity,tide,wind,900,1100,1300
@@ -154,5 +155,26 @@ test "every minute is counted once, whatever rows it has" (rows: List<(MinuteNum
   with_tool(() => {
     listing = run_command("minutes -", input: input).stdout
     expect listing.lines()[1..].map(line => line.split(',').list()[1..3].join(",")) == expected
+  })
+}
+
+// Runs a command on the files and with the options of one of the model's cases.
+fn with_case(case: model.Case, command: Str, check: fn(CommandResult)) {
+  scenarios.run(
+    main,
+    autostart: false,
+    files: [("in", case.spectra_csv()), ("floor", case.floor_csv())],
+    () => {
+      check(run_command("{command} in --floor floor {case.options()}"))
+    },
+  )
+}
+
+test "a whole survey's table and counts agree with a plain model" (seed: u64) with scenarios {
+  case = model.Case.new(seed)
+  with_case(case, "bands", printed => {
+    expect printed.stdout.cut('\n').1 == case.band_rows()
+    expect printed.stderr.replace("(", "").words().filter_map(word => word.to_int())
+      == case.counts()
   })
 }

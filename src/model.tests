@@ -1,0 +1,251 @@
+// A slow, plain version of a whole study, written from README.md and NOTES.md. It shares no code
+// with the program: its energy is in floats, its votes are exact, and it sorts to find a
+// percentile.
+import random
+
+// The columns are unevenly spaced, and several lie across the edge of a band.
+const header = "time,activity,tide,wind,450,550,650,800,1000,1250,1600,2000"
+const column_edges = [400.0, 500.0, 600.0, 725.0, 900.0, 1125.0, 1425.0, 1800.0, 2200.0]
+
+const max_rows = 60
+
+// The tide is in centimetres, the wind in tenths of a m/s, and the levels in dB per hertz.
+data Row { minute: Int, activity: Text, tide: Int, wind: Int, levels: List<Int> }
+
+data FlatFloor { low: F64, high: F64, level: Int }
+
+pub type Case {
+  rows: List<Row>,
+  floor: FlatFloor,
+  is_octave: Bool,
+  tide_within: Int,
+  wind_within: Int,
+  min_quiet: Int,
+  margin: Int,
+}
+
+// The conditions lie on a grid that's finer than most tolerances, so they overlap in chains.
+pub fn Case.new(seed: u64) -> Case {
+  var rng = random.new(seed), rows = List<Row>()
+  added = List.filled_by(column_edges.size - 1, _ => 12 * rng.below(2))
+  steps = 1 + rng.below(6)
+  for minute in 0..rng.below(max_rows + 1) {
+    if minute > 0 and rng.chance(0.05) {
+      rows.push(rows[rng.below(minute)])
+      continue
+    }
+
+    activity = if rng.chance(0.05) {
+      "ship"
+    } else if rng.chance(0.35) {
+      "working"
+    } else {
+      "quiet"
+    }
+
+    wind = 5 * rng.below(steps)
+    rows.push(Row {
+      minute: if rng.chance(0.05) { rng.below(minute + 1) } else { minute },
+      activity,
+      tide: 10 * rng.below(steps) - 20,
+      wind,
+      levels: added.map(
+        work => 50 + wind + rng.below(12) + if activity == "working" { work } else { 0 }
+      ),
+    })
+  }
+
+  low = F64(300 + 100 * rng.below(8))
+  Case {
+    rows,
+    floor: FlatFloor { low, high: low + F64(100 + 100 * rng.below(20)), level: 45 + rng.below(30) },
+    is_octave: rng.chance(0.25),
+    tide_within: 10 * rng.below(4),
+    wind_within: 5 * rng.below(4),
+    min_quiet: 1 + rng.below(4),
+    margin: 1 + rng.below(6),
+  }
+}
+
+pub fn Case.spectra_csv(self) -> Text {
+  var out = "{header}\n"
+  for row in @rows {
+    out.add("2027-01-08T10:{row.minute.zero_pad(2)}Z,{row.activity},{row.tide}e-2,{row.wind}e-1")
+    for level in row.levels { out.add(",{level}") }
+    out.add("\n")
+  }
+
+  out
+}
+
+pub fn Case.floor_csv(self) -> Text {
+  "frequency,level\n{@floor.low},{@floor.level}\n{@floor.high},{@floor.level}\n"
+}
+
+pub fn Case.options(self) -> Text {
+  "--tide-within {F64(@tide_within) / 100.0} --wind-within {F64(@wind_within) / 10.0} "
+    + "--min-quiet {@min_quiet} --margin {@margin} --bands {if @is_octave { "octave" } else { "third" }}"
+}
+
+pub fn Case.band_edges(self) -> List<F64> {
+  if @is_octave { return [400.0, 707.946, 1412.538, 2200.0] }
+
+  [400.0, 446.684, 562.341, 707.946, 891.251, 1122.018, 1412.538, 1778.279, 2200.0]
+}
+
+// One row for each minute whose rows all agree and have this activity.
+fn Case.minutes_of(self, activity: Str) -> List<Row> {
+  var found = List<Row>()
+  for row in @rows {
+    if row.activity == activity and @rows.all(other => other.minute != row.minute or other == row) {
+      found.push_unique(row)
+    }
+  }
+
+  found
+}
+
+fn Case.are_similar(self, a: Row, b: Row) -> Bool {
+  (a.tide - b.tide).abs() <= @tide_within and (a.wind - b.wind).abs() <= @wind_within
+}
+
+data Vote { row: Row, weight: i128 }
+
+// Returns the working votes and the quiet ones. A quiet minute has one for each working minute
+// that it serves.
+fn Case.votes(self) -> (List<Vote>, List<Vote>) {
+  whole: i128 = 9_690_712_164_777_231_700_912_800  // Every number up to `max_rows` divides this.
+  all_quiet = @minutes_of("quiet")
+  var working = List<Vote>(), quiet = List<Vote>()
+  for work in @minutes_of("working") {
+    similar = all_quiet.filter(other => @are_similar(work, other))
+    if similar.size < @min_quiet { continue }
+
+    working.push(Vote { row: work, weight: whole })
+    for row in similar { quiet.push(Vote { row, weight: whole / similar.size }) }
+  }
+
+  (working, quiet)
+}
+
+fn power_of(level: Int) -> F64 { F64(10.0).pow(F64(level) / 10.0) }
+
+fn hundredths_of(power: F64) -> Int {
+  (1000.0 * power.log10()).round().to_int() else panic("the power is above 0")
+}
+
+fn Row.power_in(self, low: F64, high: F64) -> F64 {
+  var power = 0.0
+  for i, level in @levels {
+    power += power_of(level) * max(min(high, column_edges[i + 1]) - max(low, column_edges[i]), 0.0)
+  }
+
+  power
+}
+
+// From here on, levels are in hundredths of a decibel.
+pub data Curves { percentiles: List<Int>, average: Int }
+
+fn curves_of(votes: [Vote], low: F64, high: F64) -> Curves? {
+  if votes.is_empty() { return none }
+
+  rising = votes.map(vote => (vote.row.power_in(low, high), vote.weight)).sorted_by(pair => pair.0)
+  total = votes.map(vote => vote.weight).sum()
+  var percentiles = List<Int>(), so_far: i128 = 0, mean = 0.0
+  for (power, weight) in rising {
+    so_far += weight
+    mean += power * F64(weight) / F64(total)
+    reached = [0.05, 0.5, 0.95].count(share => F64(so_far) / F64(total) >= share - 1e-6)
+    percentiles.grow_to(reached, hundredths_of(power))
+  }
+
+  Curves { percentiles, average: hundredths_of(mean) }
+}
+
+pub data BandResult { quiet: Curves?, working: Curves?, floor: Int?, rise: Int?, verdict: Text }
+
+pub fn Case.bands(self) -> List<BandResult> {
+  var (working_votes, quiet_votes) = @votes()
+  is_compared = not working_votes.is_empty()
+  if not is_compared {
+    working_votes = @minutes_of("working").map(row => Vote { row, weight: 1 })
+    quiet_votes = @minutes_of("quiet").map(row => Vote { row, weight: 1 })
+  }
+
+  edges = @band_edges()
+  List.filled_by(edges.size - 1, i => {
+    (low, high) = (edges[i], edges[i + 1])
+    covered = min(high, @floor.high) - max(low, @floor.low)
+    noise = if covered > 0.0 { some(hundredths_of(power_of(@floor.level) * covered)) } else { none }
+    var band = BandResult {
+      quiet: curves_of(quiet_votes, low, high),
+      working: curves_of(working_votes, low, high),
+      floor: if @floor.low <= low and high <= @floor.high { noise } else { none },
+      rise: none,
+      verdict: "not_compared",
+    }
+
+    if is_compared and band.working is some(during) and band.quiet is some(before) {
+      rise = during.percentiles[1] - before.percentiles[1]
+      is_at_floor = noise is some(level) and during.percentiles[1] - level < 300
+      band.rise = rise
+      band.verdict = if is_at_floor {
+        "at_floor"
+      } else if rise >= 100 * @margin {
+        "louder"
+      } else {
+        "not_louder"
+      }
+    }
+
+    band
+  })
+}
+
+fn cell(level: Int?) -> Text { level.map(known => (F64(known) / 100.0).to_fixed(2)) else "" }
+
+fn cells(curves: Curves?) -> Text {
+  known = curves else return ",,,"
+  (known.percentiles + [known.average]).map(level => cell(level)).join(",")
+}
+
+// What `bands` prints below its header.
+pub fn Case.band_rows(self) -> Text {
+  edges = @band_edges()
+  var out = ""
+  for i, band in @bands() {
+    out.add("{edges[i]},{edges[i + 1]},{cells(band.quiet)},{cells(band.working)},")
+    out.add("{cell(band.floor)},{cell(band.rise)},{band.verdict}\n")
+  }
+
+  out
+}
+
+// The numbers in the summary, in their order.
+pub fn Case.counts(self) -> List<Int> {
+  minutes = Set.of(@rows.map(row => row.minute)).size
+  (working, quiet) = (@minutes_of("working").size, @minutes_of("quiet").size)
+  var counts: List<Int> = [minutes, working, quiet, minutes - working - quiet]
+  if @rows.size > minutes { counts.push(@rows.size - minutes) }
+
+  (matched, counterparts) = @votes()
+  if matched.size > 0 {
+    counts.extend([matched.size, working, Set.of(counterparts.map(vote => vote.row.minute)).size])
+  }
+
+  counts
+}
+
+// Cases that were seldom matched, or always louder, would agree with almost any program.
+test "the cases have plenty of each verdict, and of shading with gaps" {
+  studies = List.filled_by(100, seed => Case.new(u64(seed)).bands())
+  for verdict in ["louder", "not_louder", "at_floor", "not_compared"] {
+    expect studies.count(bands => bands.any(band => band.verdict == verdict)) >= 10
+  }
+
+  stretches = studies.map(bands => {
+    bands.chunks_by(band => band.verdict == "louder").count(run => run[0].verdict == "louder")
+  })
+
+  expect stretches.count(count => count > 1) >= 10
+}
