@@ -1,6 +1,7 @@
 // These tests run the real main on a simulated machine.
 import server/scenarios { CommandResult, read_file, run_command, start_command }
 import ./model
+import ./svg_reader { Curve, expect_bars, expect_curve, expect_shading }
 
 const spectra = """
   time,activity,tide,wind,900,1100,1300
@@ -177,4 +178,26 @@ test "a whole survey's table and counts agree with a plain model" (seed: u64) wi
     expect printed.stderr.replace("(", "").words().filter_map(word => word.to_int())
       == case.counts()
   })
+}
+
+test "a whole survey's chart agrees with a plain model" (seed: u64) with scenarios {
+  case = model.Case.new(seed)
+  edges = case.band_edges()
+  expected = case.bands()
+  is_louder = expected.map(band => band.verdict == "louder")
+  with_case(case, "chart", printed => {
+    expect_shading(printed.stdout, edges, is_louder)
+    expect_bars(printed.stdout, edges, expected.filter_map(band => band.rise), is_louder)
+    for curve in Curve.all {
+      expect_curve(printed.stdout, curve, edges, expected.map(band => level_on(curve, band)))
+    }
+  })
+}
+
+fn level_on(curve: Curve, band: model.BandResult) -> Int? {
+  match curve {
+    :floor => band.floor
+    :quiet_low | :quiet_median | :quiet_high => (try band.quiet).percentiles[curve.place]
+    :working_low | :working_median | :working_high => (try band.working).percentiles[curve.place]
+  }
 }

@@ -14,12 +14,12 @@ fn attribute(tag: Str, name: Str) -> Str {
 }
 
 // Where a frequency belongs on a logarithmic axis across `edges`, from 80 to 1060 pixels.
-pub fn x_of(hertz: F64, edges: [F64]) -> F64 {
+fn x_of(hertz: F64, edges: [F64]) -> F64 {
   80.0 + 980.0 * (hertz / edges[0]).log10() / (edges[edges.size - 1] / edges[0]).log10()
 }
 
 // Positions are written to a tenth of a pixel.
-pub const pixel_rounding = 0.051
+const pixel_rounding = 0.051
 
 // Expects one box over each stretch of louder bands, as tall as the curves' panel, and no other.
 // `edges` are the bands' edges in hertz.
@@ -42,4 +42,71 @@ pub fn expect_shading(picture: Str, edges: [F64], is_louder: [Bool]) {
 
   // Only the legend has that color too.
   expect picture.count("#fff1cc") == boxes.size + 1
+}
+
+// The source from the start of one group to the start of a later one.
+fn between(picture: Str, first_id: Str, later_id: Str) -> Str {
+  from_group(picture, first_id).cut_text("<g id='{later_id}'>").0
+}
+
+// Where a reader would look for a level, going by the labels of the panel from `top` to `bottom`.
+fn y_of(picture: Str, hundredths: Int, top: F64, bottom: F64) -> F64 {
+  var labels = List<(F64, F64)>()
+  for source in picture.split_text("<text x='72.0' y='").list()[1..] {
+    y = number(source.cut('\'').0) - 4.5
+    level = number(source.cut('<').0.cut('>').1 else panic("the tag ends"))
+    if top <= y <= bottom { labels.push((level, y)) }
+  }
+
+  ((low, low_y), (high, high_y)) = (labels[0], labels[labels.size - 1])
+  y = low_y + (high_y - low_y) * (F64(hundredths) / 100.0 - low) / (high - low)
+  expect top <= y <= bottom
+  y
+}
+
+// A group's lines take turns among its curves, and `place` is this curve's turn.
+pub table Curve  | id: Str   | next_id: Str | place: Int | turns: Int {
+  floor          | "floor"   | "quiet"      | 0          | 1
+  quiet_low      | "quiet"   | "working"    | 0          | 3
+  quiet_median   | "quiet"   | "working"    | 1          | 3
+  quiet_high     | "quiet"   | "working"    | 2          | 3
+  working_low    | "working" | "rises"      | 0          | 3
+  working_median | "working" | "rises"      | 1          | 3
+  working_high   | "working" | "rises"      | 2          | 3
+}
+
+// Expects a curve to pass through the middle of just the bands that have a level, at that level.
+pub fn expect_curve(picture: Str, curve: Curve, edges: [F64], hundredths: [Int?]) {
+  var points = List<Text>()
+  lines =
+    between(picture, curve.id, curve.next_id).lines().filter(line => line.starts_with("<polyline"))
+  for i in curve.place..lines.size by curve.turns {
+    with_ends = attribute(lines[i], "points").words().list()
+    for point in with_ends[1..with_ends.size - 1] { points.push(point) }
+  }
+
+  expect points.size == hundredths.count(level => level is not none)
+  for band, level in hundredths {
+    known = level else continue
+    [x, y] = points.remove(0).split(',').map(part => number(part)) else panic("it's a point")
+    expect x.is_near(x_of((edges[band] * edges[band + 1]).sqrt(), edges), pixel_rounding)
+    expect y.is_near(y_of(picture, known, 126.0, 510.0), pixel_rounding)
+  }
+}
+
+// Expects a bar inside each band that reaches from 0 to its rise, and is colored if it's louder.
+pub fn expect_bars(picture: Str, edges: [F64], hundredths: [Int], is_louder: [Bool]) {
+  bars = from_group(picture, "rises").lines().filter(line => line.contains("<rect"))
+  expect bars.size == hundredths.size
+  for band, bar in bars {
+    (x, y) = (number(attribute(bar, "x")), number(attribute(bar, "y")))
+    expect x_of(edges[band], edges)
+      < x
+      < x + number(attribute(bar, "width"))
+      < x_of(edges[band + 1], edges)
+    (zero, tip) = (y_of(picture, 0, 552.0, 662.0), y_of(picture, hundredths[band], 552.0, 662.0))
+    expect y.is_near(min(zero, tip), pixel_rounding)
+    expect number(attribute(bar, "height")).is_near((tip - zero).abs(), pixel_rounding)
+    expect (attribute(bar, "fill") == "#cf4a12") == is_louder[band]
+  }
 }
