@@ -56,7 +56,16 @@ fn open_input(path: Path?, options: Options) -> io.Reader {
     return io.reader(named)
   }
 
-  redirected = io.open_stdin() else return io.stdin()
+  redirected = io.open_stdin() else {
+    // This may still be a file, if it's partly read or is open for writing too. A terminal is left
+    // out, since it can safely be both the input and the output.
+    if options.out is not none and io.stat("/dev/stdin") is some(source) and source.kind is :file {
+      refuse_to_overwrite(source, options)
+    }
+
+    return io.stdin()
+  }
+
   refuse_to_overwrite(redirected.stat(), options)
   redirected.into_reader()
 }

@@ -108,6 +108,16 @@ test "the output never replaces the input" with scenarios {
   })
 }
 
+test "no command replaces either input" with scenarios {
+  command = each("chart", "bands", "minutes")
+  out = each("in", "floor")
+  with_tool(() => {
+    expect run_command("{command} in --floor floor --out {out}")
+      == CommandResult { exit_code: 1, stderr: "seanoise: --out is one of the inputs\n" }
+    expect read_file("in") == spectra and read_file("floor") == floor_points
+  })
+}
+
 test "each kind of failure has its exit code" with scenarios {
   with_tool(() => {
     expect run_command("minutes -", input: "\n")

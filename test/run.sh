@@ -29,7 +29,16 @@ cat in | "$PROGRAM" minutes /dev/stdin --out /dev/stdout 2> err | diff saved -
 ln -s in link
 expect_exit 1 "$PROGRAM" minutes in --out link
 expect_exit 1 "$PROGRAM" minutes - --out in < in
+expect_exit 1 "$PROGRAM" minutes - --out in <> in
 expect_text in 'time,activity'
+
+# The shell reads past a title, and leaves the rest of the file to the program.
+{ echo 'Station 4'; cat in; } > titled
+{ read -r _title; expect_exit 1 "$PROGRAM" minutes - --out titled; } < titled
+expect_text err '--out is one of the inputs'
+expect_text titled 'Station 4'
+{ read -r _title; expect_exit 0 "$PROGRAM" minutes - --out other; } < titled
+diff saved other
 
 # The sample's hammer is loudest at 180 Hz, and can't be heard at 10 Hz or 16 kHz.
 expect_exit 0 "$PROGRAM" sample --out sample.csv
