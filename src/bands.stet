@@ -78,6 +78,12 @@ pub fn bands_over(columns: Ranges, spacing: Spacing) -> Ranges {
 pub data Band { low: Millihertz, high: Millihertz, is_whole: Bool }
 
 pub fn describe(bands: Ranges, spacing: Spacing) -> List<Band> {
+  // A band is named by the same edges that its energy was regrouped between.
+  claim result.size == bands.count()
+  claim every i, band in result {
+    band.low == bands.edges[i] and band.high == bands.edges[i + 1]
+  }
+
   standard = spacing.edges()
   List.filled_by(bands.count(), i => {
     low = bands.edges[i]
