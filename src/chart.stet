@@ -182,6 +182,8 @@ fn louder_stretches(findings: [Finding]) -> List<Stretch> {
   for at, finding in findings {
     invariant 0 <= start <= at
     invariant every stretch in stretches { 0 <= stretch.start < stretch.end < start }
+
+    // The bands before `start` are settled, and those from there to `at` make an open stretch.
     invariant every i in 0..start { is_covered(stretches, i) == (findings[i].verdict == :louder) }
     invariant every i in start..at { findings[i].verdict == :louder }
 

@@ -36,7 +36,8 @@ spec fn is_counterpart(other: Reading, groups: Groups, rule: Rule) -> Bool {
   }
 }
 
-// Each minute's energy in one band, with that minute's weight.
+// Each minute's energy in one band, with that minute's weight. The defaults never apply to a call
+// that returns, since the code panics if an energy or a weight is missing.
 spec fn samples_in(readings: [Reading], weights: [Weight], band: Int) -> [Sample] {
   range_list(0, readings.size).map(i => {
     Sample { energy: readings[i].energies.get(band) else 1, weight: weights.get(i) else 0 }
@@ -121,25 +122,10 @@ pub fn compare(
     (weights.working[i] > 0) == is_matched(work, groups, rule)
   }
 
-  prove every j, other in groups.quiet {
-    (weights.quiet[j] > 0) == is_counterpart(other, groups, rule)
-  }
-
   matched_working = weights.working.count(weight => weight > 0)
   matched_quiet = weights.quiet.count(weight => weight > 0)
 
-  // With nothing to compare, the curves still show what was heard, in every minute.
   has_match = matched_working > 0
-  prove if has_match {
-    any work in groups.working { is_matched(work, groups, rule) }
-  }
-
-  prove every work in groups.working {
-    if is_matched(work, groups, rule) {
-      any other in groups.quiet { are_alike(work.conditions, other.conditions, rule) }
-    }
-  }
-
   prove if has_match {
     any other in groups.quiet { is_counterpart(other, groups, rule) }
   }
@@ -148,6 +134,7 @@ pub fn compare(
     any weight in weights.quiet { weight > 0 }
   }
 
+  // With nothing to compare, the curves still show what was heard, in every minute.
   shown = if has_match { weights } else { equal_weights(groups) }
   findings = List.filled_by(bands.size, i => {
     quiet_spread = spread_in_band(groups.quiet, shown.quiet, i)

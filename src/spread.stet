@@ -48,7 +48,6 @@ pub fn spread_of(samples: [Sample]) -> Spread? {
 
   levels =
     samples.map(sample => Level { decibels: energy.level_of(sample.energy), weight: sample.weight })
-  prove levels.sum(level => level.weight) == samples.sum(sample => sample.weight)
   if total_weight(levels) <= 0 { return none }
 
   spread = Spread {
@@ -111,7 +110,6 @@ fn level_at(levels: [Level], rank: Int) -> Decibels {
   hundredths = levels.map(level => level.decibels.units)
   var too_low = (hundredths.min() else panic("there's some weight")) - 1
   var enough = hundredths.max() else panic("there's some weight")
-  prove weight_up_to(levels, enough) == levels.sum(level => level.weight)
   while enough - too_low > 1 {
     invariant million * weight_up_to(levels, too_low)
       < needed
