@@ -78,6 +78,13 @@ test "nothing is shaded without quiet minutes from similar conditions" {
   expect group(picture, "working").contains("<polyline")
 }
 
+// The model's cases seldom have just one kind of minute.
+test "a kind of minute that never occurs has no curves" {
+  (present, absent) = each(("quiet", "working"), ("working", "quiet"))
+  picture = chart_of(["{present},1,5,{flat}"])
+  expect group(picture, present).contains("<polyline") and group(picture, absent) == ""
+}
+
 test "each compared band has a bar for its rise" {
   bars = from_group(chart_of(["quiet,1,5,{flat}", "working,1,5,{loud_at_1_khz}"]), "rises")
   expect bars.count("<rect") == 5 and bars.count(working_color) == 1
