@@ -4,6 +4,7 @@
 - **What do the team's files look like?** The spec gives no format. The program reads CSV with a row for each minute, and expects calibrated levels per hertz.
 - **What is a similar tide?** It's taken to be a similar height, so flood and ebb aren't told apart. A team that cares about flow noise can put a signed current in that column instead.
 - **How much louder is louder?** The working median has to be 3 dB above the quiet one, which is twice the energy. So noise that's heard in fewer than half of the working minutes isn't shaded, though it shows in the 95th percentile.
+- **What if the floor covers only part of a band?** The band has to be clear of the noise in that part, and the rest isn't guessed. So noise that the instrument makes beyond its data sheet could still be shaded. Never shading such a band would be stricter, but could hide real work.
 
 ## Rules that must always hold
 1. Levels are combined as energy, and never by adding or averaging decibels.
@@ -23,5 +24,6 @@
 - A spectrum has two or more rising frequencies, from 0 to 1 MHz, which are read to the millihertz. They needn't be evenly spaced.
 - A column reaches halfway to its neighbors, and its energy is spread evenly across it. So bands that are narrower than a column show no more detail than it has.
 - The first and last bands keep whatever lies outside the whole ones. A column that reaches 0 Hz stays in one piece, in a band that's drawn one octave wide.
-- A percentile is always a level that was measured, and an even split takes the lower one. Levels are rounded to 0.01 dB before they're compared.
+- A percentile is always a level that was measured, and an even split takes the lower one, as does a split within a millionth of even. Levels are rounded to 0.01 dB before they're compared.
 - The floor runs straight between its points on a logarithmic axis. A band that it doesn't wholly cover has no floor drawn or listed, but to be louder it still has to be 3 dB clear of the noise in the part that's covered.
+- A file that's redirected to standard input is an input, so `--out` can't name it. The program can't tell which file is behind a pipe.

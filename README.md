@@ -49,11 +49,15 @@ Where the quiet curve lies on the floor, the sea is quieter than the instrument 
 5,000 spectra of 24,000 frequencies take about 10 seconds. Matching takes time in proportion to the working minutes times the quiet ones: about a second for a month, and half a minute for half a year.
 
 ## What's proved, and what's tested
-Proved, for every input:
+Proved, for every run that finishes:
 - Regrouping adds and loses no energy, and each band gets exactly the energy between its edges. Converting from and to decibels, which rounds, and placing the edges are only tested.
-- Each row that's read is recorded as a new minute or as a repeat of one, and the working, quiet and rejected counts add up to the number of minutes. Splitting the file into rows, and reading their times and cells, are only tested.
-- A working minute is matched exactly if enough quiet minutes are within the tolerances, and a quiet minute has weight exactly if it's within them of a matched one. The sizes of the weights are only tested.
-- No band is judged louder unless some working minute has a quiet one in similar conditions. If any is matched, a band is judged louder exactly if its median rose by the margin and is 3 dB clear of the floor, where that's known. That the medians are those of the matched minutes, and the floor's level in a band, are only tested.
-- The search for a percentile finds the lowest level that has the asked share of the weight at or below it.
+- Each row that's read is recorded as a new minute or as a repeat of one. The working, quiet and rejected groups hold exactly the minutes that were recorded as such, unchanged, so their counts add up to the number of minutes. Splitting the file into rows, and reading their times and cells, are only tested.
+- A working minute is matched exactly if at least `--min-quiet` quiet minutes are within the tolerances, and a quiet minute exactly if it's within them of a matched working one. The counts of matched minutes are the counts of those.
+- Matched working minutes weigh the same. Each splits one vote evenly among its quiet minutes, with the shares rounded up, and a quiet minute weighs the sum of its shares. Other minutes weigh nothing, unless none is matched, and then all weigh the same.
+- A band's percentiles and average come from that band's energy in each minute, with those weights. A percentile is the lowest level that has its share of the weight, less a millionth, at or below it. The average is the level of the weighted mean energy. Turning an energy into a level is only tested.
+- A band has a rise exactly if some working minute is matched, and both of its medians were then measured in matched minutes. It's judged louder exactly if the rise is at least the margin, and the working median is 3 dB clear of as much of the floor as is known there. Working out the floor in a band is only tested.
+- The stretches that are chosen for shading cover every louder band and no other. Placing them on the page is only tested.
 
-Also only tested: the energy averages, the tables, the drawing (including that it shades just the bands that were judged louder), and that the output never replaces an input.
+Also only tested: that the options and each step's results are passed on to the next step, the tables, the drawing, that a run doesn't crash, and that the output never replaces an input. A pipe doesn't say which file it came from, so `cat a.csv | seanoise bands - --out a.csv` does replace a.csv.
+
+To test the steps together, generated surveys are run through the whole command and compared with a plain model, src/model.tests. That covers every cell of `bands`, the counts, and where the chart's shading, curves, floor and bars lie. Those surveys have up to 60 rows, one set of frequencies and a flat floor.
