@@ -49,6 +49,8 @@ test "a weight acts as that many copies in a sorted list" (pairs: List<(WholeLev
     == [5, 50, 95].map(percent => 100 * copies[(copies.size * percent).ceil_div(100) - 1])
 }
 
+// The average is rounded by up to half a hundredth of a decibel, and the quietest levels by another
+// fiftieth of one on their way to energy.
 test "a weight acts as that many copies in the average" (pairs: List<(WholeLevel, Copies)>) {
   powers = pairs.flat_map(((level, count)) => List.filled(count, F64(10.0).pow(F64(level) / 10.0)))
   if powers.is_empty() { return }
