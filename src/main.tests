@@ -169,6 +169,15 @@ test "every minute is counted once, whatever rows it has" (rows: List<(MinuteNum
   })
 }
 
+test "rows that end in a lone CR are each counted" with scenarios {
+  input = "time,activity,tide,wind,1,2\n"
+    + "2027-01-08T10:00Z,quiet,1,4,60,60\r2027-01-08T10:01Z,working,1,4,80,60\r"
+  with_tool(() => {
+    expect run_command("minutes -", input: input).stderr
+      == "2 minutes: 1 working, 1 quiet, 0 rejected\n"
+  })
+}
+
 // Runs a command on the files and with the options of one of the model's cases.
 fn with_case(case: model.Case, command: Str, check: fn(CommandResult)) {
   scenarios.run(
