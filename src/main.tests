@@ -1,5 +1,6 @@
 // These tests run the real main on a simulated machine.
-import server/scenarios { CommandResult, read_file, run_command, start_command }
+import random
+import server/scenarios { CommandResult, read_file, run_command, start_command, write_file }
 import ./model
 import ./svg_reader { Curve, expect_bars, expect_curve, expect_shading }
 
@@ -219,4 +220,32 @@ fn level_on(curve: Curve, band: model.BandResult) -> Int? {
     :quiet_low | :quiet_median | :quiet_high => (try band.quiet).percentiles[curve.place]
     :working_low | :working_median | :working_high => (try band.working).percentiles[curve.place]
   }
+}
+
+// What `bands` prints for these files, with a case's options.
+fn bands_of(case: model.Case, spectra_csv: Text, floor_csv: Text) -> CommandResult {
+  write_file("in", spectra_csv)
+  write_file("floor", floor_csv)
+  run_command("bands in --floor floor {case.options()}")
+}
+
+// Expects another way of writing a case's files to change neither its table nor its counts.
+fn expect_same_survey(case: model.Case, spectra_csv: Text, floor_csv: Text) {
+  with_tool(() => {
+    plain = bands_of(case, case.spectra_csv(), case.floor_csv())
+    expect plain.exit_code == 0
+    expect bands_of(case, spectra_csv, floor_csv) == plain
+  })
+}
+
+fn with_any_endings(text: Str, edit rng: random.Rng) -> Text {
+  endings = ["\n", "\r\n", "\r", "\r\r\n", "\n\r"]
+  text.lines().map(line => "{line}{endings[rng.below(endings.size)]}").join("")
+}
+
+test "a survey is the same however its lines end" (seed: u64) with scenarios {
+  case = model.Case.new(seed)
+  var rng = random.new(seed)
+  spectra_csv = with_any_endings(case.spectra_csv(), edit rng)
+  expect_same_survey(case, spectra_csv, with_any_endings(case.floor_csv(), edit rng))
 }
