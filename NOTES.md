@@ -16,6 +16,7 @@
 7. A run never overwrites its own input.
 
 ## Other rules
+- A line ends with LF, CR LF or CR, in any mix, and blank lines are skipped. A line is one row, so two rows with no line ending between them count as one rejected minute.
 - A time with no offset is in UTC, and its seconds are ignored. A row whose time can't be read counts as one rejected minute.
 - Rows for the same minute count once. If they differ in activity, conditions or band energies, or one is damaged, the minute is rejected.
 - An activity other than `working` or `quiet`, in any case, rejects the minute. That's how to leave out a passing ship.

@@ -70,9 +70,16 @@ fn open_input(path: Path?, options: Options) -> io.Reader {
   redirected.into_reader()
 }
 
+// A CR alone ends a line too, or the rows around it would be counted as one minute.
+fn each_line<E>(take input: io.Reader, handle: fn([u8]) fails E) {
+  input.each_line(lines => {
+    for line in lines.split('\r') { handle(line) }
+  })
+}
+
 fn read_survey(file: cli.FileOrDash, options: Options) -> Survey {
   var started: Survey? = none, line_number = 0
-  open_input(file.path(), options).each_line(line => {
+  each_line(open_input(file.path(), options), line => {
     line_number += 1
     if line.trim().is_empty() { return }
 

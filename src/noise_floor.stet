@@ -24,7 +24,8 @@ pub table Problem | message: Str {
 pub data BadFloor { line: Int, problem: Problem }
 
 pub fn parse(text: Str) -> Floor {
-  var rows = csv.reader(text, ',')
+  lines = text.replace("\r\n", "\n").replace("\r", "\n")
+  var rows = csv.reader(lines, ',')
   points = read_points(edit rows) catch e {
     match e {
       csv.ParseError(error) => fail BadFloor { line: error.line, problem: :not_csv }
