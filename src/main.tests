@@ -179,6 +179,21 @@ test "rows that end in a lone CR are each counted" with scenarios {
   })
 }
 
+test "rows under a second header aren't read at the first one's pitches" with scenarios {
+  input = """
+    time,activity,tide,wind,100,200
+    2027-01-08T10:00Z,quiet,1,4,60,60
+    time,activity,tide,wind,10,20
+    2027-01-08T10:01Z,working,1,4,90,90
+    """
+  with_tool(() => {
+    expect run_command("bands - --min-quiet 1", input: input) == CommandResult {
+      exit_code: 1,
+      stderr: "seanoise: -: line 3: this header's frequencies aren't those of the first\n",
+    }
+  })
+}
+
 // Runs a command on the files and with the options of one of the model's cases.
 fn with_case(case: model.Case, command: Str, check: fn(CommandResult)) {
   scenarios.run(
