@@ -264,3 +264,50 @@ test "a survey is the same however its lines end" (seed: u64) with scenarios {
   spectra_csv = with_any_endings(case.spectra_csv(), edit rng)
   expect_same_survey(case, spectra_csv, with_any_endings(case.floor_csv(), edit rng))
 }
+
+// A case's spectra as if they were several files, joined by `cat`. The later files have these
+// column names, written in various ways, and any file may lack its last line ending.
+fn as_joined_files(case: model.Case, names: [Text], edit rng: random.Rng) -> Text {
+  var lines = case.spectra_csv().lines().map(line => Text(line))
+  for _ in 0..=rng.below(3) {
+    quote = if rng.chance(0.3) { "\"" } else { "" }
+    var header = names.map(name => "{quote}{name}{quote}").join(",")
+    if rng.chance(0.3) { header = header.upper_ascii() }
+    if rng.chance(0.3) { header = "\u{feff}{header}" }
+
+    edit line = lines[rng.below(lines.size)]
+    line += if rng.chance(0.3) { header } else { "\n{header}" }
+  }
+
+  lines.join("\n")
+}
+
+fn column_names(case: model.Case) -> List<Text> {
+  case.spectra_csv().lines()[0].split(',').map(name => Text(name))
+}
+
+test "a survey is the same when it's joined from several files" (seed: u64) with scenarios {
+  case = model.Case.new(seed)
+  var rng = random.new(seed)
+  expect_same_survey(case, as_joined_files(case, column_names(case), edit rng), case.floor_csv())
+}
+
+type HeaderChange = swap | drop | add | retune
+
+test "joined files are refused if their columns differ" (seed: u64, change: HeaderChange)
+    with scenarios {
+  case = model.Case.new(seed)
+  var rng = random.new(seed), names = column_names(case)
+  at = rng.below(names.size)
+  match change {
+    :swap => names.swap(at, (at + 1) % names.size)
+    :drop => _ = names.remove(at)
+    :add => names.push("2500")
+    :retune => names[max(at, 4)] += ".001"
+  }
+
+  with_tool(() => {
+    printed = bands_of(case, as_joined_files(case, names, edit rng), case.floor_csv())
+    expect printed.exit_code == 1 and printed.stdout == ""
+  })
+}
