@@ -32,6 +32,8 @@ The spectra are CSV, from a file or from `-` for standard input. Each row is a m
     2027-01-08T10:00Z,quiet,1.20,4.5,71.2,69.0,66.4
     2027-01-08T10:01Z,working,1.21,4.7,98.3,101.5,97.0
 
+Files can be joined, as in `cat day*.csv | tmp/main chart -`. Their headers have to have the same frequencies, or the run is refused.
+
 The floor is CSV too, with the columns `frequency,level`, always in dB re 1 µPa²/Hz. A few points from a data sheet will do, as in examples/floor.csv.
 
 ## How it compares

@@ -81,12 +81,14 @@ fn read_survey(file: cli.FileOrDash, options: Options) -> Survey {
   var started: Survey? = none, line_number = 0
   each_line(open_input(file.path(), options), line => {
     line_number += 1
-    if line.trim().is_empty() { return }
+    for row in survey.rows_in(line) {
+      if row.trim().is_empty() { continue }
 
-    if edit started is some(so_far) {
-      so_far.add_row(line_number, line)
-    } else {
-      started = Survey.new(line, options.spacing, options.levels)
+      if edit started is some(so_far) {
+        so_far.add_row_or_header(line_number, row)
+      } else {
+        started = Survey.new(row, options.spacing, options.levels)
+      }
     }
   }) catch HeaderProblem(problem) {
     fail BadInput { message: "{file.text()}: line {line_number}: {problem.message}" }

@@ -6,11 +6,14 @@ import ./energy { Density }
 import ./minutes { Conditions, Ledger, Measure, MinuteId, Outcome, Reading, Reason, Tide, Wind }
 
 const leading_names: List<Text> = ["time", "activity", "tide", "wind"]
+const between_names = ascii_set(" \t\",")
+const byte_order_mark = "\u{feff}"
 
 pub table HeaderProblem | message: Str {
   wrong_names           | "the header has to begin with time,activity,tide,wind"
   bad_frequency         | "each column after wind has to be headed by a frequency from 0 to 1000000 Hz"
   bad_frequencies       | "the header needs two or more frequencies, in rising order"
+  other_frequencies     | "this header's frequencies aren't those of the first"
 }
 
 // Whether a level is that of each hertz in its column, or of the whole column.
@@ -25,30 +28,79 @@ fn offsets_for(columns: Ranges, unit: LevelUnit) -> List<F64> {
 }
 
 pub type Survey {
+  frequencies: List<Millihertz>,
   columns: Ranges,
   offsets: List<F64>,
   pub readonly bands: Ranges,
   pub readonly ledger: Ledger,
 }
 
-// Starts a survey that has no minutes yet.
-pub fn Survey.new(header: [u8], spacing: Spacing, unit: LevelUnit = :density) -> Survey {
+fn frequencies_in(header: [u8]) -> List<Millihertz> {
   names = cells_of(header) else fail HeaderProblem.wrong_names
   if names.first_items(leading_names.size).map(name => name.trim().lower_ascii()) != leading_names {
     fail HeaderProblem.wrong_names
   }
 
-  var centers = List<Millihertz>()
+  var frequencies = List<Millihertz>()
   for name in names[leading_names.size..] {
-    centers.push(bands.parse_frequency(name) else fail HeaderProblem.bad_frequency)
+    frequencies.push(bands.parse_frequency(name) else fail HeaderProblem.bad_frequency)
   }
 
-  columns = bands.columns_around(centers) else fail HeaderProblem.bad_frequencies
+  frequencies
+}
+
+// Starts a survey that has no minutes yet.
+pub fn Survey.new(header: [u8], spacing: Spacing, unit: LevelUnit = :density) -> Survey {
+  frequencies = frequencies_in(header)
+  columns = bands.columns_around(frequencies) else fail HeaderProblem.bad_frequencies
   Survey {
+    frequencies,
     columns,
     offsets: offsets_for(columns, unit),
     bands: bands.bands_over(columns, spacing),
     ledger: Ledger.new(),
+  }
+}
+
+// Two of the names are enough, so that a header with the wrong columns is still seen to be one.
+fn has_header(line: [u8]) -> Bool {
+  lower = line.lower_ascii()
+  named = leading_names.count(name => {
+    // Searching first saves splitting every row into cells.
+    lower.contains(name)
+      and lower.split(',').any(cell => cell.trim_chars(between_names) == name.bytes)
+  })
+
+  named >= 2
+}
+
+// A line is one row, unless a file with no last line ending was joined to the next one's header.
+pub fn rows_in(line: [u8]) -> List<[u8]> {
+  if not has_header(line) { return [line] }
+
+  lower = line.lower_ascii()
+  var rows = List<[u8]>(), start = 0
+  for at in lower.find_all_bytes("time") {
+    after = lower[at + "time".size..]
+    if not after.trim_start_chars(between_names).starts_with("activity") { continue }
+
+    end = if after.starts_with("\"") and line.get(at - 1) == '"' { at - 1 } else { at }
+    row = line[start..end]
+    rows.push(row.strip_suffix(byte_order_mark) else row)
+    start = end
+  }
+
+  rows.push(line[start..])
+  rows
+}
+
+// Adds a minute's row, or checks a later file's header. That has to have the same columns, or the
+// energy below it would be put at the wrong pitches.
+pub fn Survey.add_row_or_header(edit self, line_number: Int, row: [u8]) {
+  if not has_header(row) {
+    @add_row(line_number, row)
+  } else if frequencies_in(row) != @frequencies {
+    fail HeaderProblem.other_frequencies
   }
 }
 
