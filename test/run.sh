@@ -40,6 +40,10 @@ expect_text titled 'Station 4'
 { read -r _title; expect_exit 0 "$PROGRAM" minutes - --out other; } < titled
 diff saved other
 
+cp in piped
+cat piped | expect_exit 1 "$PROGRAM" bands - --out piped
+cmp in piped
+
 # The sample's hammer is loudest at 180 Hz, and can't be heard at 10 Hz or 16 kHz.
 expect_exit 0 "$PROGRAM" sample --out sample.csv
 expect_exit 0 "$PROGRAM" bands sample.csv
