@@ -23,7 +23,7 @@ Shows which pitches construction work raises above the sea's ordinary background
 | `--min-quiet` | 3 | How many similar quiet minutes a working minute needs |
 | `--margin` | 3 | The smallest rise of the median that counts as louder, in dB |
 
-The exit code is 1 for a header or a floor that can't be used, or an `--out` that's an input, 2 for a wrong option or a file that can't be read, and 3 if the output can't be written. Rejected minutes don't fail a run.
+The exit code is 1 for a header or a floor that can't be used, or an `--out` that may be an input, 2 for a wrong option or a file that can't be read, and 3 if the output can't be written. Rejected minutes don't fail a run.
 
 ## The input
 The spectra are CSV, from a file or from `-` for standard input. Each row is a minute. The tide is in metres and the wind in m/s. Each later column is headed by its frequency in hertz, and holds levels in dB re 1 µPa²/Hz.
@@ -60,6 +60,6 @@ Proved, for every run that finishes:
 - A band has a rise exactly if some working minute is matched, and both of its medians were then measured in matched minutes. It's judged louder exactly if the rise is at least the margin, and the working median is 3 dB clear of as much of the floor as is known there. Working out the floor in a band is only tested.
 - The stretches that are chosen for shading cover every louder band and no other. Placing them on the page is only tested.
 
-Also only tested: that the options and each step's results are passed on to the next step, the tables, the drawing, that a run doesn't crash, and that the output never replaces an input. A pipe doesn't say which file it came from, so `cat a.csv | seanoise bands - --out a.csv` does replace a.csv.
+Also only tested: that the options and each step's results are passed on to the next step, the tables, the drawing, that a run doesn't crash, and that `--out` never replaces an input. The shell's `>` is outside that check.
 
 To test the steps together, generated surveys are run through the whole command and compared with a plain model, src/model.tests. That covers every cell of `bands`, the counts, and where the chart's shading, curves, floor and bars lie. Those surveys have up to 60 rows, one set of frequencies and a flat floor.

@@ -41,12 +41,25 @@ Options is cli.Cli {
 type BadInput { message: Text }
 
 fn refuse_to_overwrite(input: io.Stat?, options: Options) {
-  out = options.out else return
-  if input is some(source)
-      and io.stat(out.path()) is some(written)
-      and source.is_same_file(written) {
-    fail BadInput { message: "--out is one of the inputs" }
+  (some(source), some(out)) = (input, options.out) else return
+  written = io.stat(out.path()) else return
+  if source.is_same_file(written) { fail BadInput { message: "--out is one of the inputs" } }
+
+  // A pipe doesn't say which files it was filled from, so it could be any but an earlier result.
+  has_contents = written.kind is :file and written.size > 0
+  if source.kind is :pipe | :socket and has_contents and not is_earlier_result(out.path()) {
+    fail BadInput { message: "--out may be a piped input, as it isn't an earlier result" }
   }
+}
+
+fn is_earlier_result(path: Path) -> Bool {
+  var file = io.reader(path)
+  for opening in ["<svg ", tables.bands_header, tables.minutes_header] {
+    _ = file.fill(opening.size)
+    if file.buffered().starts_with(opening) { return true }
+  }
+
+  false
 }
 
 // Opens a file, or standard input if there's none, unless the output would replace it.
@@ -57,9 +70,11 @@ fn open_input(path: Path?, options: Options) -> io.Reader {
   }
 
   redirected = io.open_stdin() else {
-    // This may still be a file, if it's partly read or is open for writing too. A terminal is left
+    // This is a pipe, or a file that's partly read or is open for writing too. A terminal is left
     // out, since it can safely be both the input and the output.
-    if options.out is not none and io.stat("/dev/stdin") is some(source) and source.kind is :file {
+    if options.out is not none
+        and io.stat("/dev/stdin") is some(source)
+        and source.kind is not :char_device {
       refuse_to_overwrite(source, options)
     }
 

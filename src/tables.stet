@@ -7,6 +7,11 @@ import ./energy { Decibels }
 import ./minutes { Groups, Ledger }
 import ./spread { Spread }
 
+pub const minutes_header: Text = "line,time,counted_as,reason\n"
+
+pub const bands_header: Text = "low_hz,high_hz,quiet_p5,quiet_p50,quiet_p95,quiet_average,"
+  + "working_p5,working_p50,working_p95,working_average,floor,rise,verdict\n"
+
 fn minute_text(start: Moment) -> Text {
   clock = time.time_of_day(start)
   "{time.date(start)}T{clock.hour.zero_pad(2)}:{clock.minute.zero_pad(2)}:00Z"
@@ -14,7 +19,7 @@ fn minute_text(start: Moment) -> Text {
 
 // Lists each minute once, in the order of the file.
 pub fn minutes_csv(ledger: Ledger) -> Text {
-  var out = "line,time,counted_as,reason\n"
+  var out = minutes_header
   for id, minute in ledger.minutes {
     start = if id is :starting(moment) { minute_text(moment) } else { "" }
     status = match minute.outcome {
@@ -31,8 +36,7 @@ pub fn minutes_csv(ledger: Ledger) -> Text {
 
 // Lists each band, from the lowest. A cell is empty if there's nothing to measure it from.
 pub fn bands_csv(comparison: Comparison) -> Text {
-  var out = "low_hz,high_hz,quiet_p5,quiet_p50,quiet_p95,quiet_average,"
-  out.add("working_p5,working_p50,working_p95,working_average,floor,rise,verdict\n")
+  var out = bands_header
   for finding in comparison.findings {
     out.add("{hertz_cell(finding.band.low)},{hertz_cell(finding.band.high)},")
     out.add("{spread_cells(finding.quiet)},{spread_cells(finding.working)},")
