@@ -50,6 +50,14 @@ test "every way of writing a time in a minute names that minute" {
   expect parse_minute(text) == time.parse("2027-01-08T10:07:00Z")
 }
 
+// `date -Ins` writes times like this one.
+test "a time with a decimal comma keeps its offset" {
+  var survey = Survey.new(header, :third)
+  survey.add_row(2, `"2027-01-08T11:07:00,5+01:00",quiet,1,5,60,60`)
+  expect survey.ledger.minutes.keys() is [:starting(start)]
+    and start == time.parse("2027-01-08T10:07:00Z")
+}
+
 test "a time before 1970 is rounded down too" {
   expect parse_minute("1969-12-31T23:59:59.5Z") == time.parse("1969-12-31T23:59:00Z")
 }
