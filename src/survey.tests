@@ -58,6 +58,34 @@ test "a time with a decimal comma keeps its offset" {
     and start == time.parse("2027-01-08T10:07:00Z")
 }
 
+type Second = Int where 0 <= it <= 59
+type OffsetHours = Int where -12 <= it <= 14
+
+test "a row names its minute however the time is written, even if the rest is damaged" (
+  epoch_seconds: i32,
+  second: Second,
+  hours: OffsetHours,
+) {
+  start = Moment.from_seconds(Int(epoch_seconds) / 60 * 60)
+  local = "{start + 1h * hours + 1s * second}".trim_suffix(".000Z")
+  offset = "{if hours < 0 { "-" } else { "+" }}{hours.abs().zero_pad(2)}:00"
+  cells: List<Text> = [
+    "{local}{offset}",
+    " {local}.25{offset} ",
+    "\"{local}.25{offset}\"",
+    "\"{local},25{offset}\"",
+    "\" {local}{offset} \"",
+    "\"{local}{offset}",
+  ]
+
+  var survey = Survey.new(header, :third)
+  for cell in cells {
+    for rest in [",quiet,1,5,60,60", ",qui", ""] { survey.add_row(2, "{cell}{rest}") }
+  }
+
+  expect survey.ledger.minutes.keys() == [:starting(start)]
+}
+
 test "a time before 1970 is rounded down too" {
   expect parse_minute("1969-12-31T23:59:59.5Z") == time.parse("1969-12-31T23:59:00Z")
 }
