@@ -113,7 +113,7 @@ pub fn Survey.add_row(edit self, line_number: Int, line: [u8]) {
   outcome = @outcome_of(line) catch reason { Outcome.rejected(reason) }
 
   // The time is read apart from the other cells, so that a damaged row still names its minute.
-  start = parse_minute(line.cut(',').0.trim().trim_chars("\""))
+  start = parse_minute(first_cell(line))
   id: MinuteId = if start is some(moment) { :starting(moment) } else { :on_line(line_number) }
   @ledger.record(id, line_number, if start is none { :rejected(:bad_time) } else { outcome })
 }
@@ -148,12 +148,19 @@ fn cells_of(line: [u8]) -> List<Text>? {
   rows.pop()
 }
 
+// A quote that's never closed doesn't protect a comma.
+fn first_cell(line: [u8]) -> [u8] {
+  quoted = line.trim().strip_prefix("\"") else return line.cut(',').0.trim()
+  quoted.cut(if quoted.has('"') { '"' } else { ',' }).0.trim()
+}
+
 fn parse_measure(cell: Str) -> Measure? {
   Measure.from_float(try cell.trim().to_float(), :half_even)
 }
 
 // Returns the start of the minute that a time is in. The seconds and the offset may be left out.
-fn parse_minute(text: [u8]) -> Moment? {
+fn parse_minute(cell: [u8]) -> Moment? {
+  text = cell.replace(",", ".")  // ISO 8601 allows a decimal comma.
   seconds_at = "2027-01-08T10:00".size
   var full = copy text
   if text.size >= seconds_at and text.get(seconds_at) != ':' {
