@@ -62,6 +62,12 @@ test "every pattern of louder bands is shaded in its place, out to the end bands
   }
 }
 
+// The last band runs from 22,387.211 to 22,387.5 Hz.
+test "a louder end band can be seen, though it's a sliver" {
+  cuts = Ranges { edges: [10_000, 22_387_211, 22_387_500] }
+  expect not chart_with(cuts, [:not_louder, :louder]).contains(` width="0.0"`)
+}
+
 test "a band at the floor leaves a gap in the shading" {
   rows: List<Text> = ["quiet,1,5,{flat}", "working,1,5,{flat.replace("60", "80")}"]
   expect_shading(
