@@ -23,6 +23,25 @@ test "a narrow axis and a wide one both have readable labels" {
   expect labels(axis(0.05, 9e4)) == "0.1 Hz, 1 Hz, 10 Hz, 100 Hz, 1 kHz, 10 kHz"
 }
 
+type Overhang = Int where 1 <= it <= 100
+
+// The spectra run from just below one standard edge to just above another.
+test "every band is wide enough to see, and touches its neighbors" (
+  spacing: bands.Spacing,
+  ends: (u8, u8),
+  overhang: Overhang,
+) {
+  widest = bands.bands_over(bands.Ranges { edges: [100, 1_500_000_000] }, spacing)
+  standard = widest.edges[1..widest.count()]
+  (a, b) = (standard[ends.0 % standard.size], standard[ends.1 % standard.size])
+  columns = bands.Ranges { edges: [min(a, b) - overhang, max(a, b) + overhang] }
+  drawn = bands.describe(bands.bands_over(columns, spacing), spacing)
+  pitches = PitchAxis.across(drawn[0], drawn[drawn.size - 1], 80.0, 1060.0)
+  spans = drawn.map(band => pitches.span_of(band))
+  expect spans.all(span => span.width() >= 3.0 and span.left >= 75.0 and span.right <= 1065.0)
+  for i in 1..spans.size { expect spans[i - 1].right == spans[i].left }
+}
+
 test "a level axis holds every level" (first: i16, others: List<i16>) {
   levels = ([first] + others).map(hundredths => F64(hundredths) / 100.0)
   scale = LevelAxis.holding(levels, 4, 10.0, 110.0)
