@@ -24,7 +24,7 @@
 - Tide and wind are read to three decimal places, and a difference that equals the tolerance is similar.
 - A spectrum has two or more rising frequencies, from 0 to 1 MHz, which are read to the millihertz. They needn't be evenly spaced.
 - A column reaches halfway to its neighbors, and its energy is spread evenly across it. So bands that are narrower than a column show no more detail than it has.
-- The first and last bands keep whatever lies outside the whole ones. A column that reaches 0 Hz stays in one piece, in a band that's drawn one octave wide.
+- The first and last bands keep whatever lies outside the whole ones, and are drawn at least 4 pixels wide, past the axis's end if need be. A column that reaches 0 Hz stays in one piece, in a band that's drawn one octave wide.
 - A percentile is always a level that was measured, and an even split takes the lower one, as does a split within a millionth of even. Levels are rounded to 0.01 dB before they're compared.
 - The floor runs straight between its points on a logarithmic axis. A band that it doesn't wholly cover has no floor drawn or listed, but to be louder it still has to be 3 dB clear of the noise in the part that's covered.
 - A file that's redirected to standard input is an input, so `--out` can't name it. Any file could be behind a pipe, so if an input is piped, `--out` replaces only an empty file or one that begins as a chart or one of the tables does.

@@ -22,8 +22,14 @@ pub data Span { left: F64, right: F64 }
 pub fn Span.middle(self) -> F64 { (@left + @right) / 2.0 }
 pub fn Span.width(self) -> F64 { @right - @left }
 
+const min_band_width = 4.0
+
+// An end band may be a sliver. It's widened outward, so that it can be seen and covers no other.
 pub fn PitchAxis.span_of(self, band: Band) -> Span {
-  Span { left: @x(drawn_low(band)), right: @x(bands.hertz(band.high)) }
+  var span = Span { left: @x(drawn_low(band)), right: @x(bands.hertz(band.high)) }
+  missing = max(min_band_width - span.width(), 0.0)
+  if span.middle() < (@left + @right) / 2.0 { span.left -= missing } else { span.right += missing }
+  span
 }
 
 pub data Tick { hertz: F64, is_labeled: Bool }
