@@ -55,7 +55,7 @@ Proved, for every run that finishes:
 - Regrouping adds and loses no energy, and each band gets exactly the energy between its edges. Converting from and to decibels, which rounds, and placing the edges are only tested.
 - Each row that's read is recorded as a new minute or as a repeat of one. The working, quiet and rejected groups hold exactly the minutes that were recorded as such, unchanged, so their counts add up to the number of minutes. Splitting the file into rows, and reading their times and cells, are only tested.
 - A working minute is matched exactly if at least `--min-quiet` quiet minutes are within the tolerances, and a quiet minute exactly if it's within them of a matched working one. The counts of matched minutes are the counts of those.
-- Matched working minutes weigh the same. Each splits one vote evenly among its quiet minutes, with the shares rounded up, and a quiet minute weighs the sum of its shares. Other minutes weigh nothing, unless none is matched, and then all weigh the same.
+- Matched working minutes weigh the same. Each splits one vote evenly among its quiet minutes, and a quiet minute weighs the sum of its shares. The shares are rounded up, which adds less than a millionth to a vote that's split among up to half a year of minutes. Other minutes weigh nothing, unless none is matched, and then all weigh the same.
 - A band's percentiles and average come from that band's energy in each minute, with those weights. A percentile is the lowest level that has its share of the weight, less a millionth, at or below it. The average is the level of the weighted mean energy. Turning an energy into a level is only tested.
 - A band has a rise exactly if some working minute is matched, and both of its medians were then measured in matched minutes. It's judged louder exactly if the rise is at least the margin, and the working median is 3 dB clear of as much of the floor as is known there. Working out the floor in a band is only tested.
 - The stretches that are chosen for shading cover every louder band and no other. Placing them on the page is only tested.

@@ -14,8 +14,7 @@ pub data Rule { tide: Tolerance, wind: Tolerance, min_quiet: MinQuiet }
 pub type Weight = Int where it >= 0
 
 // Every number up to 26 divides this, so that a small survey's shares are exact. Other shares are
-// rounded up, so that none is 0. That adds less than a millionth to a vote that's split among half
-// a year of minutes.
+// rounded up, so that none is 0.
 const vote = 267_711_444_000
 
 // A weight for each minute. One whose weight is 0 has no say in the comparison.
@@ -66,6 +65,10 @@ fn share_of(work: Conditions, quiet: [Conditions], rule: Rule) -> Weight {
   // Weather that has many quiet minutes gets no more say than weather that has few.
   claim result == 0
     or 0 <= result * counterparts(work, quiet, rule) - vote < counterparts(work, quiet, rule)
+
+  // Rounding up adds less than a millionth to a vote that's split among half a year of minutes.
+  claim counterparts(work, quiet, rule) > 183 * 24 * 60
+    or 1_000_000 * (result * counterparts(work, quiet, rule) - vote) < vote
 
   similar = quiet.count(other => rule.is_similar(work, other))
   if similar >= rule.min_quiet { vote.ceil_div(similar) } else { 0 }
