@@ -62,4 +62,4 @@ Proved, for every run that finishes:
 
 Also only tested: that the options and each step's results are passed on to the next step, the tables, the drawing, that a run doesn't crash, and that `--out` never replaces an input. The shell's `>` is outside that check.
 
-To test the steps together, generated surveys are run through the whole command and compared with a plain model, src/model.tests. That covers every cell of `bands`, the counts, and where the chart's shading, curves, floor and bars lie. Those surveys have up to 60 rows, one set of frequencies and a flat floor.
+To test the steps together, generated surveys are run through the whole command and compared with a plain model, src/model.tests. That covers every cell of `bands`, the counts, and where the chart's shading, curves, floor and bars lie. Those surveys have up to 60 rows, one set of frequencies and a flat floor. Generated frequencies and sloping floors are compared with plain sums in tests of their own.

@@ -17,6 +17,39 @@ test "a narrow tone between the band's edges counts" {
   expect level_between("100,0\n109,0\n110,60\n111,60\n112,0\n200,0", 100, 200) == 60.59
 }
 
+type Step = Int where 1 <= it <= 20
+type Level = Int where 20 <= it <= 90
+
+test "any floor's level is the sum of its thin slices in the band" (
+  points: [(Step, Level); 4],
+  low: Step,
+  width: Step,
+) {
+  band = Band { low: 3000 * low, high: 3000 * low + 1000 * width, is_whole: false }
+  var text = "frequency,level", from = 0, power = 0.0
+  for i, (step, level) in points {
+    to = from + step
+    text.add("\n{to},{level}")
+    if i > 0 {
+      for slice in max(1000 * from, band.low)..min(1000 * to, band.high) {
+        along = ((F64(slice) + 0.5) / F64(1000 * from)).ln() / (F64(to) / F64(from)).ln()
+        decibels = F64(points[i - 1].1) * (1.0 - along) + F64(level) * along
+        power += F64(10.0).pow(decibels / 10.0) / 1000.0
+      }
+    }
+
+    from = to
+  }
+
+  known = parse(text).known_level_in(band)
+  expect (known is none) == (power == 0.0)
+
+  // The level is rounded by up to half a hundredth of a decibel, and slicing adds a little.
+  if known is some(found) {
+    expect F64(found.units).is_near(1000.0 * power.log10(), 0.52)
+  }
+}
+
 test "the steepest floor that can be written has a level" {
   expect level_between("1,-40\n999999.999,-40\n1000000,210", 1, 1_000_000) == 162.4
 }

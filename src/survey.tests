@@ -109,3 +109,54 @@ test "a row that only has a header's words in it is still a minute" {
 
   expect survey.ledger.groups().rejected == [:other_activity]
 }
+
+type Step = Int where 1 <= it <= 2000
+type Level = Int where 0 <= it <= 180
+
+// Each column is a step in hertz above the last, with its level. The first may be at 0 Hz.
+test "any spectrum is cut at the standard edges, and each band gets its energy" (
+  first_two: [(Step, Level); 2],
+  rest: List<(Step, Level)>,
+  spacing: Spacing,
+  unit: LevelUnit,
+) {
+  var centers = List<F64>(), levels = List<Int>()
+  var names = "time,activity,tide,wind", row = "2027-01-08T10:00Z,quiet,1,5"
+  for (step, level) in first_two[..] + rest.first_items(400) {
+    center = (centers.last() else -1.0) + F64(step)
+    centers.push(center)
+    levels.push(level)
+    names.add(",{center}")
+    row.add(",{level}")
+  }
+
+  last = centers.size - 1
+  var sides: List<F64> = [max(1.5 * centers[0] - 0.5 * centers[1], 0.0)]
+  for i in 0..last { sides.push((centers[i] + centers[i + 1]) / 2.0) }
+  sides.push(1.5 * centers[last] - 0.5 * centers[last - 1])
+
+  var edges: List<F64> = [sides[0]]
+  for band in -40..40 {
+    decades = (F64(band) + 0.5) * if spacing is :third { 0.1 } else { 0.3 }
+    edge = F64(10.0).pow(3.0 + decades).round_to(3)
+    is_cut = if sides[0] == 0.0 { edge >= sides[1] } else { edge > sides[0] }
+    if is_cut and edge < sides[last + 1] { edges.push(edge) }
+  }
+
+  edges.push(sides[last + 1])
+
+  var survey = Survey.new(names, spacing, unit)
+  survey.add_row(2, row)
+  expect survey.bands.edges.map(edge => bands.hertz(edge)) == edges
+  for band, heard in survey.ledger.groups().quiet[0].energies {
+    var power = 0.0
+    for i, level in levels {
+      overlap = max(min(edges[band + 1], sides[i + 1]) - max(edges[band], sides[i]), 0.0)
+      share = if unit is :total { overlap / (sides[i + 1] - sides[i]) } else { overlap }
+      power += F64(10.0).pow(F64(level) / 10.0) * share
+    }
+
+    // The quietest and widest column is 50,000 units per hertz, and is rounded by half of one.
+    expect (energy.mean_square(heard) / power).is_near(1.0, 1e-5)
+  }
+}
