@@ -53,7 +53,7 @@ Where the quiet curve lies on the floor, the sea is quieter than the instrument 
 ## What's proved, and what's tested
 Proved, for every run that finishes:
 - Regrouping adds and loses no energy, and each band gets exactly the energy between its edges. Converting from and to decibels, which rounds, and placing the edges are only tested.
-- Each row that's read is recorded as a new minute or as a repeat of one. The working, quiet and rejected groups hold exactly the minutes that were recorded as such, unchanged, so their counts add up to the number of minutes. Splitting the file into rows, and reading their times and cells, are only tested.
+- Each row that isn't a header is recorded as a new minute or as a repeat of one. The working, quiet and rejected groups hold exactly the minutes that were recorded as such, unchanged, so their counts add up to the number of minutes. Splitting the file into rows, telling which are headers, and reading their times and cells, are only tested.
 - A working minute is matched exactly if at least `--min-quiet` quiet minutes are within the tolerances, and a quiet minute exactly if it's within them of a matched working one. The counts of matched minutes are the counts of those.
 - Matched working minutes weigh the same. Each splits one vote evenly among its quiet minutes, and a quiet minute weighs the sum of its shares. The shares are rounded up, which adds less than a millionth to a vote that's split among up to half a year of minutes. Other minutes weigh nothing, unless none is matched, and then all weigh the same.
 - A band's percentiles and average come from that band's energy in each minute, with those weights. A percentile is the lowest level that has its share of the weight, less a millionth, at or below it. The average is the level of the weighted mean energy. Turning an energy into a level is only tested.

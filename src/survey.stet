@@ -97,6 +97,10 @@ pub fn rows_in(line: [u8]) -> List<[u8]> {
 // Adds a minute's row, or checks a later file's header. That has to have the same columns, or the
 // energy below it would be put at the wrong pitches.
 pub fn Survey.add_row_or_header(edit self, line_number: Int, row: [u8]) {
+  // Only a header is left out of the count.
+  claim @ledger.minutes.size + @ledger.repeated_rows
+    == old @ledger.minutes.size + old @ledger.repeated_rows + if has_header(row) { 0 } else { 1 }
+
   if not has_header(row) {
     @add_row(line_number, row)
   } else if frequencies_in(row) != @frequencies {
