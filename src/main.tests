@@ -194,6 +194,56 @@ test "rows under a second header aren't read at the first one's pitches" with sc
   })
 }
 
+// Each run is a number of minutes, and the cells that follow the time in each of them.
+fn spectra_of(frequencies: Str, runs: [(Int, Str)]) -> Text {
+  var out = "time,activity,tide,wind,{frequencies}\n", minute = 0
+  for (count, cells) in runs {
+    for _ in 0..count {
+      out.add("{Moment.from_seconds(60 * minute)},{cells}\n")
+      minute += 1
+    }
+  }
+
+  out
+}
+
+fn expect_bands(options: Str, input: Text, rows: Str) {
+  printed = run_command("bands - {options}", input: input)
+  expect printed.exit_code == 0
+  expect printed.stdout == "{tables.bands_header}{rows}\n"
+}
+
+test "a rise in one third-octave column stays in its band" with scenarios {
+  input = spectra_of("80,100,125", [(3, "quiet,1,5,90,90,90"), (1, "working,1,5,90,130,90")])
+  rows = """
+    70.795,89.125,90.00,90.00,90.00,90.00,90.00,90.00,90.00,90.00,,0.00,not_louder
+    89.125,112.202,90.00,90.00,90.00,90.00,130.00,130.00,130.00,130.00,,40.00,louder
+    112.202,141.254,90.00,90.00,90.00,90.00,90.00,90.00,90.00,90.00,,0.00,not_louder
+    """
+  with_tool(() => expect_bands("--levels total", input, rows))
+}
+
+test "a rise in one octave column stays in its band" with scenarios {
+  input = spectra_of("125,250,500", [(3, "quiet,1,5,60,60,60"), (1, "working,1,5,60,100,60")])
+  rows = """
+    89.125,177.828,79.48,79.48,79.48,79.48,79.48,79.48,79.48,79.48,,0.00,not_louder
+    177.828,354.813,82.48,82.48,82.48,82.48,122.48,122.48,122.48,122.48,,40.00,louder
+    354.813,707.946,85.48,85.48,85.48,85.48,85.48,85.48,85.48,85.48,,0.00,not_louder
+    """
+  with_tool(() => expect_bands("--bands octave", input, rows))
+}
+
+test "columns that aren't all standard bands meet halfway" with scenarios {
+  input = spectra_of("80,100,120", [(3, "quiet,1,5,90,90,90"), (1, "working,1,5,90,130,90")])
+  rows = """
+    70,70.795,75.99,75.99,75.99,75.99,75.99,75.99,75.99,75.99,,0.00,not_louder
+    70.795,89.125,89.62,89.62,89.62,89.62,89.62,89.62,89.62,89.62,,0.00,not_louder
+    89.125,112.202,90.62,90.62,90.62,90.62,130.00,130.00,130.00,130.00,,39.38,louder
+    112.202,130,89.49,89.49,89.49,89.49,89.49,89.49,89.49,89.49,,0.00,not_louder
+    """
+  with_tool(() => expect_bands("--levels total", input, rows))
+}
+
 // Runs a command on the files and with the options of one of the model's cases.
 fn with_case(case: model.Case, command: Str, check: fn(CommandResult)) {
   scenarios.run(
