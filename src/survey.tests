@@ -110,43 +110,64 @@ test "a row that only has a header's words in it is still a minute" {
   expect survey.ledger.groups().rejected == [:other_activity]
 }
 
-type Step = Int where 1 <= it <= 2000
-type Level = Int where 0 <= it <= 180
+table Width | decades: F64 {
+  third     | 0.1
+  octave    | 0.3
+}
 
-// Each column is a step in hertz above the last, with its level. The first may be at 0 Hz.
-test "any spectrum is cut at the standard edges, and each band gets its energy" (
-  first_two: [(Step, Level); 2],
-  rest: List<(Step, Level)>,
-  spacing: Spacing,
-  unit: LevelUnit,
-) {
-  var centers = List<F64>(), levels = List<Int>()
-  var names = "time,activity,tide,wind", row = "2027-01-08T10:00Z,quiet,1,5"
-  for (step, level) in first_two[..] + rest.first_items(400) {
-    center = (centers.last() else -1.0) + F64(step)
-    centers.push(center)
-    levels.push(level)
-    names.add(",{center}")
-    row.add(",{level}")
-  }
+// The frequency that's this many standard bands above 1 kHz.
+fn standard_hertz(width: Width, number: F64) -> F64 { F64(10.0).pow(3.0 + number * width.decades) }
 
+// The edges of `count` standard bands, from the one that's `first` bands above 1 kHz.
+fn standard_sides(width: Width, first: Int, count: Int) -> List<F64> {
+  List.filled_by(count + 1, i => standard_hertz(width, F64(first + i) - 0.5).round_to(3))
+}
+
+fn halfway_sides(centers: [F64]) -> List<F64> {
   last = centers.size - 1
   var sides: List<F64> = [max(1.5 * centers[0] - 0.5 * centers[1], 0.0)]
   for i in 0..last { sides.push((centers[i] + centers[i + 1]) / 2.0) }
   sides.push(1.5 * centers[last] - 0.5 * centers[last - 1])
+  sides
+}
 
-  var edges: List<F64> = [sides[0]]
-  for band in -40..40 {
-    decades = (F64(band) + 0.5) * if spacing is :third { 0.1 } else { 0.3 }
-    edge = F64(10.0).pow(3.0 + decades).round_to(3)
-    is_cut = if sides[0] == 0.0 { edge >= sides[1] } else { edge > sides[0] }
-    if is_cut and edge < sides[last + 1] { edges.push(edge) }
+// Where the columns at these frequencies begin and end.
+fn sides_of(centers: [F64]) -> List<F64> {
+  for width in Width.all {
+    for first in -40..40 {
+      is_standard = every i, center in centers {
+        center.is_near(
+          standard_hertz(width, F64(first + i)),
+          0.02 * standard_hertz(width, F64(first + i)),
+        )
+      }
+
+      if is_standard and centers.size >= 3 { return standard_sides(width, first, centers.size) }
+    }
   }
 
-  edges.push(sides[last + 1])
+  halfway_sides(centers)
+}
 
-  var survey = Survey.new(names, spacing, unit)
-  survey.add_row(2, row)
+// Expects each column's energy to be spread evenly between its sides, and nowhere else.
+fn expect_regrouped(
+  centers: [F64],
+  sides: [F64],
+  levels: [Int],
+  spacing: Spacing,
+  unit: LevelUnit,
+) {
+  var edges: List<F64> = [sides[0]]
+  for edge in standard_sides(if spacing is :third { :third } else { :octave }, -39, 79) {
+    is_cut = if sides[0] == 0.0 { edge >= sides[1] } else { edge > sides[0] }
+    if is_cut and edge < sides[centers.size] { edges.push(edge) }
+  }
+
+  edges.push(sides[centers.size])
+
+  names = centers.map(center => "{center}").join(",")
+  var survey = Survey.new("time,activity,tide,wind,{names}", spacing, unit)
+  survey.add_row(2, "2027-01-08T10:00Z,quiet,1,5,{levels.map(level => "{level}").join(",")}")
   expect survey.bands.edges.map(edge => bands.hertz(edge)) == edges
   for band, heard in survey.ledger.groups().quiet[0].energies {
     var power = 0.0
@@ -159,4 +180,46 @@ test "any spectrum is cut at the standard edges, and each band gets its energy" 
     // The quietest and widest column is 50,000 units per hertz, and is rounded by half of one.
     expect (energy.mean_square(heard) / power).is_near(1.0, 1e-5)
   }
+}
+
+type Step = Int where 1 <= it <= 2000
+type Level = Int where 0 <= it <= 180
+
+// Each column is a step in hertz above the last, with its level. The first may be at 0 Hz.
+test "any spectrum is cut at the standard edges, and each band gets its energy" (
+  first_two: [(Step, Level); 2],
+  rest: List<(Step, Level)>,
+  spacing: Spacing,
+  unit: LevelUnit,
+) {
+  var centers = List<F64>(), levels = List<Int>()
+  for (step, level) in first_two[..] + rest.first_items(400) {
+    centers.push((centers.last() else -1.0) + F64(step))
+    levels.push(level)
+  }
+
+  expect_regrouped(centers, sides_of(centers), levels, spacing, unit)
+}
+
+type Thousandths = Int where -19 <= it <= 19
+type BandLevel = Int where 40 <= it <= 180
+
+// Each column is a few thousandths off its band's center. They lie between 1 Hz and 500 kHz.
+test "columns that are standard bands keep all their energy in those bands" (
+  width: Width,
+  start: u8,
+  first_three: [(Thousandths, BandLevel); 3],
+  rest: List<(Thousandths, BandLevel)>,
+  spacing: Spacing,
+  unit: LevelUnit,
+) {
+  (lowest, available) = if width is :third { (-30, 58) } else { (-10, 20) }
+  columns = first_three[..] + rest.first_items(available - 3)
+  first = lowest + Int(start) % (available - columns.size + 1)
+  centers = List.filled_by(columns.size, i => {
+    standard_hertz(width, F64(first + i)) * (1.0 + F64(columns[i].0) / 1000.0)
+  })
+
+  sides = standard_sides(width, first, columns.size)
+  expect_regrouped(centers, sides, columns.map(column => column.1), spacing, unit)
 }
