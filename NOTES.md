@@ -6,12 +6,11 @@
 - **Is 1 m/s a similar wind in a calm?** The tolerance is the same at every speed, but the sea's noise climbs fastest in light winds. In the sample's sea, silent work at 2 m/s is 3.9 dB above quiet minutes at 1 m/s, and is shaded. A tolerance in proportion to the wind would avoid that, and match fewer calm minutes.
 - **How much louder is louder?** The working median has to be 3 dB above the quiet one, which is twice the energy. So noise that's heard in no more than half of the working minutes isn't shaded, however loud, though it shows in the 95th percentile. Comparing the energy averages would shade it, but one loud minute could then decide.
 - **How much of the work has to be matched?** One working minute is enough, even out of a thousand, and the chart says how many were. The alternative is to require a share of them.
-- **Might the spectra already be in third-octaves?** They're taken to be finer. Columns at 80, 100 and 125 Hz meet halfway, and not at the standard edges, so a rise of 40 dB at 100 Hz also shades the next band, by 21 dB. Such files would need an option to take each column as a band.
 - **What if the floor covers only part of a band?** The band has to be clear of the noise in that part, and the rest isn't guessed. So noise that the instrument makes beyond its data sheet could still be shaded. Never shading such a band would be stricter, but could hide real work.
 
 ## Rules that must always hold
 1. Levels are combined as energy, and never by adding or averaging decibels.
-2. Regrouping into bands neither adds nor loses energy, and moves none to another pitch.
+2. Regrouping into bands neither adds nor loses energy, and moves none to another pitch. When the columns are standard bands, none leaves its column's band.
 3. Every minute is counted once, as working, quiet or rejected.
 4. A band is never shaded as louder unless there are quiet minutes from a similar tide and wind to compare it with.
 5. Weather isn't blamed on the work: a minute with no counterpart in similar conditions has no say in the comparison.
@@ -27,7 +26,7 @@
 - The last row needs no line ending, so a file that's cut off inside its last number isn't seen to be damaged.
 - Tide and wind are read to three decimal places, and a difference that equals the tolerance is similar.
 - A spectrum has two or more rising frequencies, from 0 to 1 MHz, which are read to the millihertz. They needn't be evenly spaced.
-- A column reaches halfway to its neighbors, and its energy is spread evenly across it. So bands that are narrower than a column show no more detail than it has.
+- A column's energy is spread evenly across it, even if it's a standard octave. So bands that are narrower than a column show no more detail than it has.
 - The first and last bands keep whatever lies outside the whole ones, and are drawn at least 4 pixels wide, past the axis's end if need be. A column that reaches 0 Hz stays in one piece, in a band that's drawn one octave wide.
 - A percentile is always a level that was measured, and an even split takes the lower one, as does a split within a millionth of even. Levels are rounded to 0.01 dB before they're compared.
 - The floor runs straight between its points on a logarithmic axis. A band that it doesn't wholly cover has no floor drawn or listed, but to be louder it still has to be 3 dB clear of the noise in the part that's covered.

@@ -32,6 +32,8 @@ The spectra are CSV, from a file or from `-` for standard input. Each row is a m
     2027-01-08T10:00Z,quiet,1.20,4.5,71.2,69.0,66.4
     2027-01-08T10:01Z,working,1.21,4.7,98.3,101.5,97.0
 
+If there are three or more frequencies, and they're successive standard third-octave centers or successive standard octave centers, each column is exactly that band. Each may be up to 2% from its exact center, so 31.5, 125 and 160 count. Otherwise every column reaches halfway to its neighbors.
+
 Files can be joined, as in `cat day*.csv | tmp/main chart -`. Their headers have to have the same frequencies, or the run is refused.
 
 The floor is CSV too, with the columns `frequency,level`, always in dB re 1 µPa²/Hz. A few points from a data sheet will do, as in examples/floor.csv.
@@ -52,7 +54,7 @@ Where the quiet curve lies on the floor, the sea is quieter than the instrument 
 
 ## What's proved, and what's tested
 Proved, for every run that finishes:
-- Regrouping adds and loses no energy, and each band gets exactly the energy between its edges. Converting from and to decibels, which rounds, and placing the edges are only tested.
+- Regrouping adds and loses no energy, and each band gets exactly the energy between its edges. Converting from and to decibels, which rounds, telling whether the columns are standard bands, and placing the edges are only tested.
 - Each row that isn't a header is recorded as a new minute or as a repeat of one. The working, quiet and rejected groups hold exactly the minutes that were recorded as such, unchanged, so their counts add up to the number of minutes. Splitting the file into rows, telling which are headers, and reading their times and cells, are only tested.
 - A working minute is matched exactly if at least `--min-quiet` quiet minutes are within the tolerances, and a quiet minute exactly if it's within them of a matched working one. The counts of matched minutes are the counts of those.
 - Matched working minutes weigh the same. Each splits one vote evenly among its quiet minutes, and a quiet minute weighs the sum of its shares. The shares are rounded up, which adds less than a millionth to a vote that's split among up to half a year of minutes. Other minutes weigh nothing, unless none is matched, and then all weigh the same.
@@ -62,4 +64,4 @@ Proved, for every run that finishes:
 
 Also only tested: that the options and each step's results are passed on to the next step, the tables, the drawing, that a run doesn't crash, and that `--out` never replaces an input. The shell's `>` is outside that check.
 
-To test the steps together, generated surveys are run through the whole command and compared with a plain model, src/model.tests. That covers every cell of `bands`, the counts, and where the chart's shading, curves, floor and bars lie. Those surveys have up to 60 rows, one set of frequencies and a flat floor. Generated frequencies and sloping floors are compared with plain sums in tests of their own.
+To test the steps together, generated surveys are run through the whole command and compared with a plain model, src/model.tests. That covers every cell of `bands`, the counts, and where the chart's shading, curves, floor and bars lie. Those surveys have up to 60 rows, one set of frequencies and a flat floor. Generated frequencies, runs of standard bands and sloping floors are compared with plain sums in tests of their own.

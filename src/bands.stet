@@ -22,9 +22,30 @@ pub fn Ranges.count(self) -> Int { @edges.size - 1 }
 pub fn Ranges.low(self) -> Millihertz { @edges[0] }
 pub fn Ranges.high(self) -> Millihertz { @edges[@edges.size - 1] }
 
-// Each column reaches halfway to its neighbors, and the outer ones as far again on their open side.
 // Returns none unless there are at least two frequencies, in rising order.
 pub fn columns_around(centers: [Millihertz]) -> Ranges? {
+  standard_columns(centers, :third)
+    else standard_columns(centers, :octave)
+    else halfway_columns(centers)
+}
+
+// Returns none unless the frequencies are the centers of three or more successive standard bands.
+fn standard_columns(centers: [Millihertz], spacing: Spacing) -> Ranges? {
+  if centers.size < 3 { return none }
+
+  for first in spacing.lowest()..spacing.highest() {
+    if every i, center in centers { spacing.is_center(first + i, center) } {
+      return ranges_between(
+        List.filled_by(centers.size + 1, i => Millihertz(spacing.edge(first + i)))
+      )
+    }
+  }
+
+  none
+}
+
+// Each column reaches halfway to its neighbors, and the outer ones as far again on their open side.
+fn halfway_columns(centers: [Millihertz]) -> Ranges? {
   if centers.size < 2 { return none }
 
   var edges: List<Millihertz> = [max(centers[0] - max(centers[1] - centers[0], 0) / 2, 0)]
@@ -35,6 +56,11 @@ pub fn columns_around(centers: [Millihertz]) -> Ranges? {
 
   last = centers[centers.size - 1]
   edges.push(try Millihertz.of(last + (last - centers[centers.size - 2]) / 2))
+  ranges_between(edges)
+}
+
+// Returns none if a range is so narrow that its edges are the same millihertz.
+fn ranges_between(take edges: List<Millihertz>) -> Ranges? {
   if not every i in 1..edges.size { edges[i - 1] < edges[i] } { return none }
 
   Ranges { edges }
@@ -53,10 +79,19 @@ fn Spacing.edge(self, number: Int) -> Int {
   edge.round().to_int() else panic("the edges that are asked for are a few megahertz at most")
 }
 
-// The standard edges from below 1 mHz to above the highest frequency.
+// A frequency may be 2% off, since a band is named by a round number, such as 160 for 158.49 Hz.
+fn Spacing.is_center(self, number: Int, frequency: Millihertz) -> Bool {
+  exact = F64(10.0).pow(F64(60 + number * @steps) / 10.0)
+  (F64(frequency) - exact).abs() <= exact / 50.0
+}
+
+// The numbers of the bands that start below 1 mHz, and above the highest frequency.
+fn Spacing.lowest(self) -> Int { -66 / @steps }
+fn Spacing.highest(self) -> Int { 36 / @steps }
+
 fn Spacing.edges(self) -> List<Int> {
   var edges = List<Int>()
-  for number in -66 / @steps..=36 / @steps { edges.push(@edge(number)) }
+  for number in @lowest()..=@highest() { edges.push(@edge(number)) }
   edges
 }
 

@@ -22,6 +22,40 @@ test "columns need two or more frequencies that rise" {
   expect columns_around([1000, 3000, 2000, 9000]) is none
 }
 
+test "a standard column's frequency may be 2% from its center, and no more" {
+  for middle in [98_000, 102_000] {
+    expect columns_around([80_000, middle, 125_000])?.edges == [70_795, 89_125, 112_202, 141_254]
+  }
+
+  for middle in [97_999, 102_001] {
+    expect columns_around([80_000, middle, 125_000])?.edges[1] == (80_000 + middle) / 2
+  }
+}
+
+test "the usual names of the standard bands make just those bands" {
+  thirds = [25_000, 31_500, 40_000, 50_000, 63_000, 80_000, 100_000, 125_000, 160_000, 200_000]
+  octaves = [16_000, 31_500, 63_000, 125_000, 250_000, 500_000, 1_000_000, 2_000_000]
+  for (names, spacing) in [(thirds[..], Spacing.third), (octaves[..], Spacing.octave)] {
+    columns = columns_around(names.map(name => Millihertz(name))) else panic("the names rise")
+    expect bands_over(columns, spacing) == columns
+    expect describe(columns, spacing).all(band => band.is_whole)
+  }
+}
+
+test "standard centers meet halfway if there are only two, or they aren't successive" {
+  expect columns_at([100, 125]).edges == [87_500, 112_500, 137_500]
+  expect columns_at([80, 100, 160]).edges == [70_000, 90_000, 130_000, 190_000]
+  expect columns_at([100, 200, 400]).edges == [50_000, 150_000, 300_000, 500_000]
+  expect columns_at([0, 80, 100, 125]).edges == [0, 40_000, 90_000, 112_500, 137_500]
+  expect columns_around([125_000, 100_000, 80_000]) is none
+}
+
+test "standard columns reach the highest frequency, but can't be narrower than a millihertz" {
+  expect columns_at([250_000, 500_000, max_hertz]).high() == 1_412_537_545
+  expect columns_around([2, 4, 8])?.edges == [1, 3, 6, 11]
+  expect columns_around([1, 2, 4]) is none
+}
+
 test "bands have the standard's edges" {
   columns = columns_at([800, 1000, 1200, 1400])
   expect bands_over(columns, :third).edges
