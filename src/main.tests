@@ -244,6 +244,30 @@ test "columns that aren't all standard bands meet halfway" with scenarios {
   with_tool(() => expect_bands("--levels total", input, rows))
 }
 
+test "work in a light breeze isn't compared with a calm" with scenarios {
+  input = spectra_of("100,101", [(3, "quiet,1,1,60,60"), (1, "working,1,2,63.9,63.9")])
+  row = "99.5,101.5,63.01,63.01,63.01,63.01,66.91,66.91,66.91,66.91,,,not_compared"
+  with_tool(() => expect_bands("", input, row))
+}
+
+// The loud minutes are each a thousandth of a m/s too far from the quiet ones.
+test "the wind's tolerance shrinks with the lighter wind, and isn't rounded" with scenarios {
+  input = spectra_of("100,101", [
+    (3, "quiet,1,0,50,50"),
+    (3, "quiet,1,2,60,60"),
+    (3, "quiet,1,8,70,70"),
+    (1, "working,1,0.2,50,50"),
+    (1, "working,1,0.201,120,120"),
+    (1, "working,1,2.4,60,60"),
+    (1, "working,1,2.401,120,120"),
+    (1, "working,1,1.666,120,120"),
+    (1, "working,1,9,70,70"),
+    (1, "working,1,9.001,120,120"),
+  ])
+  row = "99.5,101.5,53.01,63.01,73.01,68.69,53.01,63.01,73.01,68.69,,0.00,not_louder"
+  with_tool(() => expect_bands("", input, row))
+}
+
 // Runs a command on the files and with the options of one of the model's cases.
 fn with_case(case: model.Case, command: Str, check: fn(CommandResult)) {
   scenarios.run(
