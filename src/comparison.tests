@@ -104,3 +104,22 @@ test "an even split of the weather isn't tipped by rounding the votes" {
   quiet = List.filled(each(1, 29, 31), calm) + List.filled(each(1, 29, 31), windy)
   expect finding_for([calm, windy], quiet).rise == 0
 }
+
+type Speed = Int where 0 <= it <= 150  // tenths of a m/s
+
+// As in the sample's sea, the noise climbs fastest in light winds.
+fn wind_alone(speed: Speed) -> Reading {
+  level = 44.0 + 22.0 * (1.0 + F64(speed) / 10.0).log10()
+  Reading {
+    ..heard(level, 0),
+    conditions: Conditions { tide: 0, wind: Measure.units(100 * speed) },
+  }
+}
+
+test "silent work isn't shaded for the wind's own noise, in any winds" (
+  working: List<Speed>,
+  quiet: List<Speed>,
+) {
+  finding = finding_for(working.map(wind_alone), quiet.map(wind_alone))
+  expect finding.verdict is :not_louder | :not_compared
+}

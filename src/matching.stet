@@ -20,9 +20,24 @@ const vote = 267_711_444_000
 // A weight for each minute. One whose weight is 0 has no say in the comparison.
 pub data Weights { working: List<Weight>, quiet: List<Weight> }
 
+// Whether two winds, in thousandths of a m/s, are within the tolerance at the lighter one's speed.
+spec fn winds_are_alike(lighter: Int, stronger: Int, tolerance: Int) -> Bool {
+  if lighter >= 5000 {
+    stronger - lighter <= tolerance
+  } else if lighter >= 1000 {
+    5000 * (stronger - lighter) <= tolerance * lighter
+  } else {
+    5 * (stronger - lighter) <= tolerance
+  }
+}
+
 pub spec fn are_alike(a: Conditions, b: Conditions, rule: Rule) -> Bool {
   a.tide.units - rule.tide.units <= b.tide.units <= a.tide.units + rule.tide.units
-    and a.wind.units - rule.wind.units <= b.wind.units <= a.wind.units + rule.wind.units
+    and winds_are_alike(
+      min(a.wind.units, b.wind.units),
+      max(a.wind.units, b.wind.units),
+      rule.wind.units,
+    )
 }
 
 pub spec fn counterparts(work: Conditions, quiet: [Conditions], rule: Rule) -> Int {

@@ -29,6 +29,7 @@ pub fn Case.new(seed: u64) -> Case {
   var rng = random.new(seed), rows = List<Row>()
   added = List.filled_by(column_edges.size - 1, _ => 12 * rng.below(2))
   steps = 1 + rng.below(6)
+  (lightest, wind_step) = [(0, 1), (0, 5), (20, 2), (40, 5), (50, 5)][rng.below(5)]
   for minute in 0..rng.below(max_rows + 1) {
     if minute > 0 and rng.chance(0.05) {
       rows.push(rows[rng.below(minute)])
@@ -43,14 +44,14 @@ pub fn Case.new(seed: u64) -> Case {
       "quiet"
     }
 
-    wind = 5 * rng.below(steps)
+    breeze = wind_step * rng.below(steps)
     rows.push(Row {
       minute: if rng.chance(0.05) { rng.below(minute + 1) } else { minute },
       activity,
       tide: 10 * rng.below(steps) - 20,
-      wind,
+      wind: lightest + breeze,
       levels: added.map(
-        work => 50 + wind + rng.below(12) + if activity == "working" { work } else { 0 }
+        work => 50 + breeze + rng.below(12) + if activity == "working" { work } else { 0 }
       ),
     })
   }
@@ -106,7 +107,9 @@ fn Case.minutes_of(self, activity: Str) -> List<Row> {
 }
 
 fn Case.are_similar(self, a: Row, b: Row) -> Bool {
-  (a.tide - b.tide).abs() <= @tide_within and (a.wind - b.wind).abs() <= @wind_within
+  lighter = max(min(a.wind, b.wind), 10)
+  allowed = if lighter >= 50 { F64(@wind_within) } else { F64(@wind_within * lighter) / 50.0 }
+  (a.tide - b.tide).abs() <= @tide_within and F64((a.wind - b.wind).abs()) <= allowed
 }
 
 data Vote { row: Row, weight: i128 }
