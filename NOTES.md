@@ -3,7 +3,6 @@
 ## Open questions about the spec
 - **What do the team's files look like?** The spec gives no format. The program reads CSV with a row for each minute, and expects calibrated levels per hertz.
 - **What is a similar tide?** It's taken to be a similar height, so flood and ebb aren't told apart. A team that cares about flow noise can put a signed current in that column instead.
-- **Is 1 m/s a similar wind in a calm?** The tolerance is the same at every speed, but the sea's noise climbs fastest in light winds. In the sample's sea, silent work at 2 m/s is 3.9 dB above quiet minutes at 1 m/s, and is shaded. A tolerance in proportion to the wind would avoid that, and match fewer calm minutes.
 - **How much louder is louder?** The working median has to be 3 dB above the quiet one, which is twice the energy. So noise that's heard in no more than half of the working minutes isn't shaded, however loud, though it shows in the 95th percentile. Comparing the energy averages would shade it, but one loud minute could then decide.
 - **How much of the work has to be matched?** One working minute is enough, even out of a thousand, and the chart says how many were. The alternative is to require a share of them.
 - **What if the floor covers only part of a band?** The band has to be clear of the noise in that part, and the rest isn't guessed. So noise that the instrument makes beyond its data sheet could still be shaded. Never shading such a band would be stricter, but could hide real work.
@@ -24,7 +23,7 @@
 - An activity other than `working` or `quiet`, in any case, rejects the minute. That's how to leave out a passing ship.
 - One missing or impossible value rejects its whole minute, so that fill values such as -999 are never used. A level has to be from -40 to 210 dB per hertz, a tide from -50 to 50 m, and a wind from 0 to 90 m/s.
 - The last row needs no line ending, so a file that's cut off inside its last number isn't seen to be damaged.
-- Tide and wind are read to three decimal places, and a difference that equals the tolerance is similar.
+- Tide and wind are read to three decimal places, and a difference that equals the tolerance is similar. The tolerance for a light wind isn't rounded.
 - A spectrum has two or more rising frequencies, from 0 to 1 MHz, which are read to the millihertz. They needn't be evenly spaced.
 - A column's energy is spread evenly across it, even if it's a standard octave. So bands that are narrower than a column show no more detail than it has.
 - The first and last bands keep whatever lies outside the whole ones, and are drawn at least 4 pixels wide, past the axis's end if need be. A column that reaches 0 Hz stays in one piece, in a band that's drawn one octave wide.

@@ -19,7 +19,7 @@ Shows which pitches construction work raises above the sea's ordinary background
 | `--levels total` | `density` | Each level is its whole column's, in dB re 1 µPa² |
 | `--bands octave` | `third` | The width of the bands (IEC 61260, base ten) |
 | `--tide-within` | 0.25 | How far apart similar tides may be, in metres |
-| `--wind-within` | 1 | How far apart similar winds may be, in m/s |
+| `--wind-within` | 1 | How far apart similar winds may be, in m/s, if the lighter is 5 m/s or more |
 | `--min-quiet` | 3 | How many similar quiet minutes a working minute needs |
 | `--margin` | 3 | The smallest rise of the median that counts as louder, in dB |
 
@@ -39,6 +39,8 @@ Files can be joined, as in `cat day*.csv | tmp/main chart -`. Their headers have
 The floor is CSV too, with the columns `frequency,level`, always in dB re 1 µPa²/Hz. A few points from a data sheet will do, as in examples/floor.csv.
 
 ## How it compares
+The sea's noise climbs fastest in light winds. So if the lighter of two winds is under 5 m/s, `--wind-within` is multiplied by that wind divided by 5 m/s, counting a wind under 1 m/s as 1. By default that allows 0.4 m/s at 2 m/s, and 0.2 m/s in a flat calm.
+
 Each working minute has one vote, which it splits among the quiet minutes like it. Weighted by those votes, the quiet curves have the same mix of weather as the work, so a windy working day isn't mistaken for noise. A working minute with too few counterparts is still counted, but is left out of the curves. Each band then gets a verdict:
 
 | Verdict | Meaning |

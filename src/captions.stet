@@ -1,6 +1,7 @@
 // The sentences on the chart: what was found, and how.
 import ./axes { pitch_text }
 import ./comparison { Finding }
+import ./matching { calm_wind, full_wind }
 import ./study { Study }
 import ./bands
 
@@ -27,6 +28,7 @@ pub fn headline(findings: [Finding]) -> Text {
 pub fn footnotes(results: Study) -> List<Text> {
   rule = results.settings.rule
   findings = results.comparison.findings
+  (calm, full) = (short(calm_wind.text()), short(full_wind.text()))
   var notes: List<Text> = [
     "A working minute is matched if it has at least {rule.min_quiet.with_noun("quiet minute", "quiet minutes")} "
       + "within {short(rule.tide.text())} m of its tide and {short(rule.wind.text())} m/s of its wind. "
@@ -35,6 +37,8 @@ pub fn footnotes(results: Study) -> List<Text> {
       } else {
         "None is, so the curves show all minutes, in any conditions."
       },
+    "If the lighter of two winds is under {full} m/s, the wind's tolerance is multiplied by that wind divided by {full} m/s, "
+      + "counting a wind under {calm} m/s as {calm}.",
     "Each {results.settings.spacing.title} band is shaded if its median rose by {short(results.settings.margin.text())} dB or more, "
       + "and is at least {short(comparison.floor_clearance.text())} dB above the noise floor where that's known.",
   ]

@@ -10,7 +10,7 @@ import ./tables
 import ./bands
 
 const width = 1100
-const height = 780
+const height = 798
 const left = 80.0
 const right = 1060.0
 const levels_top = 126.0

@@ -103,6 +103,9 @@ test "the picture says how the minutes were counted and matched" {
   expect picture.contains("4 minutes: 2 working, 1 quiet, 1 rejected.")
   expect picture.contains("1 of 2 working minutes matched with 1 quiet minute.")
   expect picture.contains("within 0.25 m of its tide and 1 m/s of its wind.")
+  expect picture.contains(
+    "multiplied by that wind divided by 5 m/s, counting a wind under 1 m/s as 1."
+  )
 }
 
 test "the floor is marked where it's known, and nothing under it is shaded" {

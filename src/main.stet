@@ -21,7 +21,7 @@ data Options {
   levels: LevelUnit = :density,  // whether a level is per hertz, or its column's total
   spacing: Spacing = :third,  // third-octave or octave bands
   tide_within: Tolerance = 0.25,  // how far apart similar tides may be, in metres
-  wind_within: Tolerance = 1,  // how far apart similar winds may be, in metres per second
+  wind_within: Tolerance = 1,  // how far apart similar winds may be, in m/s (less below 5 m/s)
   min_quiet: MinQuiet = 3,  // how many similar quiet minutes a working minute needs
   margin: Margin = 3,  // the smallest rise that counts as louder, in dB
   command: Command,

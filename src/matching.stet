@@ -3,13 +3,18 @@
 // Each working minute has one vote, which it splits evenly among the quiet minutes like it.
 // Weighted by those votes, the quiet minutes have the same mix of weather as the work, even if most
 // of the work was done in a gale and most of the quiet minutes were calm.
-import ./minutes { Conditions, Measure }
+import ./minutes { Conditions, Measure, Wind }
 
 pub type Tolerance = Measure where it >= 0
 pub type MinQuiet = Int where it >= 1
 
 // How far apart similar conditions may be, and how many quiet minutes make a match.
 pub data Rule { tide: Tolerance, wind: Tolerance, min_quiet: MinQuiet }
+
+// The sea's noise climbs fastest in light winds. So between these speeds, the wind's tolerance is
+// in proportion to the lighter wind, and only from `full_wind` up is it the whole of the rule's.
+pub const calm_wind: Wind = 1
+pub const full_wind: Wind = 5
 
 pub type Weight = Int where it >= 0
 
@@ -69,7 +74,11 @@ pub spec fn quiet_weight(
 fn Rule.is_similar(self, a: Conditions, b: Conditions) -> Bool {
   claim result == are_alike(a, b, self)
 
-  (a.tide - b.tide).abs() <= @tide and (a.wind - b.wind).abs() <= @wind
+  if (a.tide - b.tide).abs() > @tide { return false }
+
+  // Multiplying both sides by `full_wind` leaves nothing to round.
+  lighter = min(a.wind.units, b.wind.units).clamp(calm_wind.units, full_wind.units)
+  (a.wind - b.wind).abs().units * full_wind.units <= i128(@wind.units) * lighter
 }
 
 // What a working minute gives to each quiet minute like it, or 0 if there are too few of those.

@@ -1,4 +1,4 @@
-import ./minutes { Tide, Wind }
+import ./minutes { Tide }
 
 const usual = Rule { tide: 0.25, wind: 1, min_quiet: 1 }
 
@@ -6,15 +6,36 @@ fn at(tide: Tide, wind: Wind) -> Conditions { Conditions { tide, wind } }
 
 test "conditions exactly at the tolerance are similar, and those just past it aren't" {
   quiet = [
-    at(0.35, 6.1),
-    at(-0.15, 4.1),
-    at(0.351, 5.1),
-    at(-0.151, 5.1),
-    at(0.1, 6.101),
-    at(0.1, 4.099),
+    at(0.35, 7.1),
+    at(-0.15, 5.1),
+    at(0.351, 6.1),
+    at(-0.151, 6.1),
+    at(0.1, 7.101),
+    at(0.1, 5.099),
   ]
-  expect weigh([at(0.1, 5.1)], quiet, usual)
+  expect weigh([at(0.1, 6.1)], quiet, usual)
     == Weights { working: [1], quiet: [vote / 2, vote / 2, 0, 0, 0, 0] }
+}
+
+test "the lighter wind sets the tolerance, whichever minute has it" {
+  edges: List<(Wind, Wind)> = [
+    (0, 0.2),
+    (0.9, 1.1),
+    (1.004, 1.204),
+    (2, 2.4),
+    (4.999, 5.998),
+    (5, 6),
+  ]
+  for (lighter, furthest) in edges {
+    for (other, expected) in [(at(0, furthest), true), (at(0, furthest + 0.001), false)] {
+      expect usual.is_similar(at(0, lighter), other) == expected
+      expect usual.is_similar(other, at(0, lighter)) == expected
+    }
+  }
+}
+
+test "the largest tolerance matches any winds" {
+  expect Rule { ..usual, wind: Measure.units(Int.max_value()) }.is_similar(at(0, 5), at(0, 90))
 }
 
 test "many calm minutes don't outvote the few windy ones that the work needs" {
@@ -30,12 +51,12 @@ test "a working minute with too few counterparts gives no votes" {
     == Weights { working: [1, 0], quiet: [vote / 2, 0, vote / 2] }
 }
 
-// The work at 4 m/s has two counterparts, and the work at 6 m/s has three.
+// The work at 7 m/s has two counterparts, and the work at 9 m/s has three.
 test "a quiet minute between two kinds of work gets a share from each" {
-  quiet = [at(0, 3), at(0, 5), at(0, 6.5), at(0, 7), at(0.3, 5)]
-  expect weigh([at(0, 4), at(0, 6)], quiet, usual).quiet
+  quiet = [at(0, 6), at(0, 8), at(0, 9.5), at(0, 10), at(0.3, 8)]
+  expect weigh([at(0, 7), at(0, 9)], quiet, usual).quiet
     == [vote / 2, vote / 2 + vote / 3, vote / 3, vote / 3, 0]
-  expect weigh([at(0, 4), at(0, 6)], quiet, Rule { ..usual, min_quiet: 3 }).quiet
+  expect weigh([at(0, 7), at(0, 9)], quiet, Rule { ..usual, min_quiet: 3 }).quiet
     == [0, vote / 3, vote / 3, vote / 3, 0]
 }
 
@@ -47,7 +68,7 @@ test "nothing is matched if either side is empty" {
 type Step = Int where 0 <= it <= 3
 
 fn on_grid(points: [(Step, Step)]) -> List<Conditions> {
-  points.map(((tide, wind)) => at(Measure.units(tide * 250), Measure.units(wind * 1000)))
+  points.map(((tide, wind)) => at(Measure.units(tide * 250), Measure.units(5000 + wind * 1000)))
 }
 
 test "the quiet minutes get one vote for each matched working minute" (
