@@ -2,7 +2,7 @@
 import random
 import server/scenarios { CommandResult, read_file, run_command, start_command, write_file }
 import ./model
-import ./svg_reader { Curve, expect_bars, expect_curve, expect_shading }
+import ./svg_reader { Curve, expect_bars, expect_curve, expect_shading, headline_of }
 
 const spectra = """
   time,activity,tide,wind,900,1100,1300
@@ -266,6 +266,19 @@ test "the wind's tolerance shrinks with the lighter wind, and isn't rounded" wit
   ])
   row = "99.5,101.5,53.01,63.01,73.01,68.69,53.01,63.01,73.01,68.69,,0.00,not_louder"
   with_tool(() => expect_bands("", input, row))
+}
+
+test "the headline says if most of the work wasn't compared" with scenarios {
+  input = spectra_of("100,101", [
+    (3, "quiet,1,5,60,60"),
+    (1, "working,1,5,60,60"),
+    (50, "working,1,15,120,120"),
+  ])
+  with_tool(() => {
+    expect headline_of(run_command("chart -", input: input).stdout)
+      == "Only 1 of 51 working minutes could be compared. No band is shown to be louder during the work"
+    expect run_command("bands -", input: input).stdout.ends_with(",0.00,not_louder\n")
+  })
 }
 
 // Runs a command on the files and with the options of one of the model's cases.

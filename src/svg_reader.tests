@@ -7,6 +7,20 @@ pub fn from_group(picture: Str, id: Str) -> Str {
 
 pub fn group(picture: Str, id: Str) -> Str { from_group(picture, id).cut_text("</g>").0 }
 
+// The text of each label in the first group that has this font size.
+pub fn lines_of_size(picture: Str, size: Int) -> List<Text> {
+  source = picture.cut_text("<g font-size='{size}'").1 else panic("the picture has that group")
+  source.cut_text("</g>").0.split_text("</text>").filter_map(label => {
+    if label.contains("<text") {
+      label.cut_last('>').1.map(text => text.replace("&#39;", "'"))
+    } else {
+      none
+    }
+  })
+}
+
+pub fn headline_of(picture: Str) -> Text { lines_of_size(picture, 22).join(" ") }
+
 fn number(text: Str) -> F64 { text.to_float() else panic("it's a number") }
 
 fn attribute(tag: Str, name: Str) -> Str {
