@@ -3,7 +3,7 @@ import ./comparison { Verdict }
 import ./matching { Rule }
 import ./minutes { Conditions, Groups, Reading }
 import ./noise_floor { Floor }
-import ./svg_reader { expect_shading, from_group, group }
+import ./svg_reader { expect_captions_fit, expect_shading, from_group, group, headline_of }
 import ./study { Settings }
 import ./survey { Survey }
 
@@ -35,8 +35,8 @@ test "just the louder band is shaded" {
   expect shading.contains(`x="503.2"`) and shading.contains(`width="246.3"`)
 }
 
-// A chart of the bands between these edges, as it would be if they had these verdicts.
-fn chart_with(cuts: Ranges, verdicts: [Verdict]) -> Text {
+// A study of the bands between these edges, as it would be if they had these verdicts.
+fn study_with(cuts: Ranges, verdicts: [Verdict]) -> Study {
   heard = Reading {
     conditions: Conditions { tide: 1, wind: 5 },
     energies: List.filled(cuts.count(), energy.Energy(1_000_000)),
@@ -46,8 +46,10 @@ fn chart_with(cuts: Ranges, verdicts: [Verdict]) -> Text {
   var compared =
     comparison.compare(groups, bands.describe(cuts, :third), Floor.unknown(), usual.rule, 3)
   for i, verdict in verdicts { compared.findings[i].verdict = verdict }
-  svg(Study { settings: usual, groups, comparison: compared })
+  Study { settings: usual, groups, comparison: compared }
 }
+
+fn chart_with(cuts: Ranges, verdicts: [Verdict]) -> Text { svg(study_with(cuts, verdicts)) }
 
 // The first band is partial, or whole, or reaches 0 Hz and so is drawn one octave wide.
 test "every pattern of louder bands is shaded in its place, out to the end bands" {
@@ -106,6 +108,42 @@ test "the picture says how the minutes were counted and matched" {
   expect picture.contains(
     "multiplied by that wind divided by 5 m/s, counting a wind under 1 m/s as 1."
   )
+}
+
+type Count = Int where 0 <= it <= 6
+
+test "the headline begins with a warning exactly if some work is matched, but less than half" (
+  matched: Count,
+  unmatched: Count,
+  is_loud: Bool,
+) {
+  levels = if is_loud { loud_at_1_khz } else { flat }
+  compared = List.filled(matched, "working,1,5,{levels}") + ["quiet,1,5,{flat}", "ship"]
+  picture = chart_of(compared + List.filled(unmatched, "working,1,15,{loud_at_1_khz}"))
+  warning = if 0 < matched < unmatched {
+    "Only {matched} of {matched + unmatched} working minutes could be compared. "
+  } else {
+    ""
+  }
+
+  expect headline_of(picture) == warning + headline_of(chart_of(compared))
+  expect_captions_fit(picture)
+}
+
+// The pitches, the rises and the counts are all as long to write as a survey is likely to make
+// them.
+test "the longest headlines fit on the page" {
+  cuts = bands.bands_over(Ranges { edges: [each(0, 15), 16, 1_500_000_000] }, :third)
+  var results = study_with(cuts, [])
+  for i, edit finding in results.comparison.findings {
+    finding.verdict = if i == 1 { :not_louder } else { :louder }
+    finding.rise = 249.99
+  }
+
+  results.groups.working =
+    List.filled(100_000, Reading { ..results.groups.working[0], energies: [] })
+  results.comparison.matched_working = each(49_999, 100_000)
+  expect_captions_fit(svg(results))
 }
 
 test "the floor is marked where it's known, and nothing under it is shaded" {

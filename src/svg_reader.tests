@@ -7,20 +7,6 @@ pub fn from_group(picture: Str, id: Str) -> Str {
 
 pub fn group(picture: Str, id: Str) -> Str { from_group(picture, id).cut_text("</g>").0 }
 
-// The text of each label in the first group that has this font size.
-pub fn lines_of_size(picture: Str, size: Int) -> List<Text> {
-  source = picture.cut_text("<g font-size='{size}'").1 else panic("the picture has that group")
-  source.cut_text("</g>").0.split_text("</text>").filter_map(label => {
-    if label.contains("<text") {
-      label.cut_last('>').1.map(text => text.replace("&#39;", "'"))
-    } else {
-      none
-    }
-  })
-}
-
-pub fn headline_of(picture: Str) -> Text { lines_of_size(picture, 22).join(" ") }
-
 fn number(text: Str) -> F64 { text.to_float() else panic("it's a number") }
 
 fn attribute(tag: Str, name: Str) -> Str {
@@ -122,5 +108,97 @@ pub fn expect_bars(picture: Str, edges: [F64], hundredths: [Int], is_louder: [Bo
     expect y.is_near(min(zero, tip), pixel_rounding)
     expect number(attribute(bar, "height")).is_near((tip - zero).abs(), pixel_rounding)
     expect (attribute(bar, "fill") == "#cf4a12") == is_louder[band]
+  }
+}
+
+// The origin and the font size that a group gives to what's in it.
+data Frame { x: F64, y: F64, size: F64, is_rotated: Bool }
+
+fn Frame.inside(self, tag: Str) -> Frame {
+  var inner = copy self
+  if tag.contains(" font-size=") { inner.size = number(attribute(tag, "font-size")) }
+  if tag.cut_text("translate(").1 is some(rest) {
+    [x, y] = rest.cut(')').0.words().map(word => number(word)) else panic("it's a point")
+    inner.x += x
+    inner.y += y
+  }
+
+  if tag.contains("rotate(") { inner.is_rotated = true }
+  inner
+}
+
+// A line of text, and the room that it may take on the page.
+data Label { text: Text, size: F64, anchor: Text, left: F64, right: F64, top: F64, bottom: F64 }
+
+// No character is wider than this in Helvetica or Arial, even in bold.
+fn ems_of(letter: Char) -> F64 {
+  match letter {
+    ' ' | ',' | '.' | '\'' | '/' | 'i' | 'j' | 'l' => 0.28
+    ':' | '-' | '(' | ')' | 'f' | 'r' | 't' => 0.39
+    'm' | 'w' | 'M' | 'W' => 0.95
+    '0'..='9' | 'a' | 'c' | 'e' | 's' => 0.56
+    'a'..='z' => 0.62
+    else => 0.78
+  }
+}
+
+// Every label that isn't rotated.
+fn labels_of(picture: Str) -> List<Label> {
+  var frames: List<Frame> = [Frame { x: 0.0, y: 0.0, size: 13.0, is_rotated: false }]
+  var labels = List<Label>()
+  for piece in picture.replace("'", "\"").split('<').list()[1..] {
+    (tag, some(escaped)) = piece.cut('>') else panic("the tag ends")
+    frame = frames[frames.size - 1]
+    if tag == "g" or tag.starts_with("g ") { frames.push(frame.inside(tag)) }
+    if tag == "/g" { _ = frames.pop() }
+    if not tag.starts_with("text ") or frame.is_rotated { continue }
+
+    text = escaped.replace("&#39;", "'")
+    width = frame.size * text.char_list().sum(ems_of)
+    anchor = attribute(tag, "text-anchor")
+    before = match anchor {
+      "start" => 0.0
+      "middle" => width / 2.0
+      else => width
+    }
+
+    left = frame.x + number(attribute(tag, "x")) - before
+    top = frame.y + number(attribute(tag, "y")) - 0.8 * frame.size
+    labels.push(Label {
+      text,
+      size: frame.size,
+      anchor,
+      left,
+      right: left + width,
+      top,
+      bottom: top + frame.size,
+    })
+  }
+
+  labels
+}
+
+pub fn headline_of(picture: Str) -> Text {
+  labels_of(picture).filter(label => label.size == 22.0).map(label => label.text).join(" ")
+}
+
+// Expects the headline, the counts, the legend and the footnotes to be on the page, and clear of
+// every other label.
+pub fn expect_captions_fit(picture: Str) {
+  (width, height) = (number(attribute(picture, "width")), number(attribute(picture, "height")))
+  expect attribute(picture, "viewBox") == "0 0 {width} {height}"
+
+  labels = labels_of(picture)
+  for label in labels.filter(each => each.anchor == "start") {
+    expect 0.0 <= label.left and label.right <= width
+    expect 0.0 <= label.top and label.bottom <= height
+    touching = labels.filter(other => {
+      other.left < label.right
+        and label.left < other.right
+        and other.top < label.bottom
+        and label.top < other.bottom
+    })
+
+    expect touching.map(other => other.text) == [label.text]
   }
 }
