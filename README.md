@@ -50,6 +50,8 @@ Each working minute has one vote, which it splits among the quiet minutes like i
 | `at_floor` | The working median isn't 3 dB clear of the noise floor, so there's no telling. |
 | `not_compared` | No working minute was matched. The curves then show all working and quiet minutes. |
 
+If some working minutes are matched, but fewer than half, the headline begins as in "Only 1 of 51 working minutes could be compared". The verdicts are then about just those minutes.
+
 Where the quiet curve lies on the floor, the sea is quieter than the instrument can show, and the true rise is larger.
 
 5,000 spectra of 24,000 frequencies take about 10 seconds. Matching takes time in proportion to the working minutes times the quiet ones: about a second for a month, and half a minute for half a year.

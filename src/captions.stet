@@ -5,7 +5,21 @@ import ./matching { calm_wind, full_wind }
 import ./study { Study }
 import ./bands
 
-pub fn headline(findings: [Finding]) -> Text {
+// Returns the headline's lines. Each is short enough for the page, whatever its numbers are.
+pub fn headline(results: Study) -> List<Text> {
+  (matched, working) = (results.comparison.matched_working, results.groups.working.size)
+  var lines = List<Text>()
+  if matched > 0 and 2 * matched < working {
+    lines.push(
+      "Only {matched.with_commas()} of {working.with_commas()} working minutes could be compared."
+    )
+  }
+
+  lines.push(conclusion(results.comparison.findings))
+  lines
+}
+
+fn conclusion(findings: [Finding]) -> Text {
   if findings.all(finding => finding.verdict is :not_compared) {
     return "The work can't be compared with the sea's background"
   }

@@ -4,7 +4,7 @@ import ./energy { Decibels }
 
 // The bands are 100 Hz wide, from 100 Hz, and each rose by 1.5 dB more than the last.
 fn headline_for(verdicts: [Verdict]) -> Text {
-  headline(List.filled_by(verdicts.size, i => Finding {
+  conclusion(List.filled_by(verdicts.size, i => Finding {
     band: Band { low: 100_000 * (i + 1), high: 100_000 * (i + 2), is_whole: true },
     quiet: none,
     working: none,

@@ -10,9 +10,14 @@ import ./tables
 import ./bands
 
 const width = 1100
-const height = 798
 const left = 80.0
 const right = 1060.0
+const headline_top = 42.0
+const headline_spacing = 28.0
+const footnote_spacing = 18.0
+
+// These are in the page's body, which each further line of the headline moves down.
+const counts_top = 67.0
 const levels_top = 126.0
 const levels_bottom = 510.0
 const rises_top = 552.0
@@ -34,11 +39,18 @@ const note_color = "#52606d"
 pub fn svg(results: Study) -> Text {
   findings = results.comparison.findings
   pitches = PitchAxis.across(findings[0].band, findings[findings.size - 1].band, left, right)
+  headline = captions.headline(results)
+  notes = captions.footnotes(results)
+  body_top = headline_spacing * F64(headline.size - 1)
+  height = "{body_top + footnotes_top + footnote_spacing * F64(notes.size) + 8.0}"
   picture: Html = """
     <svg xmlns="http://www.w3.org/2000/svg" width="{width}" height="{height}" viewBox="0 0 {width} {height}" font-family="Helvetica, Arial, sans-serif" font-size="13" fill="{text_color}">
     <title>Underwater noise by pitch</title>
     <rect width="{width}" height="{height}" fill="white"/>
-    {heading(results)}{footnotes(results)}{legend(findings)}{levels_panel(findings, pitches)}{rises_panel(results, pitches)}</svg>
+    <g font-size='22' font-weight='bold'>{paragraph(headline, headline_top, headline_spacing)}</g>
+    <g transform='translate(0 {pixels(body_top)})'>
+    {counts(results)}{footnotes(notes)}{legend(findings)}{levels_panel(findings, pitches)}{rises_panel(results, pitches)}</g>
+    </svg>
 
     """
   picture.xml()
@@ -279,19 +291,17 @@ fn floor_curve(points: [Text], span: Span, bottom: F64) -> Html {
     """
 }
 
-fn heading(results: Study) -> Html {
-  headline = label(left, 42.0, captions.headline(results.comparison.findings))
-  counts = label(left, 67.0, "{tables.counts_line(results.groups, 0)}. {results.matching_line()}.")
-  "<g font-size='22' font-weight='bold'>{headline}</g>\n<g fill='{note_color}'>{counts}</g>\n"
+fn paragraph(lines: [Text], top: F64, spacing: F64) -> List<Html> {
+  List.filled_by(lines.size, i => label(left, top + spacing * F64(i), lines[i]))
 }
 
-fn footnotes(results: Study) -> Html {
-  var lines = List<Html>()
-  for i, note in captions.footnotes(results) {
-    lines.push(label(left, footnotes_top + 18.0 * F64(i), note))
-  }
+fn counts(results: Study) -> Html {
+  line = "{tables.counts_line(results.groups, 0)}. {results.matching_line()}."
+  "<g fill='{note_color}'>{label(left, counts_top, line)}</g>\n"
+}
 
-  "<g font-size='12' fill='{note_color}'>\n{lines}</g>\n"
+fn footnotes(notes: [Text]) -> Html {
+  "<g font-size='12' fill='{note_color}'>\n{paragraph(notes, footnotes_top, footnote_spacing)}</g>\n"
 }
 
 fn legend(findings: [Finding]) -> Html {
