@@ -281,6 +281,66 @@ test "the headline says if most of the work wasn't compared" with scenarios {
   })
 }
 
+test "work that comes and goes is louder at times, but one loud minute isn't" with scenarios {
+  input = spectra_of("80,100,125,160,200", [
+    (20, "quiet,1,5,90,90,90,90,90"),
+    (1, "working,1,5,130,130,130,93,92.99"),
+    (1, "working,1,5,130,90,130,93,92.99"),
+    (18, "working,1,5,90,90,130,90,90"),
+  ])
+  rows = """
+    70.795,89.125,90.00,90.00,90.00,90.00,90.00,90.00,130.00,120.00,,0.00,louder_at_times
+    89.125,112.202,90.00,90.00,90.00,90.00,90.00,90.00,90.00,117.00,,0.00,not_louder
+    112.202,141.254,90.00,90.00,90.00,90.00,130.00,130.00,130.00,130.00,,40.00,louder
+    141.254,177.828,90.00,90.00,90.00,90.00,90.00,90.00,93.00,90.41,,0.00,louder_at_times
+    177.828,223.872,90.00,90.00,90.00,90.00,90.00,90.00,92.99,90.41,,0.00,not_louder
+    """
+  with_tool(() => expect_bands("--levels total", input, rows))
+}
+
+test "19 working minutes are too few to be louder at times" with scenarios {
+  input = spectra_of("80,100,125", [
+    (20, "quiet,1,5,90,90,90"),
+    (9, "working,1,5,130,90,130"),
+    (10, "working,1,5,90,90,130"),
+  ])
+  rows = """
+    70.795,89.125,90.00,90.00,90.00,90.00,90.00,90.00,130.00,126.76,,0.00,not_louder
+    89.125,112.202,90.00,90.00,90.00,90.00,90.00,90.00,90.00,90.00,,0.00,not_louder
+    112.202,141.254,90.00,90.00,90.00,90.00,130.00,130.00,130.00,130.00,,40.00,louder
+    """
+  with_tool(() => expect_bands("--levels total", input, rows))
+}
+
+test "a band is louder at times only if its 95th percentile is clear of the floor" with scenarios {
+  input = spectra_of("80,100,125", [
+    (20, "quiet,1,5,70,70,70"),
+    (4, "working,1,5,100,76.62,77.63"),
+    (16, "working,1,5,70,70,70"),
+  ])
+  rows = """
+    70.795,89.125,70.00,70.00,70.00,70.00,70.00,70.00,100.00,93.03,72.63,0.00,louder_at_times
+    89.125,112.202,70.00,70.00,70.00,70.00,70.00,70.00,76.62,72.35,73.63,0.00,at_floor
+    112.202,141.254,70.00,70.00,70.00,70.00,70.00,70.00,77.63,72.92,74.63,0.00,louder_at_times
+    """
+  with_tool(() => {
+    write_file("floor", "frequency,level\n10,60\n1000,60\n")
+    expect_bands("--levels total --floor floor", input, rows)
+  })
+}
+
+test "the headline reports a hammer that goes in a fifth of the working minutes" with scenarios {
+  input = spectra_of("160,200,250", [
+    (20, "quiet,1,5,60,60,60"),
+    (4, "working,1,5,60,94,60"),
+    (16, "working,1,5,60,60,60"),
+  ])
+  with_tool(() => {
+    expect headline_of(run_command("chart -", input: input).stdout)
+      == "Construction work raised 178 Hz to 224 Hz at times, by up to 34 dB at the 95th percentile"
+  })
+}
+
 // Runs a command on the files and with the options of one of the model's cases.
 fn with_case(case: model.Case, command: Str, check: fn(CommandResult)) {
   scenarios.run(
