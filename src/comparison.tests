@@ -123,3 +123,29 @@ test "silent work isn't shaded for the wind's own noise, in any winds" (
   finding = finding_for(working.map(wind_alone), quiet.map(wind_alone))
   expect finding.verdict is :not_louder | :not_compared
 }
+
+type Minutes = Int where 17 <= it <= 45
+
+// The work is heard in `loud` of its minutes. A gale has no counterpart, so it counts for nothing.
+test "work is shaded if it's heard in over a twentieth of enough minutes" (
+  working: Minutes,
+  quiet: Minutes,
+  share: u8,
+  gale: Weather,
+) {
+  loud = Int(share) % (working + 1)
+  finding = finding_for(
+    List.filled(loud, heard(94.0, 5))
+      + List.filled(working - loud, heard(60.0, 5))
+      + List.filled(gale, heard(99.0, 20)),
+    List.filled(quiet, heard(60.0, 5)) + List.filled(gale, heard(99.0, 30)),
+  )
+  expect finding.verdict.name
+    == if 2 * loud > working {
+      "louder"
+    } else if 20 * loud > working and min(working, quiet) >= 20 {
+      "louder_at_times"
+    } else {
+      "not_louder"
+    }
+}

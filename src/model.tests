@@ -28,9 +28,14 @@ pub type Case {
 pub fn Case.new(seed: u64) -> Case {
   var rng = random.new(seed), rows = List<Row>()
   added = List.filled_by(column_edges.size - 1, _ => 12 * rng.below(2))
-  steps = 1 + rng.below(6)
+  loud_share = [1.0, 1.0, 0.3, 0.1][rng.below(4)]
+
+  // A busy case has about as many matched minutes as it takes to be louder at times.
+  is_busy = rng.chance(0.4)
+  row_count = if is_busy { max_rows - rng.below(12) } else { rng.below(max_rows + 1) }
+  steps = 1 + rng.below(if is_busy { 2 } else { 6 })
   (lightest, wind_step) = [(0, 1), (0, 5), (20, 2), (40, 5), (50, 5)][rng.below(5)]
-  for minute in 0..rng.below(max_rows + 1) {
+  for minute in 0..row_count {
     if minute > 0 and rng.chance(0.05) {
       rows.push(rows[rng.below(minute)])
       continue
@@ -38,21 +43,20 @@ pub fn Case.new(seed: u64) -> Case {
 
     activity = if rng.chance(0.05) {
       "ship"
-    } else if rng.chance(0.35) {
+    } else if rng.chance(if is_busy { 0.5 } else { 0.35 }) {
       "working"
     } else {
       "quiet"
     }
 
+    is_loud = activity == "working" and rng.chance(loud_share)
     breeze = wind_step * rng.below(steps)
     rows.push(Row {
       minute: if rng.chance(0.05) { rng.below(minute + 1) } else { minute },
       activity,
       tide: 10 * rng.below(steps) - 20,
       wind: lightest + breeze,
-      levels: added.map(
-        work => 50 + breeze + rng.below(12) + if activity == "working" { work } else { 0 }
-      ),
+      levels: added.map(work => 50 + breeze + rng.below(12) + if is_loud { work } else { 0 }),
     })
   }
 
@@ -170,6 +174,8 @@ pub data BandResult { quiet: Curves?, working: Curves?, floor: Int?, rise: Int?,
 pub fn Case.bands(self) -> List<BandResult> {
   var (working_votes, quiet_votes) = @votes()
   is_compared = not working_votes.is_empty()
+  has_enough =
+    working_votes.size >= 20 and Set.of(quiet_votes.map(vote => vote.row.minute)).size >= 20
   if not is_compared {
     working_votes = @minutes_of("working").map(row => Vote { row, weight: 1 })
     quiet_votes = @minutes_of("quiet").map(row => Vote { row, weight: 1 })
@@ -198,6 +204,15 @@ pub fn Case.bands(self) -> List<BandResult> {
         "louder"
       } else {
         "not_louder"
+      }
+
+      peak = during.percentiles[2]
+      is_peak_at_floor = noise is some(level) and peak - level < 300
+      if band.verdict != "louder"
+          and has_enough
+          and not is_peak_at_floor
+          and peak - before.percentiles[2] >= 100 * @margin {
+        band.verdict = "louder_at_times"
       }
     }
 
@@ -242,7 +257,7 @@ pub fn Case.counts(self) -> List<Int> {
 // Cases that were seldom matched, or always louder, would agree with almost any program.
 test "the cases have plenty of each verdict, and of shading with gaps" {
   studies = List.filled_by(100, seed => Case.new(u64(seed)).bands())
-  for verdict in ["louder", "not_louder", "at_floor", "not_compared"] {
+  for verdict in ["louder", "louder_at_times", "not_louder", "at_floor", "not_compared"] {
     expect studies.count(bands => bands.any(band => band.verdict == verdict)) >= 10
   }
 
