@@ -3,7 +3,6 @@
 ## Open questions about the spec
 - **What do the team's files look like?** The spec gives no format. The program reads CSV with a row for each minute, and expects calibrated levels per hertz.
 - **What is a similar tide?** It's taken to be a similar height, so flood and ebb aren't told apart. A team that cares about flow noise can put a signed current in that column instead.
-- **How much louder is louder?** The working median has to be 3 dB above the quiet one, which is twice the energy. So noise that's heard in no more than half of the working minutes isn't shaded, however loud, though it shows in the 95th percentile. Comparing the energy averages would shade it, but one loud minute could then decide.
 - **What if the floor covers only part of a band?** The band has to be clear of the noise in that part, and the rest isn't guessed. So noise that the instrument makes beyond its data sheet could still be shaded. Never shading such a band would be stricter, but could hide real work.
 
 ## Rules that must always hold

@@ -21,7 +21,7 @@ Shows which pitches construction work raises above the sea's ordinary background
 | `--tide-within` | 0.25 | How far apart similar tides may be, in metres |
 | `--wind-within` | 1 | How far apart similar winds may be, in m/s, if the lighter is 5 m/s or more |
 | `--min-quiet` | 3 | How many similar quiet minutes a working minute needs |
-| `--margin` | 3 | The smallest rise of the median that counts as louder, in dB |
+| `--margin` | 3 | The smallest rise of the median, or of the 95th percentile, that counts as louder, in dB |
 
 The exit code is 1 for a header or a floor that can't be used, or an `--out` that may be an input, 2 for a wrong option or a file that can't be read, and 3 if the output can't be written. Rejected minutes don't fail a run.
 
@@ -45,10 +45,13 @@ Each working minute has one vote, which it splits among the quiet minutes like i
 
 | Verdict | Meaning |
 |-|-|
-| `louder` | The working median is at least the margin above the quiet one. Only these are shaded. |
-| `not_louder` | It isn't. |
-| `at_floor` | The working median isn't 3 dB clear of the noise floor, so there's no telling. |
+| `louder` | The working median is at least the margin above the quiet one. |
+| `louder_at_times` | It isn't `louder`, but the working 95th percentile is at least the margin above the quiet one, and 3 dB clear of the noise floor. At least 20 working and 20 quiet minutes have to be matched, so that one loud minute never decides. |
+| `not_louder` | It's neither. |
+| `at_floor` | It's neither, and the working median isn't 3 dB clear of the noise floor, so there's no telling. |
 | `not_compared` | No working minute was matched. The curves then show all working and quiet minutes. |
+
+The headline's pitches cover both kinds of louder band. It gives the largest rise of the 95th percentile among them, and of the median among those that are `louder`. The `rise` in `bands` is always the median's.
 
 If some working minutes are matched, but fewer than half, the headline begins as in "Only 1 of 51 working minutes could be compared". The verdicts are then about just those minutes.
 

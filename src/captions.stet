@@ -15,28 +15,31 @@ pub fn headline(results: Study) -> List<Text> {
     )
   }
 
-  lines.push(conclusion(results.comparison.findings))
-  lines
+  lines + conclusion(results.comparison.findings)
 }
 
-fn conclusion(findings: [Finding]) -> Text {
+fn conclusion(findings: [Finding]) -> List<Text> {
   if findings.all(finding => finding.verdict is :not_compared) {
-    return "The work can't be compared with the sea's background"
+    return ["The work can't be compared with the sea's background"]
   }
 
-  louder = findings.filter(finding => finding.verdict is :louder)
-  largest = louder.filter_map(finding => finding.rise).max()
-    else return "No band is shown to be louder during the work"
-  low = pitch_text(bands.hertz(louder[0].band.low))
-  high = pitch_text(bands.hertz(louder[louder.size - 1].band.high))
-  has_gaps = any i in 1..louder.size { louder[i - 1].band.high != louder[i].band.low }
-  pitches = if has_gaps {
-    "{louder.size} bands between {low} and {high}"
-  } else {
-    "{low} to {high}"
-  }
+  shaded = findings.filter(finding => finding.verdict is :louder | :louder_at_times)
+  high_rise = shaded.filter_map(finding => finding.high_rise).max()
+    else return ["No band is shown to be louder during the work"]
+  raised = "Construction work raised {pitches_of(shaded)}"
+  at_high = "{short(high_rise.text())} dB at the 95th percentile"
 
-  "Construction work raised {pitches}, by up to {short(largest.text())} dB"
+  louder = shaded.filter(finding => finding.verdict is :louder)
+  rise = louder.filter_map(finding => finding.rise).max()
+    else return ["{raised} at times,", "by up to {at_high}"]
+  ["{raised},", "by up to {short(rise.text())} dB at the median and {at_high}"]
+}
+
+fn pitches_of(shaded: [Finding]) -> Text {
+  low = pitch_text(bands.hertz(shaded[0].band.low))
+  high = pitch_text(bands.hertz(shaded[shaded.size - 1].band.high))
+  has_gaps = any i in 1..shaded.size { shaded[i - 1].band.high != shaded[i].band.low }
+  if has_gaps { "{shaded.size} bands between {low} and {high}" } else { "{low} to {high}" }
 }
 
 pub fn footnotes(results: Study) -> List<Text> {

@@ -155,6 +155,7 @@ fn rise_bar(finding: Finding, span: Span, levels: LevelAxis) -> Html? {
   rise = try finding.rise
   (color, remark) = match finding.verdict {
     :louder => (working_color, "louder")
+    :louder_at_times => (not_louder_color, "louder at times")
     :not_louder => (not_louder_color, "not louder")
     :at_floor => (not_louder_color, "too close to the noise floor to tell")
     :not_compared => return none

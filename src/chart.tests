@@ -134,10 +134,12 @@ test "the headline begins with a warning exactly if some work is matched, but le
 // them.
 test "the longest headlines fit on the page" {
   cuts = bands.bands_over(Ranges { edges: [each(0, 15), 16, 1_500_000_000] }, :third)
+  shaded = each(Verdict.louder, Verdict.louder_at_times)
   var results = study_with(cuts, [])
   for i, edit finding in results.comparison.findings {
-    finding.verdict = if i == 1 { :not_louder } else { :louder }
+    finding.verdict = if i == 1 { :not_louder } else { shaded }
     finding.rise = 249.99
+    finding.high_rise = 249.99
   }
 
   results.groups.working =

@@ -6,21 +6,26 @@ import ./minutes { Groups, Reading }
 import ./noise_floor { Floor }
 import ./spread { Sample, Spread }
 
-// The smallest rise of the median that counts as louder.
+// The smallest rise of the median, or of the 95th percentile, that counts as louder.
 pub type Margin = Decibels where it > 0
 
 // Closer to the floor than this, the instrument makes more of the noise than the sea does.
 pub const floor_clearance: Decibels = 3
 
-pub type Verdict = louder | not_louder | at_floor | not_compared
+// With fewer matched minutes of either kind, the 95th percentile could be a single minute's level.
+pub const min_minutes_at_times = 20
 
-// `rise` is the working median less the quiet one, if the minutes behind them were matched.
+pub type Verdict = louder | louder_at_times | not_louder | at_floor | not_compared
+
+// `rise` is the working median less the quiet one, if the minutes behind them were matched, and
+// `high_rise` is the same for the 95th percentile.
 pub data Finding {
   band: Band,
   quiet: Spread?,
   working: Spread?,
   floor: Decibels?,
   rise: Decibels?,
+  high_rise: Decibels?,
   verdict: Verdict,
 }
 
@@ -55,6 +60,13 @@ spec fn stands_out(finding: Finding, floor: Decibels?, margin: Margin) -> Bool {
     and if floor is some(level) { during.median.units >= level.units + 300 } else { true }
 }
 
+spec fn stands_out_at_times(finding: Finding, floor: Decibels?, margin: Margin) -> Bool {
+  finding.quiet is some(before)
+    and finding.working is some(during)
+    and during.high.units >= before.high.units + margin.units
+    and if floor is some(level) { during.high.units >= level.units + 300 } else { true }
+}
+
 pub fn compare(
   groups: Groups,
   bands: [Band],
@@ -68,9 +80,9 @@ pub fn compare(
   claim result.matched_working == groups.working.count(work => is_matched(work, groups, rule))
   claim result.matched_quiet == groups.quiet.count(other => is_counterpart(other, groups, rule))
 
-  // No band is louder unless some work has quiet minutes from similar conditions.
+  // No band is louder, even at times, unless some work has quiet minutes from similar conditions.
   claim every finding in result.findings {
-    finding.verdict != :louder or any work in groups.working {
+    finding.verdict is not :louder | :louder_at_times or any work in groups.working {
       any other in groups.quiet { are_alike(work.conditions, other.conditions, rule) }
     }
   }
@@ -81,6 +93,16 @@ pub fn compare(
     (finding.verdict == :louder)
       == (result.matched_working > 0
         and stands_out(finding, floor.known_level_in(finding.band), margin))
+  }
+
+  // Any other band is louder at times exactly if 20 minutes of each kind are matched, and its 95th
+  // percentile rose by the margin and is clear of the floor.
+  claim every finding in result.findings {
+    (finding.verdict == :louder_at_times)
+      == (finding.verdict != :louder
+        and result.matched_working >= 20
+        and result.matched_quiet >= 20
+        and stands_out_at_times(finding, floor.known_level_in(finding.band), margin))
   }
 
   // Each finding is about its own band.
@@ -117,6 +139,23 @@ pub fn compare(
     }
   }
 
+  // Nor is it at times: the same goes for both 95th percentiles.
+  claim every i, finding in result.findings {
+    if finding.high_rise is some(rise) {
+      finding.working is some(during)
+        and finding.quiet is some(before)
+        and rise.units == during.high.units - before.high.units
+        and (any work in groups.working {
+          is_matched(work, groups, rule) and has_level(work, i, during.high)
+        })
+        and any other in groups.quiet {
+          is_counterpart(other, groups, rule) and has_level(other, i, before.high)
+        }
+    } else {
+      result.matched_working == 0
+    }
+  }
+
   weights = weights_of(groups, rule)
   prove every i, work in groups.working {
     (weights.working[i] > 0) == is_matched(work, groups, rule)
@@ -134,20 +173,33 @@ pub fn compare(
     any weight in weights.quiet { weight > 0 }
   }
 
+  has_enough = min(matched_working, matched_quiet) >= min_minutes_at_times
+
   // With nothing to compare, the curves still show what was heard, in every minute.
   shown = if has_match { weights } else { equal_weights(groups) }
   findings = List.filled_by(bands.size, i => {
     quiet_spread = spread_in_band(groups.quiet, shown.quiet, i)
     working_spread = spread_in_band(groups.working, shown.working, i)
-    rise = if has_match { rise_between(quiet_spread, working_spread) } else { none }
-    verdict = judge(working_spread, rise, floor.known_level_in(bands[i]), margin)
+    rise = if has_match { rise_between(quiet_spread?.median, working_spread?.median) } else { none }
+    high_rise = if has_match {
+      rise_between(quiet_spread?.high, working_spread?.high)
+    } else {
+      none
+    }
+
+    noise = floor.known_level_in(bands[i])
+    by_median = judge(working_spread?.median, rise, noise, margin)
+    is_at_times = by_median is not :louder
+      and has_enough
+      and judge(working_spread?.high, high_rise, noise, margin) is :louder
     Finding {
       band: bands[i],
       quiet: quiet_spread,
       working: working_spread,
       floor: floor.level_in(bands[i]),
       rise,
-      verdict,
+      high_rise,
+      verdict: if is_at_times { :louder_at_times } else { by_median },
     }
   })
 
@@ -193,18 +245,21 @@ fn spread_in_band(readings: [Reading], weights: [Weight], band: Int) -> Spread? 
     any i, reading in readings { weights[i] > 0 and has_level(reading, band, found.median) }
   }
 
+  claim if result is some(found) {
+    any i, reading in readings { weights[i] > 0 and has_level(reading, band, found.high) }
+  }
+
   spread.spread_of(List.filled_by(readings.size, i => {
     Sample { energy: readings[i].energies[band], weight: weights[i] }
   }))
 }
 
-fn rise_between(quiet: Spread?, working: Spread?) -> Decibels? {
-  (try working).median - (try quiet).median
-}
+fn rise_between(quiet: Decibels?, working: Decibels?) -> Decibels? { (try working) - (try quiet) }
 
-fn judge(working: Spread?, rise: Decibels?, floor: Decibels?, margin: Margin) -> Verdict {
+// Judges one percentile, by its level during the work and how far that rose.
+fn judge(working: Decibels?, rise: Decibels?, floor: Decibels?, margin: Margin) -> Verdict {
   (some(during), some(amount)) = (working, rise) else return :not_compared
-  if floor is some(level) and during.median < level + floor_clearance { return :at_floor }
+  if floor is some(level) and during < level + floor_clearance { return :at_floor }
 
   if amount >= margin { :louder } else { :not_louder }
 }

@@ -46,6 +46,13 @@ pub fn spread_of(samples: [Sample]) -> Spread? {
     }
   }
 
+  // So was the 95th percentile.
+  claim if result is some(found) {
+    any sample in samples {
+      sample.weight > 0 and energy.level_of(sample.energy) == found.high
+    }
+  }
+
   levels =
     samples.map(sample => Level { decibels: energy.level_of(sample.energy), weight: sample.weight })
   if total_weight(levels) <= 0 { return none }

@@ -33,4 +33,5 @@ awk -F, '
 test "$(grep -c ',louder$' bands.csv)" -eq 4
 
 "$PROGRAM" chart spectra.csv > chart.svg 2> err
-grep -q 'Construction work raised 89.1 Hz to 224 Hz, by up to 20 dB' chart.svg
+grep -q '>Construction work raised 89.1 Hz to 224 Hz,<' chart.svg
+grep -q '>by up to 20 dB at the median and 20 dB at the 95th percentile<' chart.svg
