@@ -1,6 +1,6 @@
 # seanoise
 
-Shows which pitches construction work raises above the sea's ordinary background. It regroups one-minute hydrophone spectra into third-octave bands, matches working minutes with quiet ones at a similar tide and wind, and draws both as percentile curves in an SVG chart. The bands that the work made louder are shaded, and the instrument's noise floor is marked.
+Shows which pitches construction work raises above the sea's ordinary background. It regroups one-minute hydrophone spectra into third-octave bands, matches working minutes with quiet ones at a similar tide and wind, and draws both as percentile curves in an SVG chart. The bands that the work made louder are shaded, those that it made louder at times are hatched, and the instrument's noise floor is marked.
 
 ## Try it
 `stet build` writes the program to tmp/main. `sample` makes up three days of spectra.
@@ -45,8 +45,8 @@ Each working minute has one vote, which it splits among the quiet minutes like i
 
 | Verdict | Meaning |
 |-|-|
-| `louder` | The working median is at least the margin above the quiet one. |
-| `louder_at_times` | It isn't `louder`, but the working 95th percentile is at least the margin above the quiet one, and 3 dB clear of the noise floor. At least 20 working and 20 quiet minutes have to be matched, so that one loud minute never decides. |
+| `louder` | The working median is at least the margin above the quiet one. These are shaded with a plain color. |
+| `louder_at_times` | It isn't `louder`, but the working 95th percentile is at least the margin above the quiet one, and 3 dB clear of the noise floor. At least 20 working and 20 quiet minutes have to be matched, so that one loud minute never decides. These are hatched. |
 | `not_louder` | It's neither. |
 | `at_floor` | It's neither, and the working median isn't 3 dB clear of the noise floor, so there's no telling. |
 | `not_compared` | No working minute was matched. The curves then show all working and quiet minutes. |

@@ -46,6 +46,7 @@ pub fn footnotes(results: Study) -> List<Text> {
   rule = results.settings.rule
   findings = results.comparison.findings
   (calm, full) = (short(calm_wind.text()), short(full_wind.text()))
+  enough = comparison.min_minutes_at_times
   var notes: List<Text> = [
     "A working minute is matched if it has at least {rule.min_quiet.with_noun("quiet minute", "quiet minutes")} "
       + "within {short(rule.tide.text())} m of its tide and {short(rule.wind.text())} m/s of its wind. "
@@ -58,6 +59,8 @@ pub fn footnotes(results: Study) -> List<Text> {
       + "counting a wind under {calm} m/s as {calm}.",
     "Each {results.settings.spacing.title} band is shaded if its median rose by {short(results.settings.margin.text())} dB or more, "
       + "and is at least {short(comparison.floor_clearance.text())} dB above the noise floor where that's known.",
+    "Any other band is hatched, as louder at times, if its 95th percentile passes the same tests, "
+      + "and at least {enough} working and {enough} quiet minutes are matched.",
   ]
 
   if findings.any(finding => not finding.band.is_whole) {

@@ -2,7 +2,7 @@
 import markup
 import ./axes { LevelAxis, PitchAxis, Span }
 import ./captions
-import ./comparison { Finding }
+import ./comparison { Finding, Verdict }
 import ./energy { Decibels }
 import ./spread { Spread }
 import ./study { Study }
@@ -16,8 +16,8 @@ const headline_top = 42.0
 const headline_spacing = 28.0
 const footnote_spacing = 18.0
 
-// These are in the page's body, which each further line of the headline moves down.
-const counts_top = 67.0
+// These are in the page's body, which each line of the headline moves down.
+const counts_top = 39.0
 const levels_top = 126.0
 const levels_bottom = 510.0
 const rises_top = 552.0
@@ -31,21 +31,26 @@ const headroom = 2.0
 const quiet_color = "#16689e"
 const working_color = "#cf4a12"
 const louder_color = "#fff1cc"
+const hatching_color = "#d4aa4a"
 const not_louder_color = "#9aa5b1"
 const floor_color = "#5c6470"
 const text_color = "#1f2933"
 const note_color = "#52606d"
+
+// Stripes can be told from a plain fill even when they're printed in gray.
+const hatching = "url(#hatching)"
 
 pub fn svg(results: Study) -> Text {
   findings = results.comparison.findings
   pitches = PitchAxis.across(findings[0].band, findings[findings.size - 1].band, left, right)
   headline = captions.headline(results)
   notes = captions.footnotes(results)
-  body_top = headline_spacing * F64(headline.size - 1)
+  body_top = headline_spacing * F64(headline.size)
   height = "{body_top + footnotes_top + footnote_spacing * F64(notes.size) + 8.0}"
   picture: Html = """
     <svg xmlns="http://www.w3.org/2000/svg" width="{width}" height="{height}" viewBox="0 0 {width} {height}" font-family="Helvetica, Arial, sans-serif" font-size="13" fill="{text_color}">
     <title>Underwater noise by pitch</title>
+    <defs><pattern id="hatching" width="7" height="7" patternUnits="userSpaceOnUse" patternTransform="rotate(45)"><rect width="1" height="7" fill="{hatching_color}"/></pattern></defs>
     <rect width="{width}" height="{height}" fill="white"/>
     <g font-size='22' font-weight='bold'>{paragraph(headline, headline_top, headline_spacing)}</g>
     <g transform='translate(0 {pixels(body_top)})'>
@@ -127,7 +132,8 @@ fn levels_panel(findings: [Finding], pitches: PitchAxis) -> Html {
   levels = LevelAxis.holding(shown, 10, levels_top, levels_bottom)
   plot = Plot { findings, pitches, levels }
   Html.join([
-    plot.shading(),
+    plot.shading(:louder, louder_color),
+    plot.shading(:louder_at_times, hatching),
     grid(pitches, levels, "Band level (dB re 1 µPa)"),
     plot.floor(),
     plot.percentiles("quiet", quiet_color, finding => finding.quiet),
@@ -183,12 +189,12 @@ spec fn is_covered(stretches: [Stretch], at: Int) -> Bool {
   any stretch in stretches { stretch.start <= at < stretch.end }
 }
 
-fn louder_stretches(findings: [Finding]) -> List<Stretch> {
-  // Every louder band is shaded, and no other.
-  claim every i, finding in findings { is_covered(result, i) == (finding.verdict == :louder) }
+fn stretches_with(findings: [Finding], verdict: Verdict) -> List<Stretch> {
+  // Every band that has the verdict is shaded, and no other.
+  claim every i, finding in findings { is_covered(result, i) == (finding.verdict == verdict) }
   claim every stretch in result { 0 <= stretch.start < stretch.end <= findings.size }
 
-  // Neighboring louder bands share one stretch, so that no seams show between them.
+  // Neighboring bands share one stretch, so that no seams show between them.
   claim every i in 1..result.size { result[i - 1].end < result[i].start }
 
   var stretches = List<Stretch>(), start = 0
@@ -197,10 +203,10 @@ fn louder_stretches(findings: [Finding]) -> List<Stretch> {
     invariant every stretch in stretches { 0 <= stretch.start < stretch.end < start }
 
     // The bands before `start` are settled, and those from there to `at` make an open stretch.
-    invariant every i in 0..start { is_covered(stretches, i) == (findings[i].verdict == :louder) }
-    invariant every i in start..at { findings[i].verdict == :louder }
+    invariant every i in 0..start { is_covered(stretches, i) == (findings[i].verdict == verdict) }
+    invariant every i in start..at { findings[i].verdict == verdict }
 
-    if finding.verdict is :louder { continue }
+    if finding.verdict == verdict { continue }
     if start < at { stretches.push(Stretch { start, end: at }) }
     start = at + 1
   }
@@ -209,12 +215,12 @@ fn louder_stretches(findings: [Finding]) -> List<Stretch> {
   stretches
 }
 
-fn Plot.shading(self) -> Html {
-  boxes = louder_stretches(@findings).map(stretch => {
-    box(@span_of(@findings[stretch.start..stretch.end]), @levels.top, @levels.bottom, louder_color)
+fn Plot.shading(self, verdict: Verdict, fill: Str) -> Html {
+  boxes = stretches_with(@findings, verdict).map(stretch => {
+    box(@span_of(@findings[stretch.start..stretch.end]), @levels.top, @levels.bottom, fill)
   })
 
-  "<g id='louder'>\n{boxes}</g>\n"
+  "<g id='{verdict.name}'>\n{boxes}</g>\n"
 }
 
 fn Plot.span_of(self, run: [Finding]) -> Span {
@@ -311,9 +317,10 @@ fn legend(findings: [Finding]) -> Html {
   Html.join([
     legend_entry(0, percentile_symbol(working_color), "Working: 5th, 50th, 95th percentile"),
     legend_entry(1, percentile_symbol(quiet_color), "Quiet: 5th, 50th, 95th percentile"),
-    legend_entry(2, box(swatch, 0.0, 14.0, louder_color), "Made louder by the work"),
+    legend_entry(2, box(swatch, 0.0, 14.0, louder_color), "Made louder by the work (median)"),
+    legend_entry(3, box(swatch, 0.0, 14.0, hatching), "Made louder at times (95th percentile)"),
     legend_entry(
-      3,
+      4,
       floor_curve(["0,3", "30,3"], swatch, 14.0),
       if has_floor { "Instrument's noise floor" } else { "Noise floor unknown" },
     ),
@@ -324,7 +331,9 @@ fn percentile_symbol(color: Str) -> Html {
   percentile_curves(["0,14", "30,14"], ["0,7", "30,7"], ["0,0", "30,0"], color)
 }
 
+// The entries fill columns of two.
 fn legend_entry(place: Int, symbol: Html, text: Str) -> Html {
-  x = left + [0.0, 290.0, 565.0, 795.0][place]
-  "<g transform='translate({pixels(x)} {pixels(levels_top - 32.0)})'>\n{symbol}{label(38.0, 11.5, text)}</g>\n"
+  x = left + [0.0, 385.0, 795.0][place / 2]
+  y = levels_top - [54.0, 32.0][place % 2]
+  "<g transform='translate({pixels(x)} {pixels(y)})'>\n{symbol}{label(38.0, 11.5, text)}</g>\n"
 }

@@ -3,7 +3,9 @@ import ./comparison { Verdict }
 import ./matching { Rule }
 import ./minutes { Conditions, Groups, Reading }
 import ./noise_floor { Floor }
-import ./svg_reader { expect_captions_fit, expect_shading, from_group, group, headline_of }
+import ./svg_reader {
+  expect_captions_fit, expect_hatching, expect_shading, from_group, group, headline_of,
+}
 import ./study { Settings }
 import ./survey { Survey }
 
@@ -64,6 +66,23 @@ test "every pattern of louder bands is shaded in its place, out to the end bands
   }
 }
 
+test "every mix of the two shadings is drawn in its place" {
+  cuts = Ranges { edges: [600_000, 707_946, 891_251, 1_122_018, 1_200_000] }
+  edges = [600.0, 707.946, 891.251, 1122.018, 1200.0]
+  verdicts =
+    List.filled_by(4, _ => each(Verdict.louder, Verdict.louder_at_times, Verdict.not_louder))
+  picture = chart_with(cuts, verdicts)
+  expect_shading(picture, edges, verdicts.map(verdict => verdict is :louder))
+  expect_hatching(picture, edges, verdicts.map(verdict => verdict is :louder_at_times))
+}
+
+test "the legend and the footnotes explain the hatching" {
+  picture = chart_of(["quiet,1,5,{flat}"])
+  expect picture.contains("Made louder at times (95th percentile)")
+  expect picture.contains("hatched, as louder at times, if its 95th percentile passes")
+  expect picture.contains("at least 20 working and 20 quiet minutes are matched.")
+}
+
 // The last band runs from 22,387.211 to 22,387.5 Hz.
 test "a louder end band can be seen, though it's a sliver" {
   cuts = Ranges { edges: [10_000, 22_387_211, 22_387_500] }
@@ -82,7 +101,7 @@ test "a band at the floor leaves a gap in the shading" {
 test "nothing is shaded without quiet minutes from similar conditions" {
   other = each("quiet,1,9", "quiet,2,5", "quiet,1,", "ship,1,5")
   picture = chart_of(["{other},{flat}", "working,1,5,{loud_at_1_khz}"])
-  expect group(picture, "louder") == ""
+  expect group(picture, "louder") == "" and group(picture, "louder_at_times") == ""
   expect group(picture, "working").contains("<polyline")
 }
 

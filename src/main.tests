@@ -2,7 +2,10 @@
 import random
 import server/scenarios { CommandResult, read_file, run_command, start_command, write_file }
 import ./model
-import ./svg_reader { Curve, expect_bars, expect_curve, expect_shading, headline_of }
+import ./svg_reader {
+  Curve, expect_bars, expect_captions_fit, expect_curve, expect_hatching, expect_shading,
+  headline_of,
+}
 
 const spectra = """
   time,activity,tide,wind,900,1100,1300
@@ -369,11 +372,29 @@ test "a whole survey's chart agrees with a plain model" (seed: u64) with scenari
   is_louder = expected.map(band => band.verdict == "louder")
   with_case(case, "chart", printed => {
     expect_shading(printed.stdout, edges, is_louder)
+    expect_hatching(printed.stdout, edges, expected.map(band => band.verdict == "louder_at_times"))
+    expect_captions_fit(printed.stdout)
+    expect_figures(headline_of(printed.stdout), expected)
     expect_bars(printed.stdout, edges, expected.filter_map(band => band.rise), is_louder)
     for curve in Curve.all {
       expect_curve(printed.stdout, curve, edges, expected.map(band => level_on(curve, band)))
     }
   })
+}
+
+// Expects a headline's figures in decibels to be the largest rises of just the shaded bands.
+fn expect_figures(headline: Str, expected: [model.BandResult]) {
+  medians = expected.filter(band => band.verdict == "louder").filter_map(band => band.rise)
+  highs = expected
+    .filter(band => band.verdict.starts_with("louder"))
+    .filter_map(band => (try band.working).percentiles[2] - (try band.quiet).percentiles[2])
+  var figures = List<Text>()
+  for (largest, name) in [(medians.max(), "median"), (highs.max(), "95th percentile")] {
+    if largest is some(rise) { figures.push("{F64(rise) / 100.0} dB at the {name}") }
+  }
+
+  expect (headline.cut_text("by up to ").1 else "") == figures.join(" and ")
+  expect headline.contains("at times") == (medians.is_empty() and not highs.is_empty())
 }
 
 fn level_on(curve: Curve, band: model.BandResult) -> Int? {

@@ -21,27 +21,36 @@ fn x_of(hertz: F64, edges: [F64]) -> F64 {
 // Positions are written to a tenth of a pixel.
 const pixel_rounding = 0.051
 
-// Expects one box over each stretch of louder bands, as tall as the curves' panel, and no other.
 // `edges` are the bands' edges in hertz.
 pub fn expect_shading(picture: Str, edges: [F64], is_louder: [Bool]) {
+  expect_boxes(picture, "louder", "#fff1cc", edges, is_louder)
+}
+
+pub fn expect_hatching(picture: Str, edges: [F64], is_louder_at_times: [Bool]) {
+  expect picture.contains(`<pattern id="hatching"`)
+  expect_boxes(picture, "louder_at_times", "url(#hatching)", edges, is_louder_at_times)
+}
+
+// Expects one box over each stretch of marked bands, as tall as the curves' panel, and no other.
+fn expect_boxes(picture: Str, id: Str, fill: Str, edges: [F64], is_marked: [Bool]) {
   var sides = List<F64>()
   for i, edge in edges {
-    if (is_louder.get(i - 1) == true) != (is_louder.get(i) == true) {
+    if (is_marked.get(i - 1) == true) != (is_marked.get(i) == true) {
       sides.push(x_of(edge, edges))
     }
   }
 
-  boxes = group(picture, "louder").lines()
+  boxes = group(picture, id).lines()
   expect 2 * boxes.size == sides.size
   for i, box in boxes {
     expect number(attribute(box, "x")).is_near(sides[2 * i], pixel_rounding)
     expect number(attribute(box, "width")).is_near(sides[2 * i + 1] - sides[2 * i], pixel_rounding)
     expect attribute(box, "y") == "126.0" and attribute(box, "height") == "384.0"
-    expect attribute(box, "fill") == "#fff1cc"
+    expect attribute(box, "fill") == fill
   }
 
-  // Only the legend has that color too.
-  expect picture.count("#fff1cc") == boxes.size + 1
+  // Only the legend has that fill too.
+  expect picture.count(fill) == boxes.size + 1
 }
 
 // The source from the start of one group to the start of a later one.
