@@ -53,6 +53,10 @@ spec fn has_level(reading: Reading, band: Int, level: Decibels) -> Bool {
   reading.energies.get(band) is some(heard) and energy.level_of(heard) == level
 }
 
+spec fn reaches(reading: Reading, band: Int, hundredths: Int) -> Bool {
+  reading.energies.get(band) is some(heard) and energy.level_of(heard).units >= hundredths
+}
+
 spec fn stands_out(finding: Finding, floor: Decibels?, margin: Margin) -> Bool {
   finding.quiet is some(before)
     and finding.working is some(during)
@@ -84,6 +88,16 @@ pub fn compare(
   claim every finding in result.findings {
     finding.verdict is not :louder | :louder_at_times or any work in groups.working {
       any other in groups.quiet { are_alike(work.conditions, other.conditions, rule) }
+    }
+  }
+
+  // Nor is it for the instrument's own noise: some matched work was heard well above that.
+  claim every i, finding in result.findings {
+    if finding.verdict is :louder | :louder_at_times
+        and floor.known_level_in(bands[i]) is some(noise) {
+      any work in groups.working {
+        is_matched(work, groups, rule) and reaches(work, i, noise.units + 300)
+      }
     }
   }
 

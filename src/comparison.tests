@@ -91,7 +91,7 @@ test "the rise is what the work added, whatever the mix of weather" (
     quiet.map(weather => heard(F64(60 + 10 * weather), 5 * weather)),
   )
   if working.any(weather => quiet.has(weather)) {
-    expect finding.rise == Decibels.units(100 * added)
+    expect finding.rise == Decibels.units(100 * added) and finding.high_rise == finding.rise
     expect (finding.verdict == :louder) == (added >= 3)
   } else {
     expect finding.verdict == :not_compared
@@ -148,4 +148,22 @@ test "work is shaded if it's heard in over a twentieth of enough minutes" (
     } else {
       "not_louder"
     }
+}
+
+// The gale is exactly a twentieth of the work, or just over or under.
+test "a short gale isn't taken for work that's louder at times" {
+  calm = heard(60.0, 5)
+  gale = heard(90.0, 20)
+  working = List.filled(each(37, 38, 39), calm) + [gale, gale]
+  quiet = List.filled(each(29, 31, 200), calm) + List.filled(each(1, 29, 31), gale)
+  finding = finding_for(working, quiet)
+  expect finding.high_rise == 0 and finding.verdict == :not_louder
+}
+
+// The floor is given for half of the band, which makes 56.99 dB.
+test "a floor that covers only part of a band isn't hatched either" {
+  floor = noise_floor.parse("frequency,level\n0.5,60\n1.5,60")
+  (level, expected) = each((59.98, Verdict.at_floor), (59.99, Verdict.louder_at_times))
+  quiet = List.filled(20, heard(50.0, 5))
+  expect finding_for(quiet + List.filled(5, heard(level, 5)), quiet, floor).verdict == expected
 }
