@@ -3,7 +3,7 @@
 // Each working minute has one vote, which it splits evenly among the quiet minutes like it.
 // Weighted by those votes, the quiet minutes have the same mix of weather as the work, even if most
 // of the work was done in a gale and most of the quiet minutes were calm.
-import ./minutes { Conditions, Measure, Wind }
+import ./minutes { Conditions, Measure, Tide, Wind }
 
 pub type Tolerance = Measure where it >= 0
 pub type MinQuiet = Int where it >= 1
@@ -15,6 +15,9 @@ pub data Rule { tide: Tolerance, wind: Tolerance, min_quiet: MinQuiet }
 // in proportion to the lighter wind, and only from `full_wind` up is it the whole of the rule's.
 pub const calm_wind: Wind = 1
 pub const full_wind: Wind = 5
+
+// Even a flat calm is like the strongest wind by this tolerance, so a larger one matches no more.
+const tolerance_for_any_wind: Tolerance = 450
 
 pub type Weight = Int where it >= 0
 
@@ -71,14 +74,29 @@ pub spec fn quiet_weight(
   })
 }
 
-fn Rule.is_similar(self, a: Conditions, b: Conditions) -> Bool {
-  claim result == are_alike(a, b, self)
+// The conditions that are like one minute's, with winds in thousandths of a m/s. Working these out
+// once keeps the arithmetic out of the loops over pairs of minutes.
+data Window { tide: Tide, tide_within: Tolerance, lightest: Int, strongest: Int }
 
-  if (a.tide - b.tide).abs() > @tide { return false }
+fn Window.has(self, other: Conditions) -> Bool {
+  (other.tide - @tide).abs() <= @tide_within and @lightest <= other.wind.units <= @strongest
+}
 
-  // Multiplying both sides by `full_wind` leaves nothing to round.
-  lighter = min(a.wind.units, b.wind.units).clamp(calm_wind.units, full_wind.units)
-  (a.wind - b.wind).abs().units * full_wind.units <= i128(@wind.units) * lighter
+fn Rule.window_around(self, minute: Conditions) -> Window {
+  claim every other: Conditions { result.has(other) == are_alike(minute, other, self) }
+
+  (wind, calm, full) = (minute.wind.units, calm_wind.units, full_wind.units)
+  tolerance = min(@wind, tolerance_for_any_wind).units
+
+  // A lighter wind sets the tolerance itself. This is the lightest whose proportion of it is
+  // enough.
+  in_proportion = (wind * full).ceil_div(full + tolerance)
+  Window {
+    tide: minute.tide,
+    tide_within: @tide,
+    lightest: max(wind - tolerance, min(in_proportion, wind - tolerance * calm / full)),
+    strongest: wind + tolerance * wind.clamp(calm, full) / full,
+  }
 }
 
 // What a working minute gives to each quiet minute like it, or 0 if there are too few of those.
@@ -94,7 +112,8 @@ fn share_of(work: Conditions, quiet: [Conditions], rule: Rule) -> Weight {
   claim counterparts(work, quiet, rule) > 183 * 24 * 60
     or 1_000_000 * (result * counterparts(work, quiet, rule) - vote) < vote
 
-  similar = quiet.count(other => rule.is_similar(work, other))
+  window = rule.window_around(work)
+  similar = quiet.count(other => window.has(other))
   if similar >= rule.min_quiet { vote.ceil_div(similar) } else { 0 }
 }
 
@@ -104,9 +123,10 @@ fn votes_for(quiet: Conditions, working: [Conditions], shares: [Weight], rule: R
   claim result == range_list(0, working.size)
     .sum(i => if are_alike(working[i], quiet, rule) { shares[i] } else { 0 })
 
+  window = rule.window_around(quiet)
   var votes = 0
   for at, work in working {
-    if rule.is_similar(work, quiet) { votes += shares[at] }
+    if window.has(work) { votes += shares[at] }
   }
 
   votes

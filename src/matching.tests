@@ -4,6 +4,8 @@ const usual = Rule { tide: 0.25, wind: 1, min_quiet: 1 }
 
 fn at(tide: Tide, wind: Wind) -> Conditions { Conditions { tide, wind } }
 
+fn Rule.is_similar(self, a: Conditions, b: Conditions) -> Bool { @window_around(a).has(b) }
+
 test "conditions exactly at the tolerance are similar, and those just past it aren't" {
   quiet = [
     at(0.35, 7.1),
