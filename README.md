@@ -23,7 +23,7 @@ Shows which pitches construction work raises above the sea's ordinary background
 | `--min-quiet` | 3 | How many similar quiet minutes a working minute needs |
 | `--margin` | 3 | The smallest rise of the median, or of the 95th percentile, that counts as louder, in dB |
 
-The exit code is 1 for a header or a floor that can't be used, or an `--out` that may be an input, 2 for a wrong option or a file that can't be read, and 3 if the output can't be written. Rejected minutes don't fail a run.
+The exit code is 1 for a header or a floor that can't be used, or an `--out` that may be an input, 2 for a wrong option or a file that can't be read, and 3 if the output can't be written. Rejected minutes don't fail a run. Nothing stops the shell's own redirection, such as `>`, from writing onto an input.
 
 ## The input
 The spectra are CSV, from a file or from `-` for standard input. Each row is a minute. The tide is in metres and the wind in m/s. Each later column is headed by its frequency in hertz, and holds levels in dB re 1 µPa²/Hz.
@@ -36,16 +36,20 @@ If there are three or more frequencies, and they're successive standard third-oc
 
 Files can be joined, as in `cat day*.csv | tmp/main chart -`. Their headers have to have the same frequencies, or the run is refused.
 
+Two rows with no line ending between them count as one rejected minute, and a file that's cut off inside its last number isn't seen to be damaged.
+
 The floor is CSV too, with the columns `frequency,level`, always in dB re 1 µPa²/Hz. A few points from a data sheet will do, as in examples/floor.csv.
 
 ## How it compares
+**A similar tide is a similar height, so flood and ebb aren't told apart.** If the current's noise differs between them, it can be mistaken for the work's. Where that matters, put a signed current in the tide column instead.
+
 The sea's noise climbs fastest in light winds. So if the lighter of two winds is under 5 m/s, `--wind-within` is multiplied by that wind divided by 5 m/s, counting a wind under 1 m/s as 1. By default that allows 0.4 m/s at 2 m/s, and 0.2 m/s in a flat calm.
 
 Each working minute has one vote, which it splits among the quiet minutes like it. Weighted by those votes, the quiet curves have the same mix of weather as the work, so a windy working day isn't mistaken for noise. A working minute with too few counterparts is still counted, but is left out of the curves. Each band then gets a verdict:
 
 | Verdict | Meaning |
 |-|-|
-| `louder` | The working median is at least the margin above the quiet one. These are shaded with a plain color. |
+| `louder` | The working median is at least the margin above the quiet one, and 3 dB clear of the noise floor. These are shaded with a plain color. |
 | `louder_at_times` | It isn't `louder`, but the working 95th percentile is at least the margin above the quiet one, and 3 dB clear of the noise floor. At least 20 working and 20 quiet minutes have to be matched, so that one loud minute never decides. These are hatched. |
 | `not_louder` | It's neither. |
 | `at_floor` | It's neither, and the working median isn't 3 dB clear of the noise floor, so there's no telling. |
@@ -63,12 +67,14 @@ Where the quiet curve lies on the floor, the sea is quieter than the instrument 
 Proved, for every run that finishes:
 - Regrouping adds and loses no energy, and each band gets exactly the energy between its edges. Converting from and to decibels, which rounds, telling whether the columns are standard bands, and placing the edges are only tested.
 - Each row that isn't a header is recorded as a new minute or as a repeat of one. The working, quiet and rejected groups hold exactly the minutes that were recorded as such, unchanged, so their counts add up to the number of minutes. Splitting the file into rows, telling which are headers, and reading their times and cells, are only tested.
-- A working minute is matched exactly if at least `--min-quiet` quiet minutes are within the tolerances, and a quiet minute exactly if it's within them of a matched working one. The counts of matched minutes are the counts of those.
+- A working minute is matched exactly if at least `--min-quiet` quiet minutes are within the tolerances, with the wind's reduced in light winds, and a quiet minute exactly if it's within them of a matched working one. The counts of matched minutes are the counts of those.
 - Matched working minutes weigh the same. Each splits one vote evenly among its quiet minutes, and a quiet minute weighs the sum of its shares. The shares are rounded up, which adds less than a millionth to a vote that's split among up to half a year of minutes. Other minutes weigh nothing, unless none is matched, and then all weigh the same.
 - A band's percentiles and average come from that band's energy in each minute, with those weights. A percentile is the lowest level that has its share of the weight, less a millionth, at or below it. The average is the level of the weighted mean energy. Turning an energy into a level is only tested.
 - A band has a rise exactly if some working minute is matched, and both of its medians were then measured in matched minutes. It's judged louder exactly if the rise is at least the margin, and the working median is 3 dB clear of as much of the floor as is known there. Working out the floor in a band is only tested.
-- The stretches that are chosen for shading cover every louder band and no other. Placing them on the page is only tested.
+- Any other band is judged louder at times exactly if 20 working and 20 quiet minutes are matched, and the 95th percentile passes the same two tests. Both 95th percentiles were measured in matched minutes.
+- No band gets either verdict without quiet minutes from similar conditions, or unless some matched work was 3 dB above the known floor.
+- The stretches that are chosen for a verdict cover every band that has it and no other. Giving each verdict its shading, and placing it on the page, are only tested.
 
-Also only tested: that the options and each step's results are passed on to the next step, the tables, the drawing, that a run doesn't crash, and that `--out` never replaces an input. The shell's `>` is outside that check.
+Also only tested: that the options and each step's results are passed on to the next step, the tables, the drawing, the headline and that it fits the page in Helvetica or Arial, that a run doesn't crash, and that `--out` never replaces an input.
 
-To test the steps together, generated surveys are run through the whole command and compared with a plain model, src/model.tests. That covers every cell of `bands`, the counts, and where the chart's shading, curves, floor and bars lie. Those surveys have up to 60 rows, one set of frequencies and a flat floor. Generated frequencies, runs of standard bands and sloping floors are compared with plain sums in tests of their own.
+To test the steps together, generated surveys are run through the whole command and compared with a plain model, src/model.tests. That covers every cell of `bands`, the counts, the headline's decibels, and where the chart's shading, hatching, curves, floor and bars lie. Those surveys have up to 60 rows, one set of frequencies and a flat floor. Generated frequencies, runs of standard bands and sloping floors are compared with plain sums in tests of their own.
