@@ -1,7 +1,7 @@
 # Notes
 
 ## Open questions about the spec
-None.
+- **Are 20 minutes enough to be louder at times?** The 95th percentile of 20 minutes is the second loudest, so chance can raise it. In a made-up sea whose level has a standard deviation of 3.5 dB, as the sample's shipping does, silent work was hatched in 76 of 1,000 trials with 20 minutes of each kind, and in 1 with 100. A higher minimum would avoid that, and miss short jobs.
 
 ## Rules that must always hold
 1. Levels are combined as energy, and never by adding or averaging decibels.
