@@ -1,7 +1,7 @@
 # Notes
 
 ## Open questions about the spec
-- **Are 20 minutes enough to be louder at times?** The 95th percentile of 20 minutes is the second loudest, so chance can raise it. In a made-up sea whose level has a standard deviation of 3.5 dB, as the sample's shipping does, silent work was hatched in 76 of 1,000 trials with 20 minutes of each kind, and in 1 with 100. A higher minimum would avoid that, and miss short jobs.
+None.
 
 ## Rules that must always hold
 1. Levels are combined as energy, and never by adding or averaging decibels.
@@ -11,6 +11,9 @@
 5. Weather isn't blamed on the work: a minute with no counterpart in similar conditions has no say in the comparison.
 6. Where the instrument's own noise is given, it never gets either shading.
 7. A run never overwrites its own input.
+8. Unheard minutes are never taken for silence: no day is `under` unless enough was heard and it stays below the limit with its gaps filled.
+9. Each minute counts on exactly one line of `exposure`, and with no weighting the days' exposures add up to all the energy that was heard.
+10. Where the instrument's noise is given, it alone never makes a day `over`.
 
 ## Other rules
 - A line ends with LF, CR LF or CR, in any mix, and blank lines are skipped. A line is one row.
@@ -28,3 +31,6 @@
 - The bars show the median's rise, so only a `louder` band's is colored.
 - The headline's two figures may come from different bands. The 95th percentile's is given even if it's zero or negative, as it can be where only the median rose.
 - A file that's redirected to standard input is an input, so `--out` can't name it. Any file could be behind a pipe, so if an input is piped, `--out` replaces only an empty file or one that begins as a chart or one of the tables does.
+- `exposure` compares a minute's repeated rows in third-octaves, whatever `--bands` says. So it rejects a minute whose rows agree only in octaves.
+- `--limit` has at most two decimal places. Unlike `--margin`, it may be zero or negative, as a weighted level can be.
+- A day that starts before the year 0 is named -0001-12-31.

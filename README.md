@@ -55,6 +55,8 @@ Each working minute has one vote, which it splits among the quiet minutes like i
 | `at_floor` | It's neither, and the working median isn't 3 dB clear of the noise floor, so there's no telling. |
 | `not_compared` | No working minute was matched. The curves then show all working and quiet minutes. |
 
+**As few as 20 minutes can hatch silent work by chance,** since their 95th percentile is the second loudest. In a made-up sea whose level has a standard deviation of 3.5 dB, silent work was hatched in 76 of 1,000 trials with 20 minutes of each kind, and in 1 with 100.
+
 The headline's pitches cover both kinds of louder band. It gives the largest rise of the 95th percentile among them, and of the median among those that are `louder`. The `rise` in `bands` is always the median's.
 
 If some working minutes are matched, but fewer than half, the headline begins as in "Only 1 of 51 working minutes could be compared". The verdicts are then about just those minutes.
