@@ -34,8 +34,11 @@ pub fn decibels_of(power: F64) -> Decibels {
   Decibels.from_float(10.0 * power.log10(), :half_even) else panic("a power is above 0 and finite")
 }
 
+// The Energy that makes 1 µPa².
+pub fn units_per_mean_square() -> F64 { power_of(energy_offset) }
+
 // An energy in µPa².
-pub fn mean_square(energy: Energy) -> F64 { F64(energy) / power_of(energy_offset) }
+pub fn mean_square(energy: Energy) -> F64 { F64(energy) / units_per_mean_square() }
 
 pub fn level_of(energy: Energy) -> Decibels { decibels_of(mean_square(energy)) }
 

@@ -2,9 +2,11 @@
 import cli
 import io
 import system
+import time
 import ./bands { Spacing }
 import ./chart
 import ./comparison { Margin }
+import ./days
 import ./matching { MinQuiet, Rule, Tolerance }
 import ./noise_floor { BadFloor, Floor }
 import ./sample
@@ -28,10 +30,16 @@ data Options {
 }
 
 type Command =
-  | chart(spectra: cli.FileOrDash)    // draw the chart, as SVG
-  | bands(spectra: cli.FileOrDash)    // list each band's levels and verdict, as CSV
+  | chart(spectra: cli.FileOrDash)  // draw the chart, as SVG
+  | bands(spectra: cli.FileOrDash)  // list each band's levels and verdict, as CSV
   | minutes(spectra: cli.FileOrDash)  // list how each minute was counted, as CSV
-  | sample                            // make up three days of spectra, to try the other commands on
+  | exposure(spectra: cli.FileOrDash, Permit)  // list each day's sound exposure, as CSV
+  | sample  // make up three days of spectra, to try the other commands on
+
+// Only `exposure` takes these options.
+data Permit {
+  day_starts: time.Hour = 0,  // the UTC hour at which a day starts
+}
 
 Options is cli.Cli {
   out as "-o --out FILE", levels as "--levels", spacing as "--bands", command as "COMMAND"
@@ -54,7 +62,7 @@ fn refuse_to_overwrite(input: io.Stat?, options: Options) {
 
 fn is_earlier_result(path: Path) -> Bool {
   var file = io.reader(path)
-  for opening in ["<svg ", tables.bands_header, tables.minutes_header] {
+  for opening in ["<svg ", tables.bands_header, tables.minutes_header, tables.exposure_header] {
     _ = file.fill(opening.size)
     if file.buffered().starts_with(opening) { return true }
   }
@@ -92,7 +100,7 @@ fn each_line<E>(take input: io.Reader, handle: fn([u8]) fails E) {
   })
 }
 
-fn read_survey(file: cli.FileOrDash, options: Options) -> Survey {
+fn read_survey(file: cli.FileOrDash, spacing: Spacing, options: Options) -> Survey {
   var started: Survey? = none, line_number = 0
   each_line(open_input(file.path(), options), line => {
     line_number += 1
@@ -102,7 +110,7 @@ fn read_survey(file: cli.FileOrDash, options: Options) -> Survey {
       if edit started is some(so_far) {
         so_far.add_row_or_header(line_number, row)
       } else {
-        started = Survey.new(row, options.spacing, options.levels)
+        started = Survey.new(row, spacing, options.levels)
       }
     }
   }) catch HeaderProblem(problem) {
@@ -124,12 +132,18 @@ data Product { output: Text, summary: Text }
 
 fn study_and_write(file: cli.FileOrDash, options: Options, write: fn(Study) -> Text) -> Product {
   floor = read_floor(options)
-  measured = read_survey(file, options)
+  measured = read_survey(file, options.spacing, options)
   rule = Rule { tide: options.tide_within, wind: options.wind_within, min_quiet: options.min_quiet }
   results =
     Study.new(measured, floor, Settings { spacing: options.spacing, rule, margin: options.margin })
   counts = tables.counts_line(results.groups, measured.ledger.repeated_rows)
   Product { output: write(results), summary: "{counts}\n{results.matching_line()}" }
+}
+
+fn list_exposure(file: cli.FileOrDash, permit: Permit, options: Options) -> Product {
+  ledger = read_survey(file, :third, options).ledger
+  summary = tables.counts_line(ledger.groups(), ledger.repeated_rows)
+  Product { output: tables.exposure_csv(days.diary_of(ledger, permit.day_starts)), summary }
 }
 
 fn make(options: Options) -> Product {
@@ -139,10 +153,11 @@ fn make(options: Options) -> Product {
     :chart(file) => study_and_write(file, options, chart.svg)
     :bands(file) => study_and_write(file, options, results => tables.bands_csv(results.comparison))
     :minutes(file) => {
-      ledger = read_survey(file, options).ledger
+      ledger = read_survey(file, options.spacing, options).ledger
       summary = tables.counts_line(ledger.groups(), ledger.repeated_rows)
       Product { output: tables.minutes_csv(ledger), summary }
     }
+    :exposure(file, permit) => list_exposure(file, permit, options)
     :sample => Product { output: sample.spectra_csv(), summary: "These spectra are made up" }
   }
 }

@@ -113,7 +113,7 @@ test "the output never replaces the input" with scenarios {
 }
 
 test "no command replaces either input" with scenarios {
-  command = each("chart", "bands", "minutes")
+  command = each("chart", "bands", "minutes", "exposure")
   out = each("in", "floor")
   with_tool(() => {
     expect run_command("{command} in --floor floor --out {out}")
@@ -478,4 +478,91 @@ test "joined files are refused if their columns differ" (seed: u64, change: Head
     printed = bands_of(case, as_joined_files(case, names, edit rng), case.floor_csv())
     expect printed.exit_code == 1 and printed.stdout == ""
   })
+}
+
+fn expect_days(options: Str, input: Text, rows: Str) {
+  printed = run_command("exposure - {options}", input: input)
+  expect printed.exit_code == 0
+  expect printed.stdout.lines()
+    == [
+      "day,working,quiet,rejected,missing,working_exposure,exposure,with_gaps,floor,verdict,reached",
+    ] + rows.lines()
+}
+
+test "exposure lists each day in order, and then the rows that have no time" with scenarios {
+  input = """
+    time,activity,tide,wind,80,100,125
+    2027-01-10T00:00Z,quiet,0,5,90,90,90
+    2027-01-08T10:00Z,working,2,15,140,150,140
+    2027-01-08T10:00Z,working,2,15,140,150,140
+    2027-01-09T00:30+01:00,quiet,0,5,130,140,130
+    2027-01-08T10:01Z,ship,0,5,170,170,170
+    noon,working,0,5,170,170,170
+    2027-01-08T10:02Z,working,0,5,150,160,150
+    2027-01-08T10:02Z,working,0,5,150,161,150
+    ,quiet,0,5,90,90,90
+    """
+  rows = """
+    2027-01-08,1,1,2,1436,168.57,168.99,200.15,,,
+    2027-01-10,0,1,0,1439,,112.55,200.15,,,
+    ,,,2,,,,,,,
+    """
+  with_tool(() => expect_days("--levels total", input, rows))
+}
+
+test "exposure counts as minutes does, and saves its table" with scenarios {
+  with_tool(() => {
+    printed = run_command("exposure in")
+    expect printed.stderr == counts
+    expect run_command("exposure in --out saved") == CommandResult { stderr: counts }
+    expect read_file("saved") == printed.stdout
+  })
+}
+
+test "a day has no levels if no minute at all was heard" with scenarios {
+  with_tool(() => {
+    expect_days("", spectra_of("1,2", []), "")
+    expect_days("", spectra_of("1,2", [(2, "ship,1,5,60,60")]), "1970-01-01,0,0,2,1438,,,,,,")
+  })
+}
+
+test "a day starts at its hour, at either end of the calendar and before 1970" with scenarios {
+  var input = "time,activity,tide,wind,1,2\n"
+  for start in [
+    "9999-12-31T23:59", "1969-12-31T23:00", "1969-12-31T22:59", "0000-01-01T23:00",
+    "0000-01-01T00:00",
+  ] {
+    input.add("{start}Z,ship,1,5,60,60\n")
+  }
+
+  rows = """
+    -0001-12-31,0,0,1,1439,,,,,,
+    0000-01-01,0,0,1,1439,,,,,,
+    1969-12-30,0,0,1,1439,,,,,,
+    1969-12-31,0,0,1,1439,,,,,,
+    9999-12-31,0,0,1,1439,,,,,,
+    """
+  with_tool(() => expect_days("--day-starts 23", input, rows))
+}
+
+// That's 210 dB across 1.5 MHz, for 86,400 seconds.
+test "a whole day of the loudest spectrum has a level" with scenarios {
+  input = spectra_of("0,1000000", [(1440, "working,1,5,210,210")])
+  with_tool(() => expect_days("", input, "1970-01-01,1440,0,0,0,321.13,321.13,321.13,,,"))
+}
+
+test "only exposure takes its options" with scenarios {
+  command = each("chart in", "bands in", "minutes in", "sample")
+  (option, value) = ("--day-starts", "0")
+  with_tool(() => {
+    for line in ["{command} {option} {value}", "{option} {value} {command}"] {
+      printed = run_command(line)
+      expect printed.exit_code == 2 and printed.stdout == "" and printed.stderr.contains(option)
+    }
+  })
+}
+
+test "exposure refuses an option that's out of range" with scenarios {
+  option = each("--day-starts 24", "--day-starts -1", "--day-starts 1.5")
+  with_tool(() => expect run_command("exposure in {option}").exit_code == 2)
 }

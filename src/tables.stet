@@ -3,6 +3,7 @@
 import time
 import ./bands { Millihertz }
 import ./comparison { Comparison }
+import ./days { Diary }
 import ./energy { Decibels }
 import ./minutes { Groups, Ledger }
 import ./spread { Spread }
@@ -11,6 +12,9 @@ pub const minutes_header: Text = "line,time,counted_as,reason\n"
 
 pub const bands_header: Text = "low_hz,high_hz,quiet_p5,quiet_p50,quiet_p95,quiet_average,"
   + "working_p5,working_p50,working_p95,working_average,floor,rise,verdict\n"
+
+pub const exposure_header: Text =
+  "day,working,quiet,rejected,missing,working_exposure,exposure,with_gaps,floor,verdict,reached\n"
 
 fn minute_text(start: Moment) -> Text {
   clock = time.time_of_day(start)
@@ -44,6 +48,28 @@ pub fn bands_csv(comparison: Comparison) -> Text {
   }
 
   out
+}
+
+// Lists each day, and then the rows that belong to none.
+pub fn exposure_csv(diary: Diary) -> Text {
+  var out = exposure_header
+  for day in diary.days {
+    levels = [day.working_exposure, day.exposure, day.with_gaps].map(
+      exposure => level_cell(days.level_of(exposure))
+    )
+    out.add("{day_cell(day.number)},{day.working},{day.quiet},{day.rejected},{day.missing()},")
+    out.add("{levels.join(",")},,,\n")
+  }
+
+  if diary.undated > 0 { out.add(",,,{diary.undated},,,,,,,\n") }
+
+  out
+}
+
+// The earliest times that can be read may be in a day that starts on the eve of the first Date.
+fn day_cell(number: Int) -> Text {
+  in_range = time.DayNumber.of(number) else return "-0001-12-31"
+  "{time.Date.from_day_number(in_range)}"
 }
 
 fn hertz_cell(frequency: Millihertz) -> Text { bands.hertz(frequency).without_exponent() }

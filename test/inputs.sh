@@ -23,7 +23,7 @@ for pair in by_name:spectra by_name:floor redirected:spectra piped:spectra piped
     decoded:encoded piped_by_name:spectra substituted:spectra floor_piped:floor \
     floor_substituted:floor; do
   route=${pair%:*} input=${pair#*:}
-  for command in chart bands minutes; do
+  for command in chart bands minutes exposure; do
     cp "$input" before
     code=0
     "$route" "$command" --out "$input" 2> err || code=$?
