@@ -2,11 +2,12 @@
 import big { Integer }
 import time { Hour }
 import ./energy { Decibels, Energy }
+import ./hearing { Gain }
 import ./minutes { Ledger }
 
 const minutes_per_day = 1440
 
-// The sum of some minutes' energies. It's exact, and even two minutes' may not fit in 128 bits.
+// A sum of minutes' energies, each times its band's gain. It's exact, and too large for 128 bits.
 pub type Exposure = Integer
 
 // In dB re 1 µPa²·s. Returns none if nothing was added up.
@@ -14,12 +15,17 @@ pub fn level_of(exposure: Exposure) -> Decibels? {
   if exposure.is_zero() { return none }
 
   units = exposure.to_float() else panic("a day's exposure is far below the largest float")
-  energy.decibels_of(60.0 * units / energy.units_per_mean_square())
+  energy.decibels_of(60.0 * units / F64(hearing.unit_gain) / energy.units_per_mean_square())
 }
 
-fn exposure_of(energies: [Energy]) -> Exposure {
+fn exposure_of(energies: [Energy], gains: [Gain]) -> Exposure {
+  require energies.size == gains.size
+
   var total = Integer.from_int(0)
-  for in_band in energies { total = total.add(Integer.from_i128(in_band)) }
+  for band, gain in gains {
+    total = total.add(Integer.from_i128(energies[band]).mul(Integer.from_i128(gain)))
+  }
+
   total
 }
 
@@ -28,7 +34,7 @@ type CountedAs = working | quiet | rejected
 // A minute whose time is known. Nothing was heard in one that's rejected.
 data Dated { start: Moment, counted_as: CountedAs, exposure: Exposure }
 
-fn dated_minutes(ledger: Ledger) -> List<Dated> {
+fn dated_minutes(ledger: Ledger, gains: [Gain]) -> List<Dated> {
   var dated = List<Dated>()
   for id, minute in ledger.minutes {
     :starting(start) = id else continue
@@ -36,12 +42,12 @@ fn dated_minutes(ledger: Ledger) -> List<Dated> {
       :working(reading) => Dated {
         start,
         counted_as: :working,
-        exposure: exposure_of(reading.energies),
+        exposure: exposure_of(reading.energies, gains),
       }
       :quiet(reading) => Dated {
         start,
         counted_as: :quiet,
-        exposure: exposure_of(reading.energies),
+        exposure: exposure_of(reading.energies, gains),
       }
       :rejected(_) => Dated { start, counted_as: :rejected, exposure: Integer.from_int(0) }
     })
@@ -103,8 +109,8 @@ fn add_up(number: Int, minutes: [Dated], loudest: Exposure) -> Day {
 pub data Diary { days: List<Day>, undated: Int }
 
 // Lists each day that has a row, in date order.
-pub fn diary_of(ledger: Ledger, day_starts: Hour) -> Diary {
-  dated = dated_minutes(ledger)
+pub fn diary_of(ledger: Ledger, gains: [Gain], day_starts: Hour) -> Diary {
+  dated = dated_minutes(ledger, gains)
   loudest = loudest_of(dated)
   by_day = dated.group_by(minute => day_of(minute.start, day_starts)).entry_list()
   days = by_day.map(entry => add_up(entry.key, entry.value, loudest))

@@ -7,6 +7,7 @@ import ./bands { Spacing }
 import ./chart
 import ./comparison { Margin }
 import ./days
+import ./hearing { Hearing }
 import ./matching { MinQuiet, Rule, Tolerance }
 import ./noise_floor { BadFloor, Floor }
 import ./sample
@@ -38,12 +39,15 @@ type Command =
 
 // Only `exposure` takes these options.
 data Permit {
-  day_starts: time.Hour = 0,  // the UTC hour at which a day starts
+  hearing: Hearing = :unweighted,  // weight for baleen whales, dolphins, porpoises or seals
+  day_starts: time.Hour = 0,       // the UTC hour at which a day starts
 }
 
 Options is cli.Cli {
   out as "-o --out FILE", levels as "--levels", spacing as "--bands", command as "COMMAND"
 }
+
+Permit is cli.Cli { hearing as "--hearing" }
 
 // An input that can't be used, with the message for the user.
 type BadInput { message: Text }
@@ -141,9 +145,11 @@ fn study_and_write(file: cli.FileOrDash, options: Options, write: fn(Study) -> T
 }
 
 fn list_exposure(file: cli.FileOrDash, permit: Permit, options: Options) -> Product {
-  ledger = read_survey(file, :third, options).ledger
-  summary = tables.counts_line(ledger.groups(), ledger.repeated_rows)
-  Product { output: tables.exposure_csv(days.diary_of(ledger, permit.day_starts)), summary }
+  measured = read_survey(file, :third, options)
+  gains = bands.describe(measured.bands, :third).map(band => permit.hearing.gain_in(band))
+  diary = days.diary_of(measured.ledger, gains, permit.day_starts)
+  summary = tables.counts_line(measured.ledger.groups(), measured.ledger.repeated_rows)
+  Product { output: tables.exposure_csv(diary), summary }
 }
 
 fn make(options: Options) -> Product {

@@ -553,7 +553,7 @@ test "a whole day of the loudest spectrum has a level" with scenarios {
 
 test "only exposure takes its options" with scenarios {
   command = each("chart in", "bands in", "minutes in", "sample")
-  (option, value) = ("--day-starts", "0")
+  (option, value) = each(("--day-starts", "0"), ("--hearing", "none"), ("--hearing", "lf"))
   with_tool(() => {
     for line in ["{command} {option} {value}", "{option} {value} {command}"] {
       printed = run_command(line)
@@ -563,6 +563,19 @@ test "only exposure takes its options" with scenarios {
 }
 
 test "exposure refuses an option that's out of range" with scenarios {
-  option = each("--day-starts 24", "--day-starts -1", "--day-starts 1.5")
+  option = each("--day-starts 24", "--day-starts -1", "--day-starts 1.5", "--hearing cod")
   with_tool(() => expect run_command("exposure in {option}").exit_code == 2)
+}
+
+test "gaps are filled with the minute that's loudest after weighting" with scenarios {
+  input = """
+    time,activity,tide,wind,1000,2000,4000,8000
+    2027-01-08T10:00Z,working,0,5,150,120,110,100
+    2027-01-09T10:00Z,working,0,5,110,110,110,135
+    """
+  rows = """
+    2027-01-08,1,0,0,1439,139.89,139.89,180.31,,,
+    2027-01-09,1,0,0,1439,148.73,148.73,180.31,,,
+    """
+  with_tool(() => expect_days("--hearing hf --levels total", input, rows))
 }
