@@ -1,7 +1,7 @@
 // Sorts a survey's minutes into days, and adds up the sound energy that was heard in each.
 import big { Integer }
 import time { Hour }
-import ./energy { Decibels, Energy }
+import ./energy { Decibels }
 import ./hearing { Gain }
 import ./minutes { Ledger }
 
@@ -18,7 +18,8 @@ pub fn level_of(exposure: Exposure) -> Decibels? {
   energy.decibels_of(60.0 * units / F64(hearing.unit_gain) / energy.units_per_mean_square())
 }
 
-fn exposure_of(energies: [Energy], gains: [Gain]) -> Exposure {
+// The exposure in one minute that has this energy in each band.
+pub fn exposure_of(energies: [i128], gains: [Gain]) -> Exposure {
   require energies.size == gains.size
 
   var total = Integer.from_int(0)
@@ -86,7 +87,13 @@ pub data Day {
   with_gaps: Exposure,
 }
 
-pub fn Day.missing(self) -> Int { minutes_per_day - @working - @quiet - @rejected }
+pub fn Day.heard(self) -> Int { @working + @quiet }
+pub fn Day.missing(self) -> Int { minutes_per_day - @heard() - @rejected }
+
+// The level that the day would have if each minute that was heard had this exposure.
+pub fn Day.level_with(self, each_minute: Exposure) -> Decibels? {
+  level_of(each_minute.mul_int(@heard()))
+}
 
 // Each minute that wasn't heard is taken to be as loud as `loudest`.
 fn add_up(number: Int, minutes: [Dated], loudest: Exposure) -> Day {

@@ -40,6 +40,9 @@ pub fn units_per_mean_square() -> F64 { power_of(energy_offset) }
 // An energy in µPa².
 pub fn mean_square(energy: Energy) -> F64 { F64(energy) / units_per_mean_square() }
 
+// Turns µPa² into an Energy's units.
+pub fn units_of(power: F64) -> i128 { i128((power * units_per_mean_square()).round()) }
+
 pub fn level_of(energy: Energy) -> Decibels { decibels_of(mean_square(energy)) }
 
 // The energy in the first `count` columns.

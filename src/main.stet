@@ -145,11 +145,13 @@ fn study_and_write(file: cli.FileOrDash, options: Options, write: fn(Study) -> T
 }
 
 fn list_exposure(file: cli.FileOrDash, permit: Permit, options: Options) -> Product {
+  floor = read_floor(options)
   measured = read_survey(file, :third, options)
   gains = bands.describe(measured.bands, :third).map(band => permit.hearing.gain_in(band))
+  noise = days.exposure_of(floor.known_energies(measured.bands), gains)
   diary = days.diary_of(measured.ledger, gains, permit.day_starts)
   summary = tables.counts_line(measured.ledger.groups(), measured.ledger.repeated_rows)
-  Product { output: tables.exposure_csv(diary), summary }
+  Product { output: tables.exposure_csv(diary, noise), summary }
 }
 
 fn make(options: Options) -> Product {

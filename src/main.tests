@@ -548,7 +548,10 @@ test "a day starts at its hour, at either end of the calendar and before 1970" w
 // That's 210 dB across 1.5 MHz, for 86,400 seconds.
 test "a whole day of the loudest spectrum has a level" with scenarios {
   input = spectra_of("0,1000000", [(1440, "working,1,5,210,210")])
-  with_tool(() => expect_days("", input, "1970-01-01,1440,0,0,0,321.13,321.13,321.13,,,"))
+  with_tool(() => {
+    write_file("floor", "frequency,level\n0.001,210\n1000000,210\n")
+    expect_days("--floor floor", input, "1970-01-01,1440,0,0,0,321.13,321.13,321.13,319.37,,")
+  })
 }
 
 test "only exposure takes its options" with scenarios {
@@ -578,4 +581,18 @@ test "gaps are filled with the minute that's loudest after weighting" with scena
     2027-01-09,1,0,0,1439,148.73,148.73,180.31,,,
     """
   with_tool(() => expect_days("--hearing hf --levels total", input, rows))
+}
+
+// The first floor covers 20 Hz of these bands, and the second none.
+test "a day's floor is for its heard minutes, in as much as is covered" with scenarios {
+  input = spectra_of("80,100,125", [(2, "quiet,1,5,60,60,60"), (1439, "ship,1,5,60,60,60")])
+  with_tool(() => {
+    for (from, to, cell) in [(80, 100, "83.80"), (200, 300, "")] {
+      write_file("floor", "frequency,level\n{from},50\n{to},50\n")
+      rows = "1970-01-01,0,2,1438,0,,99.27,127.84,{cell},,\n1970-01-02,0,0,1,1439,,,127.84,,,"
+      expect_days("--floor floor", input, rows)
+    }
+
+    expect run_command("exposure in --floor in").exit_code == 1
+  })
 }

@@ -1,6 +1,6 @@
 // Reads the instrument's own noise, as a data sheet gives it, and works out its level in a band.
 import csv
-import ./bands { Band, Millihertz }
+import ./bands { Band, Millihertz, Ranges }
 import ./energy { Decibels }
 
 // `level` is in dB re 1 µPa²/Hz.
@@ -73,14 +73,27 @@ pub fn Floor.known_level_in(self, band: Band) -> Decibels? {
     return none
   }
 
+  energy.decibels_of(@known_between(band.low, band.high))
+}
+
+// As much of the floor as is known in each band, in an Energy's units. That may be 0.
+pub fn Floor.known_energies(self, over: Ranges) -> List<i128> {
+  List.filled_by(
+    over.count(),
+    i => energy.units_of(@known_between(over.edges[i], over.edges[i + 1])),
+  )
+}
+
+// In µPa².
+fn Floor.known_between(self, from: Millihertz, to: Millihertz) -> F64 {
   var total = 0.0
   for i in 1..@points.size {
-    low = max(band.low, @points[i - 1].frequency)
-    high = min(band.high, @points[i].frequency)
+    low = max(from, @points[i - 1].frequency)
+    high = min(to, @points[i].frequency)
     if low < high { total += energy_along(@points[i - 1], @points[i], low, high) }
   }
 
-  energy.decibels_of(total)
+  total
 }
 
 // The energy from `low` to `high` under the line between two points, in µPa². The density there is

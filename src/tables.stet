@@ -3,7 +3,7 @@
 import time
 import ./bands { Millihertz }
 import ./comparison { Comparison }
-import ./days { Diary }
+import ./days { Diary, Exposure }
 import ./energy { Decibels }
 import ./minutes { Groups, Ledger }
 import ./spread { Spread }
@@ -51,14 +51,14 @@ pub fn bands_csv(comparison: Comparison) -> Text {
 }
 
 // Lists each day, and then the rows that belong to none.
-pub fn exposure_csv(diary: Diary) -> Text {
+pub fn exposure_csv(diary: Diary, noise: Exposure) -> Text {
   var out = exposure_header
   for day in diary.days {
     levels = [day.working_exposure, day.exposure, day.with_gaps].map(
       exposure => level_cell(days.level_of(exposure))
     )
     out.add("{day_cell(day.number)},{day.working},{day.quiet},{day.rejected},{day.missing()},")
-    out.add("{levels.join(",")},,,\n")
+    out.add("{levels.join(",")},{level_cell(day.level_with(noise))},,\n")
   }
 
   if diary.undated > 0 { out.add(",,,{diary.undated},,,,,,,\n") }
