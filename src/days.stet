@@ -5,7 +5,7 @@ import ./energy { Decibels }
 import ./hearing { Gain }
 import ./minutes { Ledger }
 
-const minutes_per_day = 1440
+pub const minutes_per_day = 1440
 
 // A sum of minutes' energies, each times its band's gain. It's exact, and too large for 128 bits.
 pub type Exposure = Integer
@@ -30,10 +30,10 @@ pub fn exposure_of(energies: [i128], gains: [Gain]) -> Exposure {
   total
 }
 
-type CountedAs = working | quiet | rejected
+pub type CountedAs = working | quiet | rejected
 
 // A minute whose time is known. Nothing was heard in one that's rejected.
-data Dated { start: Moment, counted_as: CountedAs, exposure: Exposure }
+pub data Dated { start: Moment, counted_as: CountedAs, exposure: Exposure }
 
 fn dated_minutes(ledger: Ledger, gains: [Gain]) -> List<Dated> {
   var dated = List<Dated>()
@@ -79,6 +79,7 @@ fn day_of(minute: Moment, day_starts: Hour) -> Int {
 
 pub data Day {
   number: Int,
+  minutes: List<Dated>,
   working: Int,
   quiet: Int,
   rejected: Int,
@@ -95,6 +96,17 @@ pub fn Day.level_with(self, each_minute: Exposure) -> Decibels? {
   level_of(each_minute.mul_int(@heard()))
 }
 
+// Returns the earliest minute by whose end the day's exposure was at least this level.
+pub fn Day.reached(self, limit: Decibels) -> Moment? {
+  var so_far = Integer.from_int(0)
+  for minute in @minutes.sorted_by(minute => minute.start) {
+    so_far = so_far.add(minute.exposure)
+    if level_of(so_far) is some(level) and level >= limit { return minute.start }
+  }
+
+  none
+}
+
 // Each minute that wasn't heard is taken to be as loud as `loudest`.
 fn add_up(number: Int, minutes: [Dated], loudest: Exposure) -> Day {
   working = minutes.filter(minute => minute.counted_as is :working)
@@ -103,6 +115,7 @@ fn add_up(number: Int, minutes: [Dated], loudest: Exposure) -> Day {
   exposure = total_of(minutes)
   Day {
     number,
+    minutes,
     working: working.size,
     quiet,
     rejected: minutes.count(minute => minute.counted_as is :rejected),

@@ -7,9 +7,11 @@ import ./bands { Spacing }
 import ./chart
 import ./comparison { Margin }
 import ./days
+import ./energy { Decibels }
 import ./hearing { Hearing }
 import ./matching { MinQuiet, Rule, Tolerance }
 import ./noise_floor { BadFloor, Floor }
+import ./permit { Limit, MinHeard }
 import ./sample
 import ./study { Settings, Study }
 import ./survey { HeaderProblem, LevelUnit, Survey }
@@ -34,20 +36,22 @@ type Command =
   | chart(spectra: cli.FileOrDash)  // draw the chart, as SVG
   | bands(spectra: cli.FileOrDash)  // list each band's levels and verdict, as CSV
   | minutes(spectra: cli.FileOrDash)  // list how each minute was counted, as CSV
-  | exposure(spectra: cli.FileOrDash, Permit)  // list each day's sound exposure, as CSV
+  | exposure(spectra: cli.FileOrDash, ExposureOptions)  // list each day's sound exposure, as CSV
   | sample  // make up three days of spectra, to try the other commands on
 
 // Only `exposure` takes these options.
-data Permit {
+data ExposureOptions {
   hearing: Hearing = :unweighted,  // weight for baleen whales, dolphins, porpoises or seals
   day_starts: time.Hour = 0,       // the UTC hour at which a day starts
+  limit: Decibels?,                // the exposure that a day has to stay below, in dB re 1 µPa²·s
+  min_heard: MinHeard = 1296,      // how many heard minutes a day needs to be under the limit
 }
 
 Options is cli.Cli {
   out as "-o --out FILE", levels as "--levels", spacing as "--bands", command as "COMMAND"
 }
 
-Permit is cli.Cli { hearing as "--hearing" }
+ExposureOptions is cli.Cli { hearing as "--hearing" }
 
 // An input that can't be used, with the message for the user.
 type BadInput { message: Text }
@@ -144,14 +148,15 @@ fn study_and_write(file: cli.FileOrDash, options: Options, write: fn(Study) -> T
   Product { output: write(results), summary: "{counts}\n{results.matching_line()}" }
 }
 
-fn list_exposure(file: cli.FileOrDash, permit: Permit, options: Options) -> Product {
+fn list_exposure(file: cli.FileOrDash, own: ExposureOptions, options: Options) -> Product {
   floor = read_floor(options)
   measured = read_survey(file, :third, options)
-  gains = bands.describe(measured.bands, :third).map(band => permit.hearing.gain_in(band))
+  gains = bands.describe(measured.bands, :third).map(band => own.hearing.gain_in(band))
   noise = days.exposure_of(floor.known_energies(measured.bands), gains)
-  diary = days.diary_of(measured.ledger, gains, permit.day_starts)
+  limit = own.limit.map(level => Limit { level, min_heard: own.min_heard })
+  diary = days.diary_of(measured.ledger, gains, own.day_starts)
   summary = tables.counts_line(measured.ledger.groups(), measured.ledger.repeated_rows)
-  Product { output: tables.exposure_csv(diary, noise), summary }
+  Product { output: tables.exposure_csv(diary, noise, limit), summary }
 }
 
 fn make(options: Options) -> Product {
@@ -165,7 +170,7 @@ fn make(options: Options) -> Product {
       summary = tables.counts_line(ledger.groups(), ledger.repeated_rows)
       Product { output: tables.minutes_csv(ledger), summary }
     }
-    :exposure(file, permit) => list_exposure(file, permit, options)
+    :exposure(file, own) => list_exposure(file, own, options)
     :sample => Product { output: sample.spectra_csv(), summary: "These spectra are made up" }
   }
 }

@@ -556,7 +556,13 @@ test "a whole day of the loudest spectrum has a level" with scenarios {
 
 test "only exposure takes its options" with scenarios {
   command = each("chart in", "bands in", "minutes in", "sample")
-  (option, value) = each(("--day-starts", "0"), ("--hearing", "none"), ("--hearing", "lf"))
+  (option, value) = each(
+    ("--day-starts", "0"),
+    ("--hearing", "none"),
+    ("--hearing", "lf"),
+    ("--limit", "180"),
+    ("--min-heard", "1296"),
+  )
   with_tool(() => {
     for line in ["{command} {option} {value}", "{option} {value} {command}"] {
       printed = run_command(line)
@@ -566,7 +572,16 @@ test "only exposure takes its options" with scenarios {
 }
 
 test "exposure refuses an option that's out of range" with scenarios {
-  option = each("--day-starts 24", "--day-starts -1", "--day-starts 1.5", "--hearing cod")
+  option = each(
+    "--day-starts 24",
+    "--day-starts -1",
+    "--day-starts 1.5",
+    "--hearing cod",
+    "--limit 180.005",
+    "--limit nan",
+    "--min-heard 0",
+    "--min-heard 1441",
+  )
   with_tool(() => expect run_command("exposure in {option}").exit_code == 2)
 }
 
@@ -594,5 +609,121 @@ test "a day's floor is for its heard minutes, in as much as is covered" with sce
     }
 
     expect run_command("exposure in --floor in").exit_code == 1
+  })
+}
+
+test "a day is over from the earliest minute whose rounded sum reaches the limit" with scenarios {
+  input = """
+    time,activity,tide,wind,80,100,125
+    2027-01-08T10:05Z,working,0,5,130,150,130
+    2027-01-08T10:03Z,working,0,5,130,150,130
+    2027-01-08T10:04Z,quiet,0,5,60,80,60
+    2027-01-08T10:00Z,working,0,5,130,150,130
+    2027-01-09T10:00Z,working,0,5,130,150,130
+    2027-01-09T10:01Z,working,0,5,130,150,130
+    2027-01-10T10:00Z,working,0,5,130,150,130
+    2027-01-10T10:01Z,working,0,5,130,149.98,130
+    """
+  rows = """
+    2027-01-08,3,1,0,1436,172.64,172.64,199.45,,over,2027-01-08T10:03:00Z
+    2027-01-09,2,0,0,1438,170.88,170.88,199.45,,over,2027-01-09T10:01:00Z
+    2027-01-10,2,0,0,1438,170.87,170.87,199.45,,unsure,
+    """
+  with_tool(() => expect_days("--levels total --limit 170.88 --min-heard 1", input, rows))
+}
+
+test "a day is under only if enough of it was heard" with scenarios {
+  input = """
+    time,activity,tide,wind,100,200,300
+    2027-01-08T05:58Z,quiet,0,5,70,70,70
+    2027-01-08T05:59Z,working,0,5,100,100,100
+    2027-01-08T06:00Z,working,0,5,90,90,90
+    2027-01-09T05:59Z,working,0,,90,90,90
+    2027-01-09T06:00Z,working,0,5,NaN,90,90
+    """
+  rows = """
+    2027-01-07,1,1,0,1438,142.55,142.56,174.13,,under,
+    2027-01-08,1,0,1,1438,132.55,132.55,174.13,,unsure,
+    2027-01-09,0,0,1,1439,,,174.14,,unsure,
+    """
+  with_tool(() => expect_days("--limit 174.15 --min-heard 2 --day-starts 6", input, rows))
+}
+
+test "a band from 0 Hz is weighted at half its edge, and bands are always third-octaves"
+    with scenarios {
+  input = """
+    time,activity,tide,wind,0,20,40
+    2027-01-08T10:00Z,working,0,5,130,100,95
+    2027-01-08T10:01Z,quiet,0,5,100,100,110
+    """
+  rows = """
+    2027-01-08,1,1,0,1438,127.11,130.01,158.70,,unsure,
+    """
+  with_tool(() => expect_days("--hearing lf --bands octave --limit 200", input, rows))
+}
+
+test "a day that isn't 3 dB above its floor isn't over" with scenarios {
+  input = """
+    time,activity,tide,wind,16000,20000,25000
+    2027-01-08T10:00Z,working,0,5,41,41,41
+    2027-01-08T10:01Z,quiet,0,5,41,41,41
+    2027-01-09T10:00Z,working,0,5,55,50,45
+    2027-01-09T10:01Z,quiet,0,5,41,41,41
+    2027-01-10T10:00Z,quiet,0,5,40,40,40
+    """
+  rows = """
+    2027-01-08,1,1,0,1438,99.10,102.11,140.12,99.79,at_floor,
+    2027-01-09,1,1,0,1438,108.54,109.01,140.12,99.79,over,2027-01-09T10:00:00Z
+    2027-01-10,0,1,0,1439,,98.10,140.12,96.78,unsure,
+    """
+  with_tool(() => {
+    write_file("floor", "frequency,level\n1000,40\n25000,40\n")
+    expect_days("--hearing vhf --limit 100 --floor floor", input, rows)
+  })
+}
+
+test "a day whose gaps would reach the limit isn't under" with scenarios {
+  input = """
+    time,activity,tide,wind,500,1000,2000
+    2027-01-08T23:59Z,working,0,5,140,130,120
+    2027-01-09T00:00Z,quiet,0,5,90,90,90
+    """
+  rows = """
+    2027-01-08,1,0,0,1439,148.62,148.62,180.20,,unsure,
+    2027-01-09,0,1,0,1439,,107.79,180.20,,unsure,
+    """
+  with_tool(
+    () => expect_days("--hearing pcw --levels total --min-heard 1 --limit 180.20", input, rows)
+  )
+}
+
+test "a chart can't be weighted" with scenarios {
+  input = "time,activity,tide,wind,80,100,125\n2027-01-08T10:00Z,quiet,0,5,90,90,90\n"
+  with_tool(() => {
+    printed = run_command("chart - --hearing lf", input: input)
+    expect printed.exit_code == 2 and printed.stdout == "" and printed.stderr.contains("--hearing")
+  })
+}
+
+test "by default, a day needs 1,296 heard minutes to be under" with scenarios {
+  input =
+    spectra_of("1,2", [(144, "ship,1,5,60,60"), (2591, "quiet,1,5,60,60"), (1, "ship,1,5,60,60")])
+  rows = """
+    1970-01-01,0,1296,144,0,,111.92,112.38,,under,
+    1970-01-02,0,1295,1,144,,111.91,112.38,,unsure,
+    """
+  with_tool(() => expect_days("--limit 112.39", input, rows))
+}
+
+test "exactly 3 dB above the floor is enough, and the limit may be below 0 dB" with scenarios {
+  with_tool(() => {
+    write_file("floor", "frequency,level\n0.5,-30\n2.5,-30\n")
+    for (level, ending) in [
+      (-27.0, "-6.21,25.38,-9.21,over,1970-01-01T00:00:00Z"),
+      (-27.01, "-6.22,25.37,-9.21,at_floor,"),
+    ] {
+      input = spectra_of("1,2", [(1, "quiet,1,5,{level},{level}")]) + "noon\n"
+      expect_days("--floor floor --limit -7", input, "1970-01-01,0,1,0,1439,,{ending}\n,,,1,,,,,,,")
+    }
   })
 }

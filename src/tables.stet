@@ -6,6 +6,7 @@ import ./comparison { Comparison }
 import ./days { Diary, Exposure }
 import ./energy { Decibels }
 import ./minutes { Groups, Ledger }
+import ./permit { Limit, Verdict }
 import ./spread { Spread }
 
 pub const minutes_header: Text = "line,time,counted_as,reason\n"
@@ -51,19 +52,30 @@ pub fn bands_csv(comparison: Comparison) -> Text {
 }
 
 // Lists each day, and then the rows that belong to none.
-pub fn exposure_csv(diary: Diary, noise: Exposure) -> Text {
+pub fn exposure_csv(diary: Diary, noise: Exposure, limit: Limit?) -> Text {
   var out = exposure_header
   for day in diary.days {
     levels = [day.working_exposure, day.exposure, day.with_gaps].map(
       exposure => level_cell(days.level_of(exposure))
     )
+    verdict = limit.map(given => permit.judge(day, noise, given))
     out.add("{day_cell(day.number)},{day.working},{day.quiet},{day.rejected},{day.missing()},")
-    out.add("{levels.join(",")},{level_cell(day.level_with(noise))},,\n")
+    out.add("{levels.join(",")},{level_cell(day.level_with(noise))},{verdict_cells(verdict)}\n")
   }
 
   if diary.undated > 0 { out.add(",,,{diary.undated},,,,,,,\n") }
 
   out
+}
+
+fn verdict_cells(verdict: Verdict?) -> Text {
+  given = verdict else return ","
+  match given {
+    :over(reached) => "over,{minute_text(reached)}"
+    :at_floor => "at_floor,"
+    :under => "under,"
+    :unsure => "unsure,"
+  }
 }
 
 // The earliest times that can be read may be in a day that starts on the eve of the first Date.
