@@ -727,3 +727,11 @@ test "exactly 3 dB above the floor is enough, and the limit may be below 0 dB" w
     }
   })
 }
+
+test "a whole survey's days agree with a plain model" (seed: u64) with scenarios {
+  drawn = model.Permit.new(seed)
+  with_tool(() => {
+    write_file("floor", drawn.case.floor_csv())
+    expect_days("--floor floor {drawn.options()}", drawn.spectra_csv(), drawn.day_rows())
+  })
+}

@@ -73,9 +73,13 @@ pub fn Case.new(seed: u64) -> Case {
 }
 
 pub fn Case.spectra_csv(self) -> Text {
+  @spectra_at(minute => "2027-01-08T10:{minute.zero_pad(2)}Z")
+}
+
+fn Case.spectra_at(self, time_of: fn(Int) -> Text) -> Text {
   var out = "{header}\n"
   for row in @rows {
-    out.add("2027-01-08T10:{row.minute.zero_pad(2)}Z,{row.activity},{row.tide}e-2,{row.wind}e-1")
+    out.add("{time_of(row.minute)},{row.activity},{row.tide}e-2,{row.wind}e-1")
     for level in row.levels { out.add(",{level}") }
     out.add("\n")
   }
@@ -266,4 +270,158 @@ test "the cases have plenty of each verdict, and of shading with gaps" {
   })
 
   expect stretches.count(count => count > 1) >= 10
+}
+
+// The cutoffs are in kHz.
+table Animal | a: F64 | f1: F64 | f2: F64 | c: F64 {
+  lf         | 1.0    | 0.2     | 19.0    | 0.13
+  hf         | 1.6    | 8.8     | 110.0   | 1.2
+  vhf        | 1.8    | 12.0    | 140.0   | 1.36
+  pcw        | 1.0    | 1.9     | 30.0    | 0.75
+}
+
+// A case for `exposure`. `starts` moves each of a case's minutes, to one that's counted from the
+// start of 2027.
+pub type Permit {
+  pub readonly case: Case,
+  starts: List<Int>,
+  undated: Int,
+  animal: Animal?,
+  day_starts: Int,
+  limit: Int?,
+  min_heard: Int,
+}
+
+// The minutes are out of order, and many are close to a day's start. The limit is at, or next to,
+// a level that decides something.
+pub fn Permit.new(seed: u64) -> Permit {
+  var rng = random.new(~seed), starts = List<Int>()
+  day_starts = rng.below(24)
+  while starts.size < max_rows {
+    into_day = if rng.chance(0.5) { rng.below(4) - 2 } else { rng.below(1440) }
+    _ = starts.push_unique(1440 * (1 + 2 * rng.below(3)) + 60 * day_starts + into_day)
+  }
+
+  var permit = Permit {
+    case: Case.new(seed),
+    starts,
+    undated: rng.below(3),
+    animal: Animal.all.get(rng.below(5)),
+    day_starts,
+    limit: none,
+    min_heard: 1 + rng.below(8),
+  }
+
+  day = 1 + 2 * rng.below(3)
+  heard = permit.heard_on(day, ["working", "quiet"])
+  near = if rng.chance(0.5) {
+    permit.with_gaps(heard)
+  } else {
+    permit.total(heard[..rng.below(heard.size + 1)])
+  }
+
+  permit.limit = level_in(near).map(level => level + rng.below(3) - 1)
+  permit
+}
+
+fn time_text(minute: Int) -> Text {
+  "2027-01-0{1 + minute / 1440}T{(minute / 60 % 24).zero_pad(2)}:{(minute % 60).zero_pad(2)}:00Z"
+}
+
+pub fn Permit.spectra_csv(self) -> Text {
+  @case.spectra_at(minute => time_text(@starts[minute])) + "noon,quiet\n".repeat(@undated)
+}
+
+pub fn Permit.options(self) -> Text {
+  "{@case.options()} --hearing {@animal?.name else "none"} --day-starts {@day_starts} "
+    + "--min-heard {@min_heard} {if @limit is none { "" } else { "--limit {cell(@limit)}" }}"
+}
+
+fn Permit.is_on(self, day: Int, row: Row) -> Bool {
+  0 <= @starts[row.minute] - 1440 * day - 60 * @day_starts < 1440
+}
+
+// In order of time.
+fn Permit.heard_on(self, day: Int, activities: [Str]) -> List<Row> {
+  activities
+    .flat_map(activity => @case.minutes_of(activity))
+    .filter(row => @is_on(day, row))
+    .sorted_by(row => @starts[row.minute])
+}
+
+// One minute's exposure, given its power between any two frequencies.
+fn Permit.exposure(self, power_in: fn(F64, F64) -> F64) -> F64 {
+  edges = Case { ..@case, rows: [], is_octave: false }.band_edges()
+  var sum = 0.0
+  for i in 1..edges.size {
+    var power = power_in(edges[i - 1], edges[i])
+    if @animal is some(animal) {
+      square = edges[i - 1] * edges[i] / 1e6
+      (x, y) = (square / (animal.f1 * animal.f1), square / (animal.f2 * animal.f2))
+      power *= F64(10.0).pow(animal.c / 10.0) * x.pow(animal.a)
+      power /= (1.0 + x).pow(animal.a) * (1.0 + y) * (1.0 + y)
+    }
+
+    sum += 60.0 * power
+  }
+
+  sum
+}
+
+fn Permit.total(self, rows: [Row]) -> F64 {
+  rows.sum(row => @exposure((low, high) => row.power_in(low, high)))
+}
+
+fn Permit.with_gaps(self, heard: [Row]) -> F64 {
+  all = @case.minutes_of("working") + @case.minutes_of("quiet")
+  @total(heard) + F64(1440 - heard.size) * (all.map(row => @total([row])).max() else 0.0)
+}
+
+fn level_in(exposure: F64) -> Int? {
+  if exposure > 0.0 { hundredths_of(exposure) } else { none }
+}
+
+fn Permit.verdict(self, heard: [Row], floor: Int?) -> Text {
+  limit = @limit else return ","
+  for i, row in heard {
+    if hundredths_of(@total(heard[..i + 1])) < limit { continue }
+    if floor is some(level) and hundredths_of(@total(heard)) - level < 300 { return "at_floor," }
+    return "over,{time_text(@starts[row.minute])}"
+  }
+
+  is_under = heard.size >= @min_heard and hundredths_of(@with_gaps(heard)) < limit
+  if is_under { "under," } else { "unsure," }
+}
+
+// What `exposure` prints below its header.
+pub fn Permit.day_rows(self) -> Text {
+  flat = @case.floor
+  noise = @exposure(
+    (low, high) => power_of(flat.level) * max(min(high, flat.high) - max(low, flat.low), 0.0)
+  )
+  var out = ""
+  for day in 0..8 {
+    listed = Set.of(@case.rows.filter(row => @is_on(day, row)).map(row => row.minute)).size
+    if listed == 0 { continue }
+
+    (working, heard) = (@heard_on(day, ["working"]), @heard_on(day, ["working", "quiet"]))
+    floor = level_in(noise * F64(heard.size))
+    out.add(
+      "2027-01-0{day + 1},{working.size},{heard.size - working.size},{listed - heard.size},{1440 - listed},"
+    )
+    for sum in [@total(working), @total(heard), @with_gaps(heard)] {
+      out.add("{cell(level_in(sum))},")
+    }
+
+    out.add("{cell(floor)},{@verdict(heard, floor)}\n")
+  }
+
+  if @undated > 0 { out + ",,,{@undated},,,,,,,\n" } else { out }
+}
+
+test "the cases for exposure have plenty of each verdict" {
+  listings = List.filled_by(100, seed => Permit.new(u64(seed)).day_rows())
+  for verdict in [",over,", ",at_floor,", ",under,", ",unsure,"] {
+    expect listings.count(rows => rows.contains(verdict)) >= 10
+  }
 }
