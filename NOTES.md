@@ -1,7 +1,7 @@
 # Notes
 
 ## Open questions about the spec
-None.
+- **Should `floor` be spread across the columns, as a spectrum is?** A wide column spreads the instrument's noise to pitches that have more weight. With columns at 10, 100, 1,000 and 10,000 Hz, a floor that falls 20 dB a decade and `--hearing hf`, that noise alone comes to 3.54 dB above `floor`, which the ticket's verdicts call `over`. Rule 10 is kept: where spreading lifts the noise by 3 dB or more, a day has to be 3 dB above the lifted level, or it's `at_floor`. The `floor` cell is as the ticket gives it, so it doesn't show why.
 
 ## Rules that must always hold
 1. Levels are combined as energy, and never by adding or averaging decibels.

@@ -11,7 +11,7 @@ import ./energy { Decibels }
 import ./hearing { Hearing }
 import ./matching { MinQuiet, Rule, Tolerance }
 import ./noise_floor { BadFloor, Floor }
-import ./permit { Limit, MinHeard }
+import ./permit { Limit, MinHeard, Noise }
 import ./sample
 import ./study { Settings, Study }
 import ./survey { HeaderProblem, LevelUnit, Survey }
@@ -152,7 +152,11 @@ fn list_exposure(file: cli.FileOrDash, own: ExposureOptions, options: Options) -
   floor = read_floor(options)
   measured = read_survey(file, :third, options)
   gains = bands.describe(measured.bands, :third).map(band => own.hearing.gain_in(band))
-  noise = days.exposure_of(floor.known_energies(measured.bands), gains)
+  noise = Noise {
+    floor: days.exposure_of(floor.known_energies(measured.bands), gains),
+    regrouped: days.exposure_of(floor.regrouped_energies(measured.columns, measured.bands), gains),
+  }
+
   limit = own.limit.map(level => Limit { level, min_heard: own.min_heard })
   diary = days.diary_of(measured.ledger, gains, own.day_starts)
   summary = tables.counts_line(measured.ledger.groups(), measured.ledger.repeated_rows)

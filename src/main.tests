@@ -735,3 +735,46 @@ test "a whole survey's days agree with a plain model" (seed: u64) with scenarios
     expect_days("--floor floor {drawn.options()}", drawn.spectra_csv(), drawn.day_rows())
   })
 }
+
+// The first spectrum is the floor's own total in each column, which regrouping lifts by 3.54 dB.
+// The others are 2.99 and 3 dB louder.
+test "wide columns don't make the instrument's noise over" with scenarios {
+  input = """
+    time,activity,tide,wind,10,100,1000,10000
+    2027-01-08T10:00Z,quiet,0,5,99.92,82.14,72.14,60.53
+    2027-01-09T10:00Z,quiet,0,5,102.91,85.13,75.13,63.52
+    2027-01-10T10:00Z,quiet,0,5,102.92,85.14,75.14,63.53
+    """
+  rows = """
+    2027-01-08,0,1,0,1439,,79.37,113.95,75.83,at_floor,
+    2027-01-09,0,1,0,1439,,82.36,113.95,75.83,at_floor,
+    2027-01-10,0,1,0,1439,,82.37,113.95,75.83,over,2027-01-10T10:00:00Z
+    """
+  with_tool(() => {
+    write_file("floor", "frequency,level\n1,100\n100000,0\n")
+    expect_days("--levels total --floor floor --hearing hf --limit 50", input, rows)
+  })
+}
+
+type HalfWidth = Int where 1 <= it <= 10_000
+
+// The floor's density is 10¹⁰/f² from 100 Hz up, and the spectrum has its total in each column.
+test "the instrument alone is never over, whatever the columns" (a: HalfWidth, b: HalfWidth)
+    with scenarios {
+  animal = each("none", "lf", "hf", "vhf", "pcw")
+  edges = [100, 100 + 2 * a, 100 + 3 * a + b, 100 + 3 * a + 3 * b]
+  centers = [100 + a, 100 + 3 * a, 100 + 3 * a + 2 * b]
+  levels =
+    List.filled_by(3, i => 100.0 + 10.0 * (1.0 / F64(edges[i]) - 1.0 / F64(edges[i + 1])).log10())
+  input = spectra_of("{centers[0]},{centers[1]},{centers[2]}", [
+    (2, "working,1,5,{levels[0]},{levels[1]},{levels[2]}"),
+  ])
+  with_tool(() => {
+    write_file("floor", "frequency,level\n10,80\n100000,0\n")
+    printed = run_command(
+      "exposure - --levels total --floor floor --hearing {animal} --limit -99",
+      input: input,
+    )
+    expect printed.stdout.ends_with(",at_floor,\n")
+  })
+}

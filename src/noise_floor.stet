@@ -84,6 +84,22 @@ pub fn Floor.known_energies(self, over: Ranges) -> List<i128> {
   )
 }
 
+// The same, after the floor in each column is spread evenly across it, as a spectrum's energy is.
+pub fn Floor.regrouped_energies(self, columns: Ranges, over: Ranges) -> List<i128> {
+  List.filled_by(over.count(), i => {
+    var total = 0.0
+    for column in 0..columns.count() {
+      (low, high) = (columns.edges[column], columns.edges[column + 1])
+      overlap = min(high, over.edges[i + 1]) - max(low, over.edges[i])
+      if overlap > 0 {
+        total += @known_between(low, high) * F64(overlap) / F64(high - low)
+      }
+    }
+
+    energy.units_of(total)
+  })
+}
+
 // In µPa².
 fn Floor.known_between(self, from: Millihertz, to: Millihertz) -> F64 {
   var total = 0.0

@@ -11,10 +11,25 @@ pub data Limit { level: Decibels, min_heard: MinHeard }
 // A day that's over has the minute in which it reached the limit.
 pub type Verdict = over(Moment) | at_floor | under | unsure
 
-// `noise` is the instrument's own exposure in one minute.
-pub fn judge(day: Day, noise: Exposure, limit: Limit) -> Verdict {
+// The instrument's own exposure in one minute. `regrouped` is what a spectrum of just that noise
+// would give, which is more if wide columns spread it to pitches that have more weight.
+pub data Noise { floor: Exposure, regrouped: Exposure }
+
+// The level that a day has to be clear of. That's its floor, unless the instrument alone would be.
+fn level_to_clear(day: Day, noise: Noise) -> Decibels? {
+  floor = try day.level_with(noise.floor)
+  if day.level_with(noise.regrouped) is some(alone) and alone >= floor + floor_clearance {
+    return alone
+  }
+
+  floor
+}
+
+pub fn judge(day: Day, noise: Noise, limit: Limit) -> Verdict {
   if days.level_of(day.exposure) is some(level) and level >= limit.level {
-    if day.level_with(noise) is some(floor) and level < floor + floor_clearance { return :at_floor }
+    if level_to_clear(day, noise) is some(floor) and level < floor + floor_clearance {
+      return :at_floor
+    }
 
     return :over(day.reached(limit.level) else panic("the whole day reaches the limit"))
   }

@@ -29,7 +29,7 @@ fn offsets_for(columns: Ranges, unit: LevelUnit) -> List<F64> {
 
 pub type Survey {
   frequencies: List<Millihertz>,
-  columns: Ranges,
+  pub readonly columns: Ranges,
   offsets: List<F64>,
   pub readonly bands: Ranges,
   pub readonly ledger: Ledger,

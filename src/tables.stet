@@ -3,10 +3,10 @@
 import time
 import ./bands { Millihertz }
 import ./comparison { Comparison }
-import ./days { Diary, Exposure }
+import ./days { Diary }
 import ./energy { Decibels }
 import ./minutes { Groups, Ledger }
-import ./permit { Limit, Verdict }
+import ./permit { Limit, Noise, Verdict }
 import ./spread { Spread }
 
 pub const minutes_header: Text = "line,time,counted_as,reason\n"
@@ -52,7 +52,7 @@ pub fn bands_csv(comparison: Comparison) -> Text {
 }
 
 // Lists each day, and then the rows that belong to none.
-pub fn exposure_csv(diary: Diary, noise: Exposure, limit: Limit?) -> Text {
+pub fn exposure_csv(diary: Diary, noise: Noise, limit: Limit?) -> Text {
   var out = exposure_header
   for day in diary.days {
     levels = [day.working_exposure, day.exposure, day.with_gaps].map(
@@ -60,7 +60,9 @@ pub fn exposure_csv(diary: Diary, noise: Exposure, limit: Limit?) -> Text {
     )
     verdict = limit.map(given => permit.judge(day, noise, given))
     out.add("{day_cell(day.number)},{day.working},{day.quiet},{day.rejected},{day.missing()},")
-    out.add("{levels.join(",")},{level_cell(day.level_with(noise))},{verdict_cells(verdict)}\n")
+    out.add(
+      "{levels.join(",")},{level_cell(day.level_with(noise.floor))},{verdict_cells(verdict)}\n"
+    )
   }
 
   if diary.undated > 0 { out.add(",,,{diary.undated},,,,,,,\n") }
