@@ -3,7 +3,7 @@ import big { Integer }
 import time { Hour }
 import ./energy { Decibels }
 import ./hearing { Gain }
-import ./minutes { Ledger }
+import ./minutes { Ledger, Minute, MinuteId, Outcome }
 
 pub const minutes_per_day = 1440
 
@@ -18,12 +18,25 @@ pub fn level_of(exposure: Exposure) -> Decibels? {
   energy.decibels_of(60.0 * units / F64(hearing.unit_gain) / energy.units_per_mean_square())
 }
 
+spec fn weighted(energies: [Int], gains: [Int]) -> Int {
+  range_list(0, gains.size).sum(band => (energies.get(band) else 0) * gains[band])
+}
+
+spec fn is_flat(gains: [Int]) -> Bool {
+  every gain in gains { gain == hearing.unit_gain }
+}
+
 // The exposure in one minute that has this energy in each band.
 pub fn exposure_of(energies: [i128], gains: [Gain]) -> Exposure {
   require energies.size == gains.size
+  claim result.value() == weighted(energies, gains)
+  claim if is_flat(gains) { result.value() == hearing.unit_gain * energies.sum() }
 
   var total = Integer.from_int(0)
   for band, gain in gains {
+    invariant total.value() == range_list(0, band).sum(i => (energies.get(i) else 0) * gains[i])
+    invariant if is_flat(gains) { total.value() == hearing.unit_gain * energies[..band].sum() }
+
     total = total.add(Integer.from_i128(energies[band]).mul(Integer.from_i128(gain)))
   }
 
@@ -35,7 +48,43 @@ pub type CountedAs = working | quiet | rejected
 // A minute whose time is known. Nothing was heard in one that's rejected.
 pub data Dated { start: Moment, counted_as: CountedAs, exposure: Exposure }
 
+spec fn heard_in(outcome: Outcome, gains: [Int]) -> Int {
+  match outcome {
+    :working(reading) | :quiet(reading) => weighted(reading.energies, gains)
+    :rejected(_) => 0
+  }
+}
+
+spec fn energy_in(outcome: Outcome) -> Int {
+  match outcome {
+    :working(reading) | :quiet(reading) => reading.energies.sum()
+    :rejected(_) => 0
+  }
+}
+
+type Entry = MapEntry<MinuteId, Minute>
+
+// The ledger's minutes whose time is known.
+spec fn timed_in(ledger: Ledger) -> [Entry] {
+  ledger.minutes.entry_list().filter(entry => entry.key is :starting(_))
+}
+
+spec fn stands_for(dated: Dated, entry: Entry, gains: [Int]) -> Bool {
+  entry.key == :starting(dated.start)
+    and (dated.counted_as is :working) == (entry.value.outcome is :working(_))
+    and (dated.counted_as is :quiet) == (entry.value.outcome is :quiet(_))
+    and dated.exposure.value() == heard_in(entry.value.outcome, gains)
+    and if is_flat(gains) {
+      dated.exposure.value() == hearing.unit_gain * energy_in(entry.value.outcome)
+    } else {
+      true
+    }
+}
+
 fn dated_minutes(ledger: Ledger, gains: [Gain]) -> List<Dated> {
+  claim result.size == timed_in(ledger).size
+  claim every i, entry in timed_in(ledger) { stands_for(result[i], entry, gains) }
+
   var dated = List<Dated>()
   for id, minute in ledger.minutes {
     :starting(start) = id else continue
@@ -58,12 +107,17 @@ fn dated_minutes(ledger: Ledger, gains: [Gain]) -> List<Dated> {
 }
 
 fn total_of(minutes: [Dated]) -> Exposure {
+  claim result.value() == minutes.sum(minute => minute.exposure.value())
+
   var total = Integer.from_int(0)
   for minute in minutes { total = total.add(minute.exposure) }
   total
 }
 
 fn loudest_of(minutes: [Dated]) -> Exposure {
+  claim every minute in minutes { minute.exposure.value() <= result.value() }
+  claim result.value() == 0 or any minute in minutes { minute.exposure.value() == result.value() }
+
   var loudest = Integer.from_int(0)
   for minute in minutes {
     if minute.exposure.compare(loudest) > 0 { loudest = minute.exposure }
@@ -107,8 +161,22 @@ pub fn Day.reached(self, limit: Decibels) -> Moment? {
   none
 }
 
+spec fn is_tallied(day: Day) -> Bool {
+  day.working == day.minutes.count(minute => minute.counted_as is :working)
+    and day.quiet == day.minutes.count(minute => minute.counted_as is :quiet)
+    and day.working + day.quiet + day.rejected == day.minutes.size
+    and day.exposure.value() == day.minutes.sum(minute => minute.exposure.value())
+    and day.working_exposure.value() == day.minutes.sum(minute => {
+      if minute.counted_as is :working { minute.exposure.value() } else { 0 }
+    })
+}
+
 // Each minute that wasn't heard is taken to be as loud as `loudest`.
 fn add_up(number: Int, minutes: [Dated], loudest: Exposure) -> Day {
+  claim result.number == number and identical(result.minutes, minutes) and is_tallied(result)
+  claim result.with_gaps.value()
+    == result.exposure.value() + (1440 - result.working - result.quiet) * loudest.value()
+
   working = minutes.filter(minute => minute.counted_as is :working)
   quiet = minutes.count(minute => minute.counted_as is :quiet)
   heard = working.size + quiet
@@ -128,11 +196,117 @@ fn add_up(number: Int, minutes: [Dated], loudest: Exposure) -> Day {
 // `undated` counts the rows whose time can't be read.
 pub data Diary { days: List<Day>, undated: Int }
 
+spec fn is_on(id: MinuteId, number: Int, day_starts: Int) -> Bool {
+  id is :starting(start) and 0 <= start.seconds() - 86_400 * number - 3600 * day_starts < 86_400
+}
+
+// Whether a day has the counts and sums of just the minutes that are on it.
+spec fn adds_up(day: Day, timed: [Entry], gains: [Int], day_starts: Int) -> Bool {
+  own = timed.filter(entry => is_on(entry.key, day.number, day_starts))
+  own.size > 0
+    and day.working == own.count(entry => entry.value.outcome is :working(_))
+    and day.quiet == own.count(entry => entry.value.outcome is :quiet(_))
+    and day.working + day.quiet + day.rejected == own.size
+    and day.exposure.value() == own.sum(entry => heard_in(entry.value.outcome, gains))
+    and day.working_exposure.value() == own.sum(entry => {
+      if entry.value.outcome is :working(_) { heard_in(entry.value.outcome, gains) } else { 0 }
+    })
+}
+
 // Lists each day that has a row, in date order.
 pub fn diary_of(ledger: Ledger, gains: [Gain], day_starts: Hour) -> Diary {
+  spec timed = timed_in(ledger)
+  claim every i in 1..result.days.size { result.days[i - 1].number < result.days[i].number }
+  claim every entry in timed {
+    any day in result.days { is_on(entry.key, day.number, day_starts) }
+  }
+
+  claim every day in result.days { adds_up(day, timed, gains, day_starts) }
+
+  // No minute is lost or counted twice, and nor is any of its energy.
+  claim result.days.sum(day => day.working + day.quiet + day.rejected) + result.undated
+    == ledger.minutes.size
+  claim result.days.sum(day => day.exposure.value())
+    == timed.sum(entry => heard_in(entry.value.outcome, gains))
+  claim if is_flat(gains) {
+    result.days.sum(day => day.exposure.value())
+      == hearing.unit_gain * timed.sum(entry => energy_in(entry.value.outcome))
+  }
+
+  // Every minute that wasn't heard counts as the loudest of the whole survey.
+  claim any gap: Exposure {
+    (every entry in timed { heard_in(entry.value.outcome, gains) <= gap.value() })
+      and (gap.value() == 0
+        or any entry in timed { heard_in(entry.value.outcome, gains) == gap.value() })
+      and every day in result.days {
+        day.with_gaps.value()
+          == day.exposure.value() + (1440 - day.working - day.quiet) * gap.value()
+      }
+  }
+
   dated = dated_minutes(ledger, gains)
   loudest = loudest_of(dated)
-  by_day = dated.group_by(minute => day_of(minute.start, day_starts)).entry_list()
-  days = by_day.map(entry => add_up(entry.key, entry.value, loudest))
+  by_day = dated.group_by(minute => day_of(minute.start, day_starts))
+  days = by_day.entry_list().map(entry => add_up(entry.key, entry.value, loudest))
+  prove every day in days { adds_up(day, timed, gains, day_starts) } by {
+    day_adds_up(day, dated, timed, gains, day_starts)
+  }
+
+  proof sum_by_groups(dated, minute => day_of(minute.start, day_starts), by_day, _ => 1)
+  proof sum_by_groups(
+    dated,
+    minute => day_of(minute.start, day_starts),
+    by_day,
+    minute => minute.exposure.value(),
+  )
+  prove dated.sum(_ => 1) == dated.size
+  prove every i, entry in by_day.entry_list() {
+    entry.value.sum(_ => 1) == days[i].working + days[i].quiet + days[i].rejected
+  }
+
+  prove days.sum(day => day.working + day.quiet + day.rejected) == dated.size
+  prove days.sum(day => day.exposure.value()) == dated.sum(minute => minute.exposure.value())
+  prove dated.sum(minute => minute.exposure.value())
+    == timed.sum(entry => heard_in(entry.value.outcome, gains))
+  prove if is_flat(gains) {
+    dated.sum(minute => minute.exposure.value())
+      == timed.sum(entry => hearing.unit_gain * energy_in(entry.value.outcome))
+  }
+
+  proof sum_scaled(
+    timed,
+    hearing.unit_gain,
+    entry => energy_in(entry.value.outcome),
+    entry => hearing.unit_gain * energy_in(entry.value.outcome),
+  )
   Diary { days: days.sorted_by(day => day.number), undated: ledger.minutes.size - dated.size }
+}
+
+proof fn day_adds_up(day: Day, dated: [Dated], timed: [Entry], gains: [Int], day_starts: Hour) {
+  require dated.size == timed.size, every i, entry in timed { stands_for(dated[i], entry, gains) }
+  require identical(
+    day.minutes,
+    dated.filter(minute => day_of(minute.start, day_starts) == day.number),
+  )
+  require day.minutes.size > 0 and is_tallied(day)
+  claim adds_up(day, timed, gains, day_starts)
+
+  own = timed.filter(entry => is_on(entry.key, day.number, day_starts))
+  same_day(dated, timed, gains, day.number, day_starts)
+  prove day.minutes.size == own.size
+  prove every i, entry in own { stands_for(day.minutes[i], entry, gains) }
+  prove day.working == own.count(entry => entry.value.outcome is :working(_))
+  prove day.quiet == own.count(entry => entry.value.outcome is :quiet(_))
+}
+
+proof fn same_day(dated: [Dated], timed: [Entry], gains: [Int], number: Int, day_starts: Hour) {
+  require dated.size == timed.size, every i, entry in timed { stands_for(dated[i], entry, gains) }
+
+  spec ours = dated.filter(minute => day_of(minute.start, day_starts) == number)
+  spec own = timed.filter(entry => is_on(entry.key, number, day_starts))
+  claim ours.size == own.size and every i, entry in own { stands_for(ours[i], entry, gains) }
+
+  if dated.size > 0 {
+    same_day(dated[..dated.size - 1], timed[..timed.size - 1], gains, number, day_starts)
+  }
 }

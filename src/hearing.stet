@@ -24,6 +24,8 @@ pub type Gain = i128 where it >= 1
 pub const unit_gain: Gain = 10_000_000_000_000_000_000_000_000_000_000_000_000
 
 pub fn Hearing.gain_in(self, band: Band) -> Gain {
+  claim self != :unweighted or result == unit_gain
+
   curve = curve_of(self) else return unit_gain
   (low, high) = (bands.hertz(band.low), bands.hertz(band.high))
   pitch = if band.low == 0 { high / 2.0 } else { (low * high).sqrt() }

@@ -25,7 +25,35 @@ fn level_to_clear(day: Day, noise: Noise) -> Decibels? {
   floor
 }
 
+spec fn reaches(level: Decibels?, hundredths: Int) -> Bool {
+  level is some(known) and known.units >= hundredths
+}
+
 pub fn judge(day: Day, noise: Noise, limit: Limit) -> Verdict {
+  spec exposure = days.level_of(day.exposure)
+  spec floor = day.level_with(noise.floor)
+  spec alone = day.level_with(noise.regrouped)
+  claim (result is :over(_) | :at_floor) == reaches(exposure, limit.level.units)
+  claim (result is :at_floor)
+    == (reaches(exposure, limit.level.units)
+      and floor is some(level)
+      and (not reaches(exposure, level.units + 300)
+        or (alone is some(lifted)
+          and lifted.units >= level.units + 300
+          and not reaches(exposure, lifted.units + 300))))
+
+  // Unheard minutes are never taken for silence.
+  claim (result is :under)
+    == (not reaches(exposure, limit.level.units)
+      and day.working + day.quiet >= limit.min_heard
+      and days.level_of(day.with_gaps) is some(filled)
+      and filled < limit.level)
+
+  // A day that's no louder than the instrument alone would make it is never over.
+  claim if result is :over(_) and floor is not none and alone is some(level) {
+    reaches(exposure, level.units + 1)
+  }
+
   if days.level_of(day.exposure) is some(level) and level >= limit.level {
     if level_to_clear(day, noise) is some(floor) and level < floor + floor_clearance {
       return :at_floor
