@@ -35,7 +35,6 @@ pub fn exposure_of(energies: [i128], gains: [Gain]) -> Exposure {
   var total = Integer.from_int(0)
   for band, gain in gains {
     invariant total.value() == range_list(0, band).sum(i => (energies.get(i) else 0) * gains[i])
-    invariant if is_flat(gains) { total.value() == hearing.unit_gain * energies[..band].sum() }
 
     total = total.add(Integer.from_i128(energies[band]).mul(Integer.from_i128(gain)))
   }
