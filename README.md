@@ -1,6 +1,6 @@
 # seanoise
 
-Shows which pitches construction work raises above the sea's ordinary background. It regroups one-minute hydrophone spectra into third-octave bands, matches working minutes with quiet ones at a similar tide and wind, and draws both as percentile curves in an SVG chart. The bands that the work made louder are shaded, those that it made louder at times are hatched, and the instrument's noise floor is marked.
+Shows which pitches construction work raises above the sea's ordinary background. It regroups one-minute hydrophone spectra into third-octave bands, matches working minutes with quiet ones at a similar tide and wind, and draws both as percentile curves in an SVG chart. The bands that the work made louder are shaded, those that it made louder at times are hatched, and the instrument's noise floor is marked. It also reports each day's sound exposure against a permit's limit.
 
 ## Try it
 `stet build` writes the program to tmp/main. `sample` makes up three days of spectra.
@@ -9,8 +9,9 @@ Shows which pitches construction work raises above the sea's ordinary background
     tmp/main chart tmp/spectra.csv --floor examples/floor.csv --out tmp/chart.svg
     tmp/main bands tmp/spectra.csv --floor examples/floor.csv
     tmp/main minutes tmp/spectra.csv
+    tmp/main exposure tmp/spectra.csv --floor examples/floor.csv --hearing lf --limit 170
 
-`bands` lists the chart's numbers as CSV, along with each band's energy average. `minutes` lists how each minute was counted, and why any was rejected. The counts go to standard error.
+`bands` lists the chart's numbers as CSV, along with each band's energy average. `minutes` lists how each minute was counted, and why any was rejected. `exposure` lists each day's sound energy, and has [options of its own](#daily-exposure). The counts go to standard error.
 
 | Option | Default | Meaning |
 |-|-|-|
@@ -65,6 +66,54 @@ Where the quiet curve lies on the floor, the sea is quieter than the instrument 
 
 5,000 spectra of 24,000 frequencies take about 10 seconds. Matching takes time in proportion to the working minutes times the quiet ones: about a second for a month, and half a minute for half a year.
 
+## Daily exposure
+`exposure` lists each day that has a row, in date order. It counts the day's `working`, `quiet` and `rejected` minutes, and those that are `missing` because they have no row. Rows whose time can't be read share a last line.
+
+These options go after the word `exposure`, and no other command takes them.
+
+| Option | Default | Meaning |
+|-|-|-|
+| `--hearing` | `none` | Whose hearing to weight for: `lf`, `hf`, `vhf` or `pcw` |
+| `--day-starts` | 0 | The UTC hour at which a day starts, from 0 to 23. A day is named by its starting date |
+| `--limit` | no verdicts | The level that a day has to stay below, in dB re 1 µPa²·s |
+| `--min-heard` | 1296 | How many heard minutes a day needs to be `under`, from 1 to 1440 |
+
+Every working or quiet minute is heard, matched or not. Its exposure is the sum of its weighted third-octave energies, whatever `--bands` says, times 60 seconds. The levels are in dB re 1 µPa²·s, and each is rounded to 0.01 dB before it's compared. A cell with nothing to add up is empty.
+
+| Level | What it adds up |
+|-|-|
+| `working_exposure` | The day's working minutes |
+| `exposure` | Its heard minutes |
+| `with_gaps` | Those, and for each rejected or missing minute the whole input's loudest, after weighting |
+| `floor` | The instrument's noise over the heard minutes, weighted alike, in as much of each band as `--floor` covers |
+
+| Verdict | Meaning |
+|-|-|
+| `over` | `exposure` is at least the limit, and at least 3 dB above any `floor`. `reached` is the earliest minute by whose end it was at least the limit. |
+| `at_floor` | It's at least the limit, but not that far above `floor`. |
+| `under` | `with_gaps` is below the limit, and at least `--min-heard` minutes were heard. |
+| `unsure` | Any other day. |
+
+No verdict changes the exit code. Very wide columns can spread the instrument's noise to pitches that have more weight. If that alone would lift it 3 dB above `floor`, a day has to be 3 dB above the lifted level to be `over`.
+
+Before you hold a day against a permit:
+- **The levels are the hydrophone's, over the measured pitches only.** An animal somewhere else, or one that hears other pitches, may get more.
+- **A gap may have been louder than any heard minute,** as when a hammer overloads the recorder. So `with_gaps` is an estimate, and not an upper bound.
+- **Work that spans a day's start is split** between two days, and each may be `under` though the whole job wouldn't be.
+
+Weighting multiplies a band's energy by the factor below. Here f is the geometric mean of the band's edges, or half its upper edge if it starts at 0 Hz.
+
+    10^(C/10) × x^a / ((1 + x)^a × (1 + y)²), where x = (f/f1)² and y = (f/f2)²
+
+| `--hearing` | a | f1 | f2 | C |
+|-|-|-|-|-|
+| `lf` (baleen whales) | 1 | 200 Hz | 19 kHz | 0.13 |
+| `hf` (dolphins) | 1.6 | 8.8 kHz | 110 kHz | 1.20 |
+| `vhf` (porpoises) | 1.8 | 12 kHz | 140 kHz | 1.36 |
+| `pcw` (seals) | 1 | 1.9 kHz | 30 kHz | 0.75 |
+
+Two years of minutes in 41 bands take about 10 seconds and 1.7 GB.
+
 ## What's proved, and what's tested
 Proved, for every run that finishes:
 - Regrouping adds and loses no energy, and each band gets exactly the energy between its edges. Converting from and to decibels, which rounds, telling whether the columns are standard bands, and placing the edges are only tested.
@@ -76,7 +125,10 @@ Proved, for every run that finishes:
 - Any other band is judged louder at times exactly if 20 working and 20 quiet minutes are matched, and the 95th percentile passes the same two tests. Both 95th percentiles were measured in matched minutes.
 - No band gets either verdict without quiet minutes from similar conditions, or unless some matched work was 3 dB above the known floor.
 - The stretches that are chosen for a verdict cover every band that has it and no other. Giving each verdict its shading, and placing it on the page, are only tested.
+- `exposure`'s days are in date order, and each counts and adds up exactly the minutes that start in it. Every recorded minute is on one line. With no weighting, the days' exposures add up to exactly the energy that was heard. Working out the weights, the `missing` count, and turning a sum into a level are only tested.
+- `with_gaps` counts each of a day's 1,440 minutes that wasn't heard as the loudest of the whole input, after weighting. A day is `under` exactly if that and its `exposure` are below the limit, and enough minutes were heard.
+- A day is `over` or `at_floor` exactly as described above. One that has a `floor`, and is no louder than a spectrum of the instrument's known noise would make it, is never `over`. Working out those two levels, and `reached`, are only tested.
 
 Also only tested: that the options and each step's results are passed on to the next step, the tables, the drawing, the headline and that it fits the page in Helvetica or Arial, that a run doesn't crash, and that `--out` never replaces an input.
 
-To test the steps together, generated surveys are run through the whole command and compared with a plain model, src/model.tests. That covers every cell of `bands`, the counts, the headline's decibels, and where the chart's shading, hatching, curves, floor and bars lie. Those surveys have up to 60 rows, one set of frequencies and a flat floor. Generated frequencies, runs of standard bands and sloping floors are compared with plain sums in tests of their own.
+To test the steps together, generated surveys are run through the whole command and compared with a plain model, src/model.tests. That covers every cell of `bands`, the counts, the headline's decibels, and where the chart's shading, hatching, curves, floor and bars lie, and every cell of `exposure`. Those surveys have up to 60 rows, one set of frequencies and a flat floor. Generated frequencies, runs of standard bands and sloping floors are compared with plain sums in tests of their own.
