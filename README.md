@@ -94,7 +94,7 @@ Every working or quiet minute is heard, matched or not. Its exposure is the sum 
 | `under` | `with_gaps` is below the limit, and at least `--min-heard` minutes were heard. |
 | `unsure` | Any other day. |
 
-No verdict changes the exit code. Very wide columns can spread the instrument's noise to pitches that have more weight. If that alone would lift it 3 dB above `floor`, a day has to be 3 dB above the lifted level to be `over`.
+No verdict changes the exit code. The instrument's noise isn't guessed where `--floor` doesn't reach, so give a floor that covers all the measured pitches. Very wide columns can spread the instrument's noise to pitches that have more weight. If that alone would lift it 3 dB above `floor`, a day has to be 3 dB above the lifted level to be `over`.
 
 Before you hold a day against a permit:
 - **The levels are the hydrophone's, over the measured pitches only.** An animal somewhere else, or one that hears other pitches, may get more.
@@ -126,7 +126,7 @@ Proved, for every run that finishes:
 - No band gets either verdict without quiet minutes from similar conditions, or unless some matched work was 3 dB above the known floor.
 - The stretches that are chosen for a verdict cover every band that has it and no other. Giving each verdict its shading, and placing it on the page, are only tested.
 - `exposure`'s days are in date order, and each counts and adds up exactly the minutes that start in it. Every recorded minute is on one line. With no weighting, the days' exposures add up to exactly the energy that was heard. Working out the weights, the `missing` count, and turning a sum into a level are only tested.
-- `with_gaps` counts each of a day's 1,440 minutes that wasn't heard as the loudest of the whole input, after weighting. A day is `under` exactly if that and its `exposure` are below the limit, and enough minutes were heard.
+- `with_gaps` counts each of a day's 1,440 minutes that wasn't heard as the loudest of the whole input, after weighting. A day is `under` exactly if its `with_gaps` and its `exposure` are below the limit, and enough minutes were heard.
 - A day is `over` or `at_floor` exactly as described above. One that has a `floor`, and is no louder than a spectrum of the instrument's known noise would make it, is never `over`. Working out those two levels, and `reached`, are only tested.
 
 Also only tested: that the options and each step's results are passed on to the next step, the tables, the drawing, the headline and that it fits the page in Helvetica or Arial, that a run doesn't crash, and that `--out` never replaces an input.
