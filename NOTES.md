@@ -1,7 +1,7 @@
 # Notes
 
 ## Open questions about the spec
-- **Should `floor` be spread across the columns, as a spectrum is?** A wide column spreads the instrument's noise to pitches that have more weight. With columns at 10, 100, 1,000 and 10,000 Hz, a floor that falls 20 dB a decade and `--hearing hf`, that noise alone comes to 3.54 dB above `floor`, which the ticket's verdicts call `over`. Rule 10 is kept: where spreading lifts the noise by 3 dB or more, a day has to be 3 dB above the lifted level, or it's `at_floor`. The `floor` cell is as the ticket gives it, so it doesn't show why.
+- **Should `floor` be corrected too?** `--correction` multiplies the instrument's noise in a working minute along with the rest, but the ticket leaves `floor` as it was. With `--correction 10`, working minutes of nothing but that noise come to 10 dB above `floor`, which the ticket's verdicts call `over`. Rule 10 is kept, as it is for wide columns: where the corrected noise alone would be clear of the floor, a day has to be 3 dB above that noise, or it's `at_floor`. Everywhere else the ticket is followed. So a correction of 2.9 dB leaves only 0.1 dB of the margin over the noise, and a negative one can make work that was clearly heard `at_floor`. Correcting `floor` in the working minutes would keep the margin at 3 dB throughout.
 
 ## Rules that must always hold
 1. Levels are combined as energy, and never by adding or averaging decibels.
@@ -12,8 +12,10 @@
 6. Where the instrument's own noise is given, it never gets either shading.
 7. A run never overwrites its own input.
 8. Unheard minutes are never taken for silence: no day is `under` unless enough was heard and it stays below the limit with its gaps filled.
-9. Each minute counts on exactly one line of `exposure`, and with no weighting the days' exposures add up to all the energy that was heard.
+9. Each minute counts on exactly one line of `exposure`, and with no weighting or correction the days' exposures add up to all the energy that was heard.
 10. Where the instrument's noise is given, it alone never makes a day `over`.
+11. A correction of 0 changes no answer, and no correction changes a count, or the `exposure` of a day with no working minute.
+12. Raising the correction never lowers a day's `exposure` or `with_gaps`.
 
 ## Other rules
 - A line ends with LF, CR LF or CR, in any mix, and blank lines are skipped. A line is one row.
