@@ -1,20 +1,23 @@
 // Sorts a survey's minutes into days, and adds up the sound energy that was heard in each.
 import big { Integer }
 import time { Hour }
+import ./correction { Factor, unit_factor }
 import ./energy { Decibels }
 import ./hearing { Gain }
 import ./minutes { Ledger, Minute, MinuteId, Outcome }
 
 pub const minutes_per_day = 1440
 
-// A sum of minutes' energies, each times its band's gain. It's exact, and too large for 128 bits.
+// A sum of minutes' energies, each times its band's gain and its minute's factor. It's exact, and
+// too large for 128 bits.
 pub type Exposure = Integer
 
 // In dB re 1 µPa²·s. Returns none if nothing was added up.
 pub fn level_of(exposure: Exposure) -> Decibels? {
   if exposure.is_zero() { return none }
 
-  units = exposure.to_float() else panic("a day's exposure is far below the largest float")
+  scaled = exposure.to_float() else panic("a day's exposure is far below the largest float")
+  units = scaled / F64(unit_factor)
   energy.decibels_of(60.0 * units / F64(hearing.unit_gain) / energy.units_per_mean_square())
 }
 
@@ -22,15 +25,19 @@ spec fn weighted(energies: [Int], gains: [Int]) -> Int {
   range_list(0, gains.size).sum(band => (energies.get(band) else 0) * gains[band])
 }
 
-spec fn is_flat(gains: [Int]) -> Bool {
-  every gain in gains { gain == hearing.unit_gain }
+// Whether nothing is weighted or corrected.
+spec fn is_flat(gains: [Int], factor: Int) -> Bool {
+  factor == unit_factor and every gain in gains { gain == hearing.unit_gain }
 }
 
+// The exposure of one unit of energy, if nothing is.
+spec fn flat_unit() -> Int { unit_factor * hearing.unit_gain }
+
 // The exposure in one minute that has this energy in each band.
-pub fn exposure_of(energies: [i128], gains: [Gain]) -> Exposure {
+pub fn exposure_of(energies: [i128], gains: [Gain], factor: Factor) -> Exposure {
   require energies.size == gains.size
-  claim result.value() == weighted(energies, gains)
-  claim if is_flat(gains) { result.value() == hearing.unit_gain * energies.sum() }
+  claim result.value() == factor * weighted(energies, gains)
+  claim if is_flat(gains, factor) { result.value() == flat_unit() * energies.sum() }
 
   var total = Integer.from_int(0)
   for band, gain in gains {
@@ -39,7 +46,7 @@ pub fn exposure_of(energies: [i128], gains: [Gain]) -> Exposure {
     total = total.add(Integer.from_i128(energies[band]).mul(Integer.from_i128(gain)))
   }
 
-  total
+  total.mul(Integer.from_i128(factor))
 }
 
 pub type CountedAs = working | quiet | rejected
@@ -47,9 +54,10 @@ pub type CountedAs = working | quiet | rejected
 // A minute whose time is known. Nothing was heard in one that's rejected.
 pub data Dated { start: Moment, counted_as: CountedAs, exposure: Exposure }
 
-spec fn heard_in(outcome: Outcome, gains: [Int]) -> Int {
+spec fn heard_in(outcome: Outcome, gains: [Int], factor: Int) -> Int {
   match outcome {
-    :working(reading) | :quiet(reading) => weighted(reading.energies, gains)
+    :working(reading) => factor * weighted(reading.energies, gains)
+    :quiet(reading) => unit_factor * weighted(reading.energies, gains)
     :rejected(_) => 0
   }
 }
@@ -68,21 +76,21 @@ spec fn timed_in(ledger: Ledger) -> [Entry] {
   ledger.minutes.entry_list().filter(entry => entry.key is :starting(_))
 }
 
-spec fn stands_for(dated: Dated, entry: Entry, gains: [Int]) -> Bool {
+spec fn stands_for(dated: Dated, entry: Entry, gains: [Int], factor: Int) -> Bool {
   entry.key == :starting(dated.start)
     and (dated.counted_as is :working) == (entry.value.outcome is :working(_))
     and (dated.counted_as is :quiet) == (entry.value.outcome is :quiet(_))
-    and dated.exposure.value() == heard_in(entry.value.outcome, gains)
-    and if is_flat(gains) {
-      dated.exposure.value() == hearing.unit_gain * energy_in(entry.value.outcome)
+    and dated.exposure.value() == heard_in(entry.value.outcome, gains, factor)
+    and if is_flat(gains, factor) {
+      dated.exposure.value() == flat_unit() * energy_in(entry.value.outcome)
     } else {
       true
     }
 }
 
-fn dated_minutes(ledger: Ledger, gains: [Gain]) -> List<Dated> {
+fn dated_minutes(ledger: Ledger, gains: [Gain], factor: Factor) -> List<Dated> {
   claim result.size == timed_in(ledger).size
-  claim every i, entry in timed_in(ledger) { stands_for(result[i], entry, gains) }
+  claim every i, entry in timed_in(ledger) { stands_for(result[i], entry, gains, factor) }
 
   var dated = List<Dated>()
   for id, minute in ledger.minutes {
@@ -91,12 +99,12 @@ fn dated_minutes(ledger: Ledger, gains: [Gain]) -> List<Dated> {
       :working(reading) => Dated {
         start,
         counted_as: :working,
-        exposure: exposure_of(reading.energies, gains),
+        exposure: exposure_of(reading.energies, gains, factor),
       }
       :quiet(reading) => Dated {
         start,
         counted_as: :quiet,
-        exposure: exposure_of(reading.energies, gains),
+        exposure: exposure_of(reading.energies, gains, unit_factor),
       }
       :rejected(_) => Dated { start, counted_as: :rejected, exposure: Integer.from_int(0) }
     })
@@ -200,55 +208,59 @@ spec fn is_on(id: MinuteId, number: Int, day_starts: Int) -> Bool {
 }
 
 // Whether a day has the counts and sums of just the minutes that are on it.
-spec fn adds_up(day: Day, timed: [Entry], gains: [Int], day_starts: Int) -> Bool {
+spec fn adds_up(day: Day, timed: [Entry], gains: [Int], factor: Int, day_starts: Int) -> Bool {
   own = timed.filter(entry => is_on(entry.key, day.number, day_starts))
   own.size > 0
     and day.working == own.count(entry => entry.value.outcome is :working(_))
     and day.quiet == own.count(entry => entry.value.outcome is :quiet(_))
     and day.working + day.quiet + day.rejected == own.size
-    and day.exposure.value() == own.sum(entry => heard_in(entry.value.outcome, gains))
+    and day.exposure.value() == own.sum(entry => heard_in(entry.value.outcome, gains, factor))
     and day.working_exposure.value() == own.sum(entry => {
-      if entry.value.outcome is :working(_) { heard_in(entry.value.outcome, gains) } else { 0 }
+      if entry.value.outcome is :working(_) {
+        heard_in(entry.value.outcome, gains, factor)
+      } else {
+        0
+      }
     })
 }
 
-// Lists each day that has a row, in date order.
-pub fn diary_of(ledger: Ledger, gains: [Gain], day_starts: Hour) -> Diary {
+// Lists each day that has a row, in date order. `factor` corrects just the working minutes.
+pub fn diary_of(ledger: Ledger, gains: [Gain], factor: Factor, day_starts: Hour) -> Diary {
   spec timed = timed_in(ledger)
   claim every i in 1..result.days.size { result.days[i - 1].number < result.days[i].number }
   claim every entry in timed {
     any day in result.days { is_on(entry.key, day.number, day_starts) }
   }
 
-  claim every day in result.days { adds_up(day, timed, gains, day_starts) }
+  claim every day in result.days { adds_up(day, timed, gains, factor, day_starts) }
 
   // No minute is lost or counted twice, and nor is any of its energy.
   claim result.days.sum(day => day.working + day.quiet + day.rejected) + result.undated
     == ledger.minutes.size
   claim result.days.sum(day => day.exposure.value())
-    == timed.sum(entry => heard_in(entry.value.outcome, gains))
-  claim if is_flat(gains) {
+    == timed.sum(entry => heard_in(entry.value.outcome, gains, factor))
+  claim if is_flat(gains, factor) {
     result.days.sum(day => day.exposure.value())
-      == hearing.unit_gain * timed.sum(entry => energy_in(entry.value.outcome))
+      == flat_unit() * timed.sum(entry => energy_in(entry.value.outcome))
   }
 
   // Every minute that wasn't heard counts as the loudest of the whole survey.
   claim any gap: Exposure {
-    (every entry in timed { heard_in(entry.value.outcome, gains) <= gap.value() })
+    (every entry in timed { heard_in(entry.value.outcome, gains, factor) <= gap.value() })
       and (gap.value() == 0
-        or any entry in timed { heard_in(entry.value.outcome, gains) == gap.value() })
+        or any entry in timed { heard_in(entry.value.outcome, gains, factor) == gap.value() })
       and every day in result.days {
         day.with_gaps.value()
           == day.exposure.value() + (1440 - day.working - day.quiet) * gap.value()
       }
   }
 
-  dated = dated_minutes(ledger, gains)
+  dated = dated_minutes(ledger, gains, factor)
   loudest = loudest_of(dated)
   by_day = dated.group_by(minute => day_of(minute.start, day_starts))
   days = by_day.entry_list().map(entry => add_up(entry.key, entry.value, loudest))
-  prove every day in days { adds_up(day, timed, gains, day_starts) } by {
-    day_adds_up(day, dated, timed, gains, day_starts)
+  prove every day in days { adds_up(day, timed, gains, factor, day_starts) } by {
+    day_adds_up(day, dated, timed, gains, factor, day_starts)
   }
 
   proof sum_by_groups(dated, minute => day_of(minute.start, day_starts), by_day, _ => 1)
@@ -266,46 +278,63 @@ pub fn diary_of(ledger: Ledger, gains: [Gain], day_starts: Hour) -> Diary {
   prove days.sum(day => day.working + day.quiet + day.rejected) == dated.size
   prove days.sum(day => day.exposure.value()) == dated.sum(minute => minute.exposure.value())
   prove dated.sum(minute => minute.exposure.value())
-    == timed.sum(entry => heard_in(entry.value.outcome, gains))
-  prove if is_flat(gains) {
+    == timed.sum(entry => heard_in(entry.value.outcome, gains, factor))
+  prove if is_flat(gains, factor) {
     dated.sum(minute => minute.exposure.value())
-      == timed.sum(entry => hearing.unit_gain * energy_in(entry.value.outcome))
+      == timed.sum(entry => flat_unit() * energy_in(entry.value.outcome))
   }
 
   proof sum_scaled(
     timed,
-    hearing.unit_gain,
+    flat_unit(),
     entry => energy_in(entry.value.outcome),
-    entry => hearing.unit_gain * energy_in(entry.value.outcome),
+    entry => flat_unit() * energy_in(entry.value.outcome),
   )
   Diary { days: days.sorted_by(day => day.number), undated: ledger.minutes.size - dated.size }
 }
 
-proof fn day_adds_up(day: Day, dated: [Dated], timed: [Entry], gains: [Int], day_starts: Hour) {
-  require dated.size == timed.size, every i, entry in timed { stands_for(dated[i], entry, gains) }
+proof fn day_adds_up(
+  day: Day,
+  dated: [Dated],
+  timed: [Entry],
+  gains: [Int],
+  factor: Int,
+  day_starts: Hour,
+) {
+  require dated.size == timed.size,
+    every i, entry in timed { stands_for(dated[i], entry, gains, factor) }
   require identical(
     day.minutes,
     dated.filter(minute => day_of(minute.start, day_starts) == day.number),
   )
   require day.minutes.size > 0 and is_tallied(day)
-  claim adds_up(day, timed, gains, day_starts)
+  claim adds_up(day, timed, gains, factor, day_starts)
 
   own = timed.filter(entry => is_on(entry.key, day.number, day_starts))
-  same_day(dated, timed, gains, day.number, day_starts)
+  same_day(dated, timed, gains, factor, day.number, day_starts)
   prove day.minutes.size == own.size
-  prove every i, entry in own { stands_for(day.minutes[i], entry, gains) }
+  prove every i, entry in own { stands_for(day.minutes[i], entry, gains, factor) }
   prove day.working == own.count(entry => entry.value.outcome is :working(_))
   prove day.quiet == own.count(entry => entry.value.outcome is :quiet(_))
 }
 
-proof fn same_day(dated: [Dated], timed: [Entry], gains: [Int], number: Int, day_starts: Hour) {
-  require dated.size == timed.size, every i, entry in timed { stands_for(dated[i], entry, gains) }
+proof fn same_day(
+  dated: [Dated],
+  timed: [Entry],
+  gains: [Int],
+  factor: Int,
+  number: Int,
+  day_starts: Hour,
+) {
+  require dated.size == timed.size,
+    every i, entry in timed { stands_for(dated[i], entry, gains, factor) }
 
   spec ours = dated.filter(minute => day_of(minute.start, day_starts) == number)
   spec own = timed.filter(entry => is_on(entry.key, number, day_starts))
-  claim ours.size == own.size and every i, entry in own { stands_for(ours[i], entry, gains) }
+  claim ours.size == own.size
+    and every i, entry in own { stands_for(ours[i], entry, gains, factor) }
 
   if dated.size > 0 {
-    same_day(dated[..dated.size - 1], timed[..timed.size - 1], gains, number, day_starts)
+    same_day(dated[..dated.size - 1], timed[..timed.size - 1], gains, factor, number, day_starts)
   }
 }

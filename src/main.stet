@@ -6,6 +6,7 @@ import time
 import ./bands { Spacing }
 import ./chart
 import ./comparison { Margin }
+import ./correction { Correction, unit_factor }
 import ./days
 import ./energy { Decibels }
 import ./hearing { Hearing }
@@ -42,6 +43,7 @@ type Command =
 // Only `exposure` takes these options.
 data ExposureOptions {
   hearing: Hearing = :unweighted,  // weight for baleen whales, dolphins, porpoises or seals
+  correction: Correction = 0,      // what to add to each working minute's exposure, in dB
   day_starts: time.Hour = 0,       // the UTC hour at which a day starts
   limit: Decibels?,                // the exposure that a day has to stay below, in dB re 1 µPa²·s
   min_heard: MinHeard = 1296,      // how many heard minutes a day needs to be under the limit
@@ -152,13 +154,18 @@ fn list_exposure(file: cli.FileOrDash, own: ExposureOptions, options: Options) -
   floor = read_floor(options)
   measured = read_survey(file, :third, options)
   gains = bands.describe(measured.bands, :third).map(band => own.hearing.gain_in(band))
+  factor = correction.factor_of(own.correction)
   noise = Noise {
-    floor: days.exposure_of(floor.known_energies(measured.bands), gains),
-    regrouped: days.exposure_of(floor.regrouped_energies(measured.columns, measured.bands), gains),
+    floor: days.exposure_of(floor.known_energies(measured.bands), gains, unit_factor),
+    regrouped: days.exposure_of(
+      floor.regrouped_energies(measured.columns, measured.bands),
+      gains,
+      unit_factor,
+    ),
   }
 
   limit = own.limit.map(level => Limit { level, min_heard: own.min_heard })
-  diary = days.diary_of(measured.ledger, gains, own.day_starts)
+  diary = days.diary_of(measured.ledger, gains, factor, own.day_starts)
   summary = tables.counts_line(measured.ledger.groups(), measured.ledger.repeated_rows)
   Product { output: tables.exposure_csv(diary, noise, limit), summary }
 }

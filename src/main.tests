@@ -557,6 +557,8 @@ test "a whole day of the loudest spectrum has a level" with scenarios {
 test "only exposure takes its options" with scenarios {
   command = each("chart in", "bands in", "minutes in", "sample")
   (option, value) = each(
+    ("--correction", "0"),
+    ("--correction", "3"),
     ("--day-starts", "0"),
     ("--hearing", "none"),
     ("--hearing", "lf"),
@@ -776,5 +778,102 @@ test "the instrument alone is never over, whatever the columns" (a: HalfWidth, b
       input: input,
     )
     expect printed.stdout.ends_with(",at_floor,\n")
+  })
+}
+
+test "a correction is for the working minutes alone" with scenarios {
+  input = """
+    time,activity,tide,wind,80,100,125
+    2027-01-08T10:00Z,working,0,5,120,120,120
+    2027-01-08T10:01Z,quiet,0,5,120,120,120
+    """
+  rows = """
+    2027-01-08,1,1,0,1438,152.55,152.97,184.13,,,
+    """
+  with_tool(() => expect_days("--correction 10 --levels total", input, rows))
+}
+
+test "gaps are filled with the minute that's loudest after correcting, even a quiet one"
+    with scenarios {
+  input = """
+    time,activity,tide,wind,80,100,125
+    2027-01-08T10:00Z,working,0,5,130,120,120
+    2027-01-08T10:01Z,quiet,0,5,124,110,110
+    2027-01-08T10:02Z,working,0,5,130,,110
+    """
+  rows = """
+    2027-01-08,1,1,1,1437,136.07,143.08,173.70,,,
+    """
+  with_tool(() => expect_days("--correction -12.5 --levels total", input, rows))
+}
+
+test "a correction comes after weighting, and fills the gaps of days that have no work"
+    with scenarios {
+  input = """
+    time,activity,tide,wind,500,1000,2000
+    2027-01-08T05:59Z,quiet,0,5,95,92,90
+    2027-01-08T06:00Z,working,0,5,205,130,120
+    2027-01-09T05:59Z,quiet,0,5,90,90,90
+    2027-01-09T06:00Z,ship,0,5,99,99,99
+    soon,working,0,5,90,90,90
+    """
+  rows = """
+    2027-01-07,0,1,0,1439,,138.93,309.23,,,
+    2027-01-08,1,1,0,1438,277.65,277.65,309.23,,,
+    2027-01-09,0,0,1,1439,,,309.24,,,
+    ,,,1,,,,,,,
+    """
+  with_tool(() => expect_days("--correction 40 --hearing pcw --day-starts 6", input, rows))
+}
+
+test "the verdict, and when the limit was reached, go by the corrected levels" with scenarios {
+  input = """
+    time,activity,tide,wind,80,100,125
+    2027-01-08T10:02Z,working,0,5,150,140,140
+    2027-01-08T10:00Z,working,0,5,150,140,140
+    2027-01-08T10:01Z,working,0,5,150,140,140
+    2027-01-08T10:03Z,quiet,0,5,100,100,100
+    """
+  (options, row) = each(
+    (
+      "--correction 3.06 --limit 174 --levels total",
+      "2027-01-08,3,1,0,1436,176.40,176.40,203.21,,over,2027-01-08T10:01:00Z",
+    ),
+    (
+      "--correction -30 --limit 172 --min-heard 4 --levels total",
+      "2027-01-08,3,1,0,1436,143.34,143.38,170.15,,under,",
+    ),
+    (
+      "--correction 0 --limit 172 --min-heard 4 --levels total",
+      "2027-01-08,3,1,0,1436,173.34,173.34,200.15,,over,2027-01-08T10:02:00Z",
+    ),
+  )
+  with_tool(() => expect_days(options, input, row))
+}
+
+test "a correction is from -40 to 40 dB, in hundredths, and not for a chart" with scenarios {
+  input = "time,activity,tide,wind,80,100,125\n2027-01-08T10:00Z,working,0,5,90,90,90\n"
+  line = each(
+    "exposure - --correction 40.01",
+    "exposure - --correction -40.01",
+    "exposure - --correction 3.065",
+    "exposure - --correction nan",
+    "exposure - --correction 3dB",
+    "chart - --correction 3",
+  )
+  with_tool(() => {
+    printed = run_command(line, input: input)
+    expect printed.exit_code == 2 and printed.stdout == ""
+    expect printed.stderr.contains("--correction")
+  })
+}
+
+test "the loudest and faintest days can be corrected by 40 dB" with scenarios {
+  with_tool(() => {
+    loudest = spectra_of("0,1000000", [(1440, "working,1,5,210,210")])
+    expect_days("--correction 40", loudest, "1970-01-01,1440,0,0,0,361.13,361.13,361.13,,,")
+
+    faintest = spectra_of("0.002,0.004", [(1, "working,1,5,-40,-40")])
+    expect_days("--correction -40", faintest, "1970-01-01,1,0,0,1439,-86.20,-86.20,-54.61,,,")
   })
 }
