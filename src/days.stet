@@ -157,6 +157,11 @@ pub fn Day.level_with(self, each_minute: Exposure) -> Decibels? {
   level_of(each_minute.mul_int(@heard()))
 }
 
+// The same, if its working minutes had one exposure and its quiet ones another.
+pub fn Day.level_with_each(self, working: Exposure, quiet: Exposure) -> Decibels? {
+  level_of(working.mul_int(@working).add(quiet.mul_int(@quiet)))
+}
+
 // Returns the earliest minute by whose end the day's exposure was at least this level.
 pub fn Day.reached(self, limit: Decibels) -> Moment? {
   var so_far = Integer.from_int(0)

@@ -1,6 +1,7 @@
 // These tests run the real main on a simulated machine.
 import random
 import server/scenarios { CommandResult, read_file, run_command, start_command, write_file }
+import ./correction { Correction }
 import ./model
 import ./svg_reader {
   Curve, expect_bars, expect_captions_fit, expect_curve, expect_hatching, expect_shading,
@@ -761,20 +762,25 @@ test "wide columns don't make the instrument's noise over" with scenarios {
 type HalfWidth = Int where 1 <= it <= 10_000
 
 // The floor's density is 10¹⁰/f² from 100 Hz up, and the spectrum has its total in each column.
-test "the instrument alone is never over, whatever the columns" (a: HalfWidth, b: HalfWidth)
-    with scenarios {
+test "the instrument alone is never over, whatever the columns and the correction" (
+  a: HalfWidth,
+  b: HalfWidth,
+  drawn: Correction,
+) with scenarios {
   animal = each("none", "lf", "hf", "vhf", "pcw")
+  (decibels, quiet) = each(("0", 0), ("{drawn}", 0), ("{drawn}", 3))
   edges = [100, 100 + 2 * a, 100 + 3 * a + b, 100 + 3 * a + 3 * b]
   centers = [100 + a, 100 + 3 * a, 100 + 3 * a + 2 * b]
   levels =
     List.filled_by(3, i => 100.0 + 10.0 * (1.0 / F64(edges[i]) - 1.0 / F64(edges[i + 1])).log10())
   input = spectra_of("{centers[0]},{centers[1]},{centers[2]}", [
     (2, "working,1,5,{levels[0]},{levels[1]},{levels[2]}"),
+    (quiet, "quiet,1,5,{levels[0]},{levels[1]},{levels[2]}"),
   ])
   with_tool(() => {
     write_file("floor", "frequency,level\n10,80\n100000,0\n")
     printed = run_command(
-      "exposure - --levels total --floor floor --hearing {animal} --limit -99",
+      "exposure - --levels total --floor floor --hearing {animal} --limit -99 --correction {decibels}",
       input: input,
     )
     expect printed.stdout.ends_with(",at_floor,\n")
@@ -875,5 +881,70 @@ test "the loudest and faintest days can be corrected by 40 dB" with scenarios {
 
     faintest = spectra_of("0.002,0.004", [(1, "working,1,5,-40,-40")])
     expect_days("--correction -40", faintest, "1970-01-01,1,0,0,1439,-86.20,-86.20,-54.61,,,")
+  })
+}
+
+// The first three days are just the floor, and the others are 2.99 and 3 dB louder.
+test "a correction doesn't make the instrument's noise over" with scenarios {
+  input = """
+    time,activity,tide,wind,100,200
+    2027-01-08T10:00Z,working,0,5,50,50
+    2027-01-09T10:00Z,working,0,5,50,50
+    2027-01-09T10:01Z,quiet,0,5,50,50
+    2027-01-10T10:00Z,quiet,0,5,50,50
+    2027-01-11T10:00Z,working,0,5,52.99,52.99
+    2027-01-12T10:00Z,working,0,5,53,53
+    2027-01-13T10:00Z,quiet,0,5,53,53
+    """
+  rows = """
+    2027-01-08,1,0,0,1439,100.79,100.79,135.37,90.79,at_floor,
+    2027-01-09,1,1,0,1438,100.79,101.21,135.37,93.80,at_floor,
+    2027-01-10,0,1,0,1439,,90.79,135.37,90.79,at_floor,
+    2027-01-11,1,0,0,1439,103.78,103.78,135.38,90.79,at_floor,
+    2027-01-12,1,0,0,1439,103.79,103.79,135.38,90.79,over,2027-01-12T10:00:00Z
+    2027-01-13,0,1,0,1439,,93.79,135.37,90.79,over,2027-01-13T10:00:00Z
+    """
+  with_tool(() => {
+    write_file("floor", "frequency,level\n10,50\n1000,50\n")
+    expect_days("--floor floor --correction 10 --limit 90", input, rows)
+  })
+}
+
+test "unless the corrected noise would be over, a corrected day only has to be clear of its floor"
+    with scenarios {
+  (level, decibels, ending) = each(
+    ("50", "2.99", "93.78,93.78,125.37,90.79,at_floor,"),
+    ("50.01", "2.99", "93.79,93.79,125.38,90.79,over,1970-01-01T00:00:00Z"),
+    ("50", "3", "93.79,93.79,125.38,90.79,at_floor,"),
+    ("50.01", "3", "93.80,93.80,125.39,90.79,at_floor,"),
+    ("62.99", "-10", "93.78,93.78,125.37,90.79,at_floor,"),
+    ("63", "-10", "93.79,93.79,125.38,90.79,over,1970-01-01T00:00:00Z"),
+  )
+  input = spectra_of("100,200", [(1, "working,1,5,{level},{level}")])
+  with_tool(() => {
+    write_file("floor", "frequency,level\n10,50\n1000,50\n")
+    options = "--floor floor --correction {decibels} --limit 90"
+    expect_days(options, input, "1970-01-01,1,0,0,1439,{ending}")
+  })
+}
+
+// Once they're corrected, these are the last two days of the test of wide columns above.
+test "a correction doesn't lower the level to which wide columns lift the noise" with scenarios {
+  input = """
+    time,activity,tide,wind,10,100,1000,10000
+    2027-01-09T10:00Z,working,0,5,112.91,95.13,85.13,73.52
+    2027-01-10T10:00Z,working,0,5,112.92,95.14,85.14,73.53
+    """
+  rows = """
+    2027-01-09,1,0,0,1439,82.36,82.36,113.95,75.83,at_floor,
+    2027-01-10,1,0,0,1439,82.37,82.37,113.95,75.83,over,2027-01-10T10:00:00Z
+    """
+  with_tool(() => {
+    write_file("floor", "frequency,level\n1,100\n100000,0\n")
+    expect_days(
+      "--levels total --floor floor --hearing hf --limit 50 --correction -10",
+      input,
+      rows,
+    )
   })
 }

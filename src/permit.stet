@@ -13,34 +13,40 @@ pub type Verdict = over(Moment) | at_floor | under | unsure
 
 // The instrument's own exposure in one minute. `regrouped` is what a spectrum of just that noise
 // would give, which is more if wide columns spread it to pitches that have more weight.
-pub data Noise { floor: Exposure, regrouped: Exposure }
+// `corrected` is what that spectrum would give in a working minute.
+pub data Noise { floor: Exposure, regrouped: Exposure, corrected: Exposure }
 
-// The level that a day has to be clear of. That's its floor, unless the instrument alone would be.
+// The level that a day has to be clear of. That's its floor, unless the instrument alone would be,
+// whether by the width of the columns or by the correction.
 fn level_to_clear(day: Day, noise: Noise) -> Decibels? {
   floor = try day.level_with(noise.floor)
-  if day.level_with(noise.regrouped) is some(alone) and alone >= floor + floor_clearance {
-    return alone
-  }
+  as_heard = lifted_to(floor, day.level_with(noise.regrouped))
+  lifted_to(as_heard, day.level_with_each(noise.corrected, noise.regrouped))
+}
 
-  floor
+fn lifted_to(floor: Decibels, noise: Decibels?) -> Decibels {
+  if noise is some(alone) and alone >= floor + floor_clearance { alone } else { floor }
 }
 
 spec fn reaches(level: Decibels?, hundredths: Int) -> Bool {
   level is some(known) and known.units >= hundredths
 }
 
+// In hundredths of a decibel. It's 3 dB above the noise if that would reach it.
+spec fn raised(threshold: Int, noise: Decibels?) -> Int {
+  if noise is some(level) and level.units >= threshold { level.units + 300 } else { threshold }
+}
+
 pub fn judge(day: Day, noise: Noise, limit: Limit) -> Verdict {
   spec exposure = days.level_of(day.exposure)
   spec floor = day.level_with(noise.floor)
-  spec alone = day.level_with(noise.regrouped)
+  spec spread = day.level_with(noise.regrouped)
+  spec alone = day.level_with_each(noise.corrected, noise.regrouped)
   claim (result is :over(_) | :at_floor) == reaches(exposure, limit.level.units)
   claim (result is :at_floor)
     == (reaches(exposure, limit.level.units)
       and floor is some(level)
-      and (not reaches(exposure, level.units + 300)
-        or (alone is some(lifted)
-          and lifted.units >= level.units + 300
-          and not reaches(exposure, lifted.units + 300))))
+      and not reaches(exposure, raised(raised(level.units + 300, spread), alone)))
 
   // Unheard minutes are never taken for silence.
   claim (result is :under)
@@ -49,8 +55,13 @@ pub fn judge(day: Day, noise: Noise, limit: Limit) -> Verdict {
       and days.level_of(day.with_gaps) is some(filled)
       and filled < limit.level)
 
-  // A day that's no louder than the instrument alone would make it is never over.
+  // A day that's no louder than the instrument alone would make it is never over, whether that
+  // noise is corrected or not.
   claim if result is :over(_) and floor is not none and alone is some(level) {
+    reaches(exposure, level.units + 1)
+  }
+
+  claim if result is :over(_) and floor is not none and spread is some(level) {
     reaches(exposure, level.units + 1)
   }
 
