@@ -948,3 +948,36 @@ test "a correction doesn't lower the level to which wide columns lift the noise"
     )
   })
 }
+
+// The cells of each day that `exposure` lists for a case, with these options.
+fn days_of(drawn: model.Permit, options: Str) -> List<List<Text>> {
+  printed = run_command("exposure - {options}", input: drawn.spectra_csv())
+  expect printed.exit_code == 0
+  printed.stdout.lines()[1..].map(line => line.split(',').map(cell => Text(cell)))
+}
+
+test "a larger correction lowers no level, and changes no count and no day without work" (
+  seed: u64,
+  a: Correction,
+  b: Correction,
+) with scenarios {
+  drawn = model.Permit.new(seed)
+  with_tool(() => {
+    expect days_of(drawn, "--correction 0") == days_of(drawn, "")
+
+    lower = days_of(drawn, "--correction {min(a, b)}")
+    higher = days_of(drawn, "--correction {max(a, b)}")
+    expect lower.map(cells => cells[..5].join(",")) == higher.map(cells => cells[..5].join(","))
+    for i, cells in lower {
+      (working, exposure, with_gaps) = (1, 6, 7)
+      if cells[working] == "0" { expect higher[i][exposure] == cells[exposure] }
+      for column in [exposure, with_gaps] {
+        if cells[column].to_float() is some(before) {
+          expect higher[i][column].to_float() is some(after) and after >= before
+        } else {
+          expect higher[i][column] == ""
+        }
+      }
+    }
+  })
+}

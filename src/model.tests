@@ -287,6 +287,7 @@ pub type Permit {
   starts: List<Int>,
   undated: Int,
   animal: Animal?,
+  correction: Int,
   day_starts: Int,
   limit: Int?,
   min_heard: Int,
@@ -302,11 +303,13 @@ pub fn Permit.new(seed: u64) -> Permit {
     _ = starts.push_unique(1440 * (1 + 2 * rng.below(3)) + 60 * day_starts + into_day)
   }
 
+  largest_correction = [0, 600, 4000][rng.below(3)]
   var permit = Permit {
     case: Case.new(seed),
     starts,
     undated: rng.below(3),
     animal: Animal.all.get(rng.below(5)),
+    correction: rng.below(2 * largest_correction + 1) - largest_correction,
     day_starts,
     limit: none,
     min_heard: 1 + rng.below(8),
@@ -334,6 +337,7 @@ pub fn Permit.spectra_csv(self) -> Text {
 
 pub fn Permit.options(self) -> Text {
   "{@case.options()} --hearing {@animal?.name else "none"} --day-starts {@day_starts} "
+    + "--correction {cell(@correction)} "
     + "--min-heard {@min_heard} {if @limit is none { "" } else { "--limit {cell(@limit)}" }}"
 }
 
@@ -368,8 +372,32 @@ fn Permit.exposure(self, power_in: fn(F64, F64) -> F64) -> F64 {
   sum
 }
 
+fn Permit.factor_for(self, row: Row) -> F64 {
+  if row.activity == "working" { F64(10.0).pow(F64(@correction) / 1000.0) } else { 1.0 }
+}
+
 fn Permit.total(self, rows: [Row]) -> F64 {
-  rows.sum(row => @exposure((low, high) => row.power_in(low, high)))
+  rows.sum(row => @factor_for(row) * @exposure((low, high) => row.power_in(low, high)))
+}
+
+fn FlatFloor.power_in(self, low: F64, high: F64) -> F64 {
+  power_of(@level) * max(min(high, @high) - max(low, @low), 0.0)
+}
+
+// What these minutes would add up to if each column held just the instrument's noise.
+fn Permit.noise_alone(self, rows: [Row]) -> F64 {
+  one_minute = @exposure((low, high) => {
+    var power = 0.0
+    for i in 1..column_edges.size {
+      (from, to) = (column_edges[i - 1], column_edges[i])
+      share = max(min(high, to) - max(low, from), 0.0) / (to - from)
+      power += share * @case.floor.power_in(from, to)
+    }
+
+    power
+  })
+
+  rows.sum(row => @factor_for(row) * one_minute)
 }
 
 fn Permit.with_gaps(self, heard: [Row]) -> F64 {
@@ -385,7 +413,12 @@ fn Permit.verdict(self, heard: [Row], floor: Int?) -> Text {
   limit = @limit else return ","
   for i, row in heard {
     if hundredths_of(@total(heard[..i + 1])) < limit { continue }
-    if floor is some(level) and hundredths_of(@total(heard)) - level < 300 { return "at_floor," }
+    if floor is some(level) {
+      alone = hundredths_of(@noise_alone(heard))
+      to_clear = if alone - level >= 300 { alone } else { level }
+      if hundredths_of(@total(heard)) - to_clear < 300 { return "at_floor," }
+    }
+
     return "over,{time_text(@starts[row.minute])}"
   }
 
@@ -395,10 +428,7 @@ fn Permit.verdict(self, heard: [Row], floor: Int?) -> Text {
 
 // What `exposure` prints below its header.
 pub fn Permit.day_rows(self) -> Text {
-  flat = @case.floor
-  noise = @exposure(
-    (low, high) => power_of(flat.level) * max(min(high, flat.high) - max(low, flat.low), 0.0)
-  )
+  noise = @exposure((low, high) => @case.floor.power_in(low, high))
   var out = ""
   for day in 0..8 {
     listed = Set.of(@case.rows.filter(row => @is_on(day, row)).map(row => row.minute)).size

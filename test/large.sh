@@ -40,6 +40,13 @@ awk -F, '
 ' days.csv
 grep -qx '2027-01-14,360,1078,2,0,143.72,144.77,144.79,,over,2027-01-14T07:57:00Z' days.csv
 
+# A correction of 10 dB counts the working minutes ten times over, and the quiet ones once.
+"$PROGRAM" exposure spectra.csv --correction 10 > corrected.csv 2> err
+awk -F, '
+  NR > 1 { ratio += 10 ^ ($7 / 10) / 60 / (15099 * 1000.5e6 + 50400 * (900.5e6 + 100e8)) }
+  END { exit !(NR == 15 && ratio > 0.9988 && ratio < 1.0012) }
+' corrected.csv
+
 "$PROGRAM" chart spectra.csv > chart.svg 2> err
 grep -q '>Construction work raised 89.1 Hz to 224 Hz,<' chart.svg
 grep -q '>by up to 20 dB at the median and 20 dB at the 95th percentile<' chart.svg
