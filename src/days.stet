@@ -251,13 +251,9 @@ pub fn diary_of(ledger: Ledger, gains: [Gain], factor: Factor, day_starts: Hour)
 
   // Every minute that wasn't heard counts as the loudest of the whole survey.
   claim any gap: Exposure {
-    (every entry in timed { heard_in(entry.value.outcome, gains, factor) <= gap.value() })
-      and (gap.value() == 0
-        or any entry in timed { heard_in(entry.value.outcome, gains, factor) == gap.value() })
-      and every day in result.days {
-        day.with_gaps.value()
-          == day.exposure.value() + (1440 - day.working - day.quiet) * gap.value()
-      }
+    is_loudest(gap.value(), timed, gains, factor) and every day in result.days {
+      day.with_gaps.value() == day.exposure.value() + (1440 - day.working - day.quiet) * gap.value()
+    }
   }
 
   dated = dated_minutes(ledger, gains, factor)
@@ -296,6 +292,104 @@ pub fn diary_of(ledger: Ledger, gains: [Gain], factor: Factor, day_starts: Hour)
     entry => flat_unit() * energy_in(entry.value.outcome),
   )
   Diary { days: days.sorted_by(day => day.number), undated: ledger.minutes.size - dated.size }
+}
+
+// Compares one day under two corrections. A real day has no more than 1,440 heard minutes.
+pub proof fn a_larger_factor_lowers_nothing(
+  ledger: Ledger,
+  gains: [Gain],
+  low: Factor,
+  high: Factor,
+  day_starts: Hour,
+  before: Day,
+  after: Day,
+) {
+  require low <= high and before.number == after.number
+  require diary_of(ledger, gains, low, day_starts).days.has(before)
+  require diary_of(ledger, gains, high, day_starts).days.has(after)
+  claim before.working == after.working and before.quiet == after.quiet
+  claim before.rejected == after.rejected
+  claim before.exposure.value() <= after.exposure.value()
+  claim if before.working == 0 { before.exposure.value() == after.exposure.value() }
+  claim if before.working + before.quiet <= 1440 {
+    before.with_gaps.value() <= after.with_gaps.value()
+  }
+
+  timed = timed_in(ledger)
+  own = timed.filter(entry => is_on(entry.key, before.number, day_starts))
+  sum_rises(own, gains, low, high)
+  prove fills_gaps(before, timed, gains, low)
+  prove fills_gaps(after, timed, gains, high)
+  gaps_rise(before, after, timed, gains, low, high)
+}
+
+spec fn fills_gaps(day: Day, timed: [Entry], gains: [Int], factor: Int) -> Bool {
+  any gap: Exposure {
+    is_loudest(gap.value(), timed, gains, factor)
+      and day.with_gaps.value()
+        == day.exposure.value() + (1440 - day.working - day.quiet) * gap.value()
+  }
+}
+
+spec fn is_loudest(gap: Int, timed: [Entry], gains: [Int], factor: Int) -> Bool {
+  (every entry in timed { heard_in(entry.value.outcome, gains, factor) <= gap })
+    and (gap == 0 or any entry in timed { heard_in(entry.value.outcome, gains, factor) == gap })
+}
+
+proof fn gaps_rise(
+  before: Day,
+  after: Day,
+  timed: [Entry],
+  gains: [Gain],
+  low: Factor,
+  high: Factor,
+) {
+  require low <= high and timed.size > 0
+  require fills_gaps(before, timed, gains, low) and fills_gaps(after, timed, gains, high)
+  require before.working == after.working and before.quiet == after.quiet
+  require before.exposure.value() <= after.exposure.value()
+  claim if before.working + before.quiet <= 1440 {
+    before.with_gaps.value() <= after.with_gaps.value()
+  }
+
+  prove every a: Exposure, b: Exposure {
+    if is_loudest(a.value(), timed, gains, low) and is_loudest(b.value(), timed, gains, high) {
+      a.value() <= b.value()
+    }
+  } by {
+    loudest_rises(a.value(), b.value(), timed, gains, low, high)
+  }
+}
+
+proof fn loudest_rises(a: Int, b: Int, timed: [Entry], gains: [Gain], low: Factor, high: Factor) {
+  require low <= high and timed.size > 0
+  claim if is_loudest(a, timed, gains, low) and is_loudest(b, timed, gains, high) { a <= b }
+
+  minute_rises(timed[0].value.outcome, gains, low, high)
+  prove every entry in timed {
+    heard_in(entry.value.outcome, gains, low) <= heard_in(entry.value.outcome, gains, high)
+  } by {
+    minute_rises(entry.value.outcome, gains, low, high)
+  }
+}
+
+proof fn sum_rises(own: [Entry], gains: [Gain], low: Factor, high: Factor) {
+  require low <= high
+
+  spec before = own.sum(entry => heard_in(entry.value.outcome, gains, low))
+  spec after = own.sum(entry => heard_in(entry.value.outcome, gains, high))
+  claim before <= after
+  claim if own.count(entry => entry.value.outcome is :working(_)) == 0 { before == after }
+
+  if own.size > 0 {
+    sum_rises(own[..own.size - 1], gains, low, high)
+    minute_rises(own[own.size - 1].value.outcome, gains, low, high)
+  }
+}
+
+proof fn minute_rises(outcome: Outcome, gains: [Gain], low: Factor, high: Factor) {
+  require low <= high
+  claim 0 <= heard_in(outcome, gains, low) <= heard_in(outcome, gains, high)
 }
 
 proof fn day_adds_up(
