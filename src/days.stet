@@ -364,13 +364,6 @@ proof fn gaps_rise(
 proof fn loudest_rises(a: Int, b: Int, timed: [Entry], gains: [Gain], low: Factor, high: Factor) {
   require low <= high and timed.size > 0
   claim if is_loudest(a, timed, gains, low) and is_loudest(b, timed, gains, high) { a <= b }
-
-  minute_rises(timed[0].value.outcome, gains, low, high)
-  prove every entry in timed {
-    heard_in(entry.value.outcome, gains, low) <= heard_in(entry.value.outcome, gains, high)
-  } by {
-    minute_rises(entry.value.outcome, gains, low, high)
-  }
 }
 
 proof fn sum_rises(own: [Entry], gains: [Gain], low: Factor, high: Factor) {
@@ -381,15 +374,7 @@ proof fn sum_rises(own: [Entry], gains: [Gain], low: Factor, high: Factor) {
   claim before <= after
   claim if own.count(entry => entry.value.outcome is :working(_)) == 0 { before == after }
 
-  if own.size > 0 {
-    sum_rises(own[..own.size - 1], gains, low, high)
-    minute_rises(own[own.size - 1].value.outcome, gains, low, high)
-  }
-}
-
-proof fn minute_rises(outcome: Outcome, gains: [Gain], low: Factor, high: Factor) {
-  require low <= high
-  claim 0 <= heard_in(outcome, gains, low) <= heard_in(outcome, gains, high)
+  if own.size > 0 { sum_rises(own[..own.size - 1], gains, low, high) }
 }
 
 proof fn day_adds_up(
