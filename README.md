@@ -74,18 +74,25 @@ These options go after the word `exposure`, and no other command takes them.
 | Option | Default | Meaning |
 |-|-|-|
 | `--hearing` | `none` | Whose hearing to weight for: `lf`, `hf`, `vhf` or `pcw` |
+| `--correction` | 0 | How much louder the work is at the permit's distance than at the hydrophone, from -40 to 40 dB, with at most two decimal places |
 | `--day-starts` | 0 | The UTC hour at which a day starts, from 0 to 23. A day is named by its starting date |
 | `--limit` | no verdicts | The level that a day has to stay below, in dB re 1 µPa²·s |
 | `--min-heard` | 1296 | How many heard minutes a day needs to be `under`, from 1 to 1440 |
 
 Every working or quiet minute is heard, matched or not. Its exposure is the sum of its weighted third-octave energies, whatever `--bands` says, times 60 seconds. The levels are in dB re 1 µPa²·s, and each is rounded to 0.01 dB before it's compared. A cell with nothing to add up is empty.
 
+A permit sets its limit at a distance from the work, often 750 m, and the hydrophone is rarely just there. If it's at 1,200 m, a loss of 15 dB for each tenfold distance makes 15 × log₁₀(1200 / 750) = 3.06 dB:
+
+    tmp/main exposure tmp/spectra.csv --correction 3.06 --limit 170
+
+That multiplies the whole of each working minute's exposure, after weighting, by 10^(3.06/10). Quiet minutes aren't corrected, since the sea is no louder nearer the work. The verdicts and `reached` go by the corrected levels, and the counts don't change.
+
 | Level | What it adds up |
 |-|-|
 | `working_exposure` | The day's working minutes |
 | `exposure` | Its heard minutes |
-| `with_gaps` | Those, and for each rejected or missing minute the whole input's loudest, after weighting |
-| `floor` | The instrument's noise over the heard minutes, weighted alike, in as much of each band as `--floor` covers |
+| `with_gaps` | Those, and for each rejected or missing minute the whole input's loudest, after weighting and correcting, which may be a quiet one |
+| `floor` | The instrument's noise over the heard minutes, weighted alike but never corrected, in as much of each band as `--floor` covers |
 
 | Verdict | Meaning |
 |-|-|
@@ -94,10 +101,11 @@ Every working or quiet minute is heard, matched or not. Its exposure is the sum 
 | `under` | `with_gaps` is below the limit, and at least `--min-heard` minutes were heard. |
 | `unsure` | Any other day. |
 
-No verdict changes the exit code. The instrument's noise isn't guessed where `--floor` doesn't reach, so give a floor that covers all the measured pitches. Very wide columns can spread the instrument's noise to pitches that have more weight. If that alone would lift it 3 dB above `floor`, a day has to be 3 dB above the lifted level to be `over`.
+No verdict changes the exit code. The instrument's noise isn't guessed where `--floor` doesn't reach, so give a floor that covers all the measured pitches. Very wide columns can spread the instrument's noise to pitches that have more weight. If that alone would lift it 3 dB above `floor`, a day has to be 3 dB above the lifted level to be `over`. A correction multiplies the noise in the working minutes too. If that noise alone would then be loud enough to be `over`, a day has to be 3 dB above it.
 
 Before you hold a day against a permit:
-- **The levels are the hydrophone's, over the measured pitches only.** An animal somewhere else, or one that hears other pitches, may get more.
+- **The levels are the hydrophone's, apart from `--correction`, and over the measured pitches only.** An animal somewhere else, or one that hears other pitches, may get more.
+- **One correction serves every pitch and every day,** though the real loss with distance varies with both.
 - **A gap may have been louder than any heard minute,** as when a hammer overloads the recorder. So `with_gaps` is an estimate, and not an upper bound.
 - **Work that spans a day's start is split** between two days, and each may be `under` though the whole job wouldn't be.
 
@@ -125,9 +133,10 @@ Proved, for every run that finishes:
 - Any other band is judged louder at times exactly if 20 working and 20 quiet minutes are matched, and the 95th percentile passes the same two tests. Both 95th percentiles were measured in matched minutes.
 - No band gets either verdict without quiet minutes from similar conditions, or unless some matched work was 3 dB above the known floor.
 - The stretches that are chosen for a verdict cover every band that has it and no other. Giving each verdict its shading, and placing it on the page, are only tested.
-- `exposure`'s days are in date order, and each counts and adds up exactly the minutes that start in it. Every recorded minute is on one line. With no weighting, the days' exposures add up to exactly the energy that was heard. Working out the weights, the `missing` count, and turning a sum into a level are only tested.
-- `with_gaps` counts each of a day's 1,440 minutes that wasn't heard as the loudest of the whole input, after weighting. A day is `under` exactly if its `with_gaps` and its `exposure` are below the limit, and enough minutes were heard.
-- A day is `over` or `at_floor` exactly as described above. One that has a `floor`, and is no louder than a spectrum of the instrument's known noise would make it, is never `over`. Working out those two levels, and `reached`, are only tested.
+- `exposure`'s days are in date order, and each counts and adds up exactly the minutes that start in it, with the working ones multiplied by the correction's factor and the quiet ones left alone. Every recorded minute is on one line. With no weighting and a factor of 1, the days' exposures add up to exactly the energy that was heard. Working out the weights, the factor, the `missing` count, and turning a sum into a level are only tested.
+- `with_gaps` counts each of a day's 1,440 minutes that wasn't heard as the loudest of the whole input, after weighting and correcting. A day is `under` exactly if its `with_gaps` and its `exposure` are below the limit, and enough minutes were heard.
+- The factor changes no day's working, quiet or rejected count, nor the exposure of a day with no working minute. A larger one never lowers the sum behind `exposure`, nor that behind `with_gaps` in a day of at most 1,440 heard minutes. That no day has more, that a larger correction has a larger factor, and that 0 dB has a factor of 1, are only tested.
+- A day is `over` or `at_floor` exactly as described above. One that has a `floor`, and is no louder than a spectrum of the instrument's known noise would make it, with or without the correction, is never `over`. Working out those three levels, and `reached`, are only tested.
 
 Also only tested: that the options and each step's results are passed on to the next step, the tables, the drawing, the headline and that it fits the page in Helvetica or Arial, that a run doesn't crash, and that `--out` never replaces an input.
 
