@@ -123,21 +123,37 @@ Weighting multiplies a band's energy by the factor below. Here f is the geometri
 Two years of minutes in 41 bands take about 10 seconds and 1.7 GB.
 
 ## What's proved, and what's tested
-Proved, for every run that finishes:
-- Regrouping adds and loses no energy, and each band gets exactly the energy between its edges. Converting from and to decibels, which rounds, telling whether the columns are standard bands, and placing the edges are only tested.
-- Each row that isn't a header is recorded as a new minute or as a repeat of one. The working, quiet and rejected groups hold exactly the minutes that were recorded as such, unchanged, so their counts add up to the number of minutes. Splitting the file into rows, telling which are headers, and reading their times and cells, are only tested.
-- A working minute is matched exactly if at least `--min-quiet` quiet minutes are within the tolerances, with the wind's reduced in light winds, and a quiet minute exactly if it's within them of a matched working one. The counts of matched minutes are the counts of those.
-- Matched working minutes weigh the same. Each splits one vote evenly among its quiet minutes, and a quiet minute weighs the sum of its shares. The shares are rounded up, which adds less than a millionth to a vote that's split among up to half a year of minutes. Other minutes weigh nothing, unless none is matched, and then all weigh the same.
-- A band's percentiles and average come from that band's energy in each minute, with those weights. A percentile is the lowest level that has its share of the weight, less a millionth, at or below it. The average is the level of the weighted mean energy. Turning an energy into a level is only tested.
-- A band has a rise exactly if some working minute is matched, and both of its medians were then measured in matched minutes. It's judged louder exactly if the rise is at least the margin, and the working median is 3 dB clear of as much of the floor as is known there. Working out the floor in a band is only tested.
-- Any other band is judged louder at times exactly if 20 working and 20 quiet minutes are matched, and the 95th percentile passes the same two tests. Both 95th percentiles were measured in matched minutes.
-- No band gets either verdict without quiet minutes from similar conditions, or unless some matched work was 3 dB above the known floor.
-- The stretches that are chosen for a verdict cover every band that has it and no other. Giving each verdict its shading, and placing it on the page, are only tested.
-- `exposure`'s days are in date order, and each counts and adds up exactly the minutes that start in it, with the working ones multiplied by the correction's factor and the quiet ones left alone. Every recorded minute is on one line. With no weighting and a factor of 1, the days' exposures add up to exactly the energy that was heard. Working out the weights, the factor, the `missing` count, and turning a sum into a level are only tested.
-- `with_gaps` counts each of a day's 1,440 minutes that wasn't heard as the loudest of the whole input, after weighting and correcting. A day is `under` exactly if its `with_gaps` and its `exposure` are below the limit, and enough minutes were heard.
-- The factor changes no day's working, quiet or rejected count, nor the exposure of a day with no working minute. A larger one never lowers the sum behind `exposure`, nor that behind `with_gaps` in a day of at most 1,440 heard minutes. That no day has more, that a larger correction has a larger factor, and that 0 dB has a factor of 1, are only tested.
-- A day is `over` or `at_floor` exactly as described above. One that has a `floor`, and is no louder than a spectrum of the instrument's known noise would make it, with or without the correction, is never `over`. Working out those three levels, and `reached`, are only tested.
+The proofs hold for every run that finishes. Each is about one step, and takes what it's given as right. So these jobs, which feed the steps or use their answers, are only tested:
+- Reading the input: splitting it into rows, telling which are headers, and reading times and cells.
+- Placing the edges of the columns and bands, and telling whether the columns are standard bands.
+- Converting between decibels and energy, which rounds. That includes the hearing weights, and the factor that `--correction` multiplies by.
+- Working out the instrument's noise, in a band or over a day.
+- Passing the options, and each step's results, on to the next step.
+- The tables, the drawing and its shading, and the headline, including that it fits the page in Helvetica or Arial.
+- That a run doesn't crash, and that `--out` never replaces an input.
 
-Also only tested: that the options and each step's results are passed on to the next step, the tables, the drawing, the headline and that it fits the page in Helvetica or Arial, that a run doesn't crash, and that `--out` never replaces an input.
+Proved of the bands and the counts:
+- Regrouping adds and loses no energy, and each band gets exactly the energy between its edges.
+- Each row that isn't taken for a header is recorded, as a new minute or as a repeat of one. Each minute is then counted once, as working, quiet or rejected.
+
+Proved of the comparison:
+- A working minute is matched exactly if at least `--min-quiet` quiet minutes have a similar tide and wind. A quiet minute is matched exactly if it's similar to a matched working one. The counts of matched minutes are right.
+- Each matched working minute has one vote, and splits it evenly among its quiet minutes. Rounding adds less than a millionth to a vote that's split among up to half a year of minutes. Unmatched minutes have no say, unless none is matched, and then all count equally.
+- A band's percentiles and average come from its energy in each minute, weighted by those votes. A percentile is the lowest level that has its share of the votes, less a millionth, at or below it. The average is that of the energy.
+- A band has a `rise` exactly if some working minute is matched. The medians and 95th percentiles that are compared were all measured in matched minutes.
+- A band is `louder` or `louder_at_times` exactly as the table of verdicts says, going by as much of the floor as is known in the band. Which of the other three verdicts it gets is only tested.
+- A band is never `louder` or `louder_at_times` without quiet minutes from similar conditions. Where its floor is known, some matched work also has to be 3 dB above that.
+- The bands that are picked for each shading are exactly those with its verdict.
+
+Proved of `exposure`:
+- The days are in date order, and every minute is on exactly one line.
+- Each day counts and adds up exactly the minutes that start in it, with the working ones corrected and the quiet ones left alone. Its `missing` count is only tested.
+- With no weighting or correction, the days add up to exactly the energy that was heard. A rejected minute adds nothing, even if its levels could be read.
+- `with_gaps` fills each of a day's 1,440 minutes that wasn't heard with the whole input's loudest heard minute, after weighting and correcting.
+- A correction changes no day's working, quiet or rejected count, nor the `exposure` of a day with no working minute.
+- A larger correction never lowers a day's `exposure` or `with_gaps`. For `with_gaps` that rests on a day having at most 1,440 heard minutes, which is only tested.
+- A day is `under` exactly if enough minutes were heard, and both its `exposure` and its `with_gaps` are below the limit.
+- A day is `over` or `at_floor` exactly as [Daily exposure](#daily-exposure) says. The time in `reached` is only tested.
+- A day that has a `floor` is never `over` if it's no louder than the given noise alone would make it, corrected or not. **That promises no margin.** With a correction or very wide columns, a day that's only 0.01 dB louder than that noise can be `over`, and a real instrument's noise varies by more.
 
 To test the steps together, generated surveys are run through the whole command and compared with a plain model, src/model.tests. That covers every cell of `bands`, the counts, the headline's decibels, and where the chart's shading, hatching, curves, floor and bars lie, and every cell of `exposure`. Those surveys have up to 60 rows, one set of frequencies and a flat floor. Generated frequencies, runs of standard bands and sloping floors are compared with plain sums in tests of their own.
