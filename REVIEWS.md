@@ -61,3 +61,51 @@ Each of these follows a rule or a limit that's written down, and could still hur
 - **One odd column makes all the standard ones leak.** With the columns 80, 100, 125 and 200, and `--levels total`, a rise of 40 dB at 100 Hz alone also shades the next band, by 23.54 dB. Nothing says that the columns weren't taken as standard bands.
 - **A dropout that's written as 0 is taken for a measurement.** Three quiet minutes of zeros make ordinary work at 70 dB `louder` by 70 dB.
 - **Matching a year takes two minutes,** if half of its minutes are working. That's in line with the times in README.md.
+
+## 2027-01-08, a second review, of commit b35e6bf
+Two more bugs were seen in the built program, which wasn't changed. The code is the same as above, so those five still stand.
+
+### What was tried
+- Silent work in made-up seas, with uneven numbers of minutes and two kinds of weather. In the sample's own sea, none of 141 silent shifts of 1 to 10 hours got either shading.
+- 2,500 random runs at the ends of the ranges of frequency, level, floor and date, a fifth of them with damaged bytes. None crashed, and every chart was well-formed.
+- Charts in a browser, with a band from 0 Hz, a sliver, a single band, falling levels, and long counts and footnotes.
+- An `--out` that changes during the run, closed standard streams, and earlier results joined to the spectra.
+- Floors with byte order marks and blank lines, repeated options, more forms of time, and the earlier tickets' rules.
+- Levels with up to 25 decimal places, and two years of shuffled minutes. The times and memory were in line with README.md.
+
+### Bugs, worst first
+**1. `--out` can replace the piped spectra, if they're being saved during the run.** With no raw.csv yet, run this. `sample` stands for a download from the recorder.
+
+    tmp/main sample | tee raw.csv | tmp/main chart - --out raw.csv
+
+- Right: exit 1, and raw.csv keeps the spectra, as it does with `cat raw.csv |`. NOTES.md says that a run never overwrites its own input, and that with a piped input `--out` replaces only an empty file or an earlier result.
+- Seen: exit 0 in 10 of 10 runs. raw.csv holds the chart, and the only copy of the spectra is gone. `bands`, `minutes` and `exposure` do the same.
+- In bash 5.2, `chart - --out raw.csv <<< "$(cat raw.csv)"` also replaces the sample's spectra, though it's refused for a file of three lines.
+
+**2. A line with only a space in the floor fails the run.** This one is minor. Make the floor with `printf 'frequency,level\n10,60\n1000,60\n \n'`.
+
+- Right: the line is skipped, as it is in the spectra. NOTES.md says that blank lines are skipped.
+- Seen: exit 1, and "line 4: a row has to have a frequency and a level".
+
+### For the owner to decide
+Each of these follows a rule that's written down, and could still hurt a user. The columns are 80, 100 and 125, with the same level in each, and the tide is the same throughout unless it's given.
+
+- **With two kinds of weather, one loud minute can shade every band,** though README.md says that "one loud minute never decides" the hatching. Let calm minutes be 70 dB at 5 m/s, and windy ones 85 dB at 15 m/s, with 50 quiet minutes of each. Silent work in 30 calm minutes and 1 windy one is `not_louder`. Raise one calm working minute to 100 dB, and every band is `louder_at_times`, "by up to 15 dB". With 100 working minutes of each, that one minute makes every band `louder` by 15 dB. Those 15 dB are the wind's.
+- **Silent work is often shaded by chance, and README.md warns only of hatching with 20 minutes.** Each line below is 1,000 trials in which the level has a standard deviation of 3.5 dB, as there. A few quiet minutes can carry nearly all the votes, and neither the count of matched minutes nor the chart shows it.
+
+  | Minutes | `louder` | `louder_at_times` |
+  |-|-|-|
+  | 100 working and 100 quiet, all alike | 0 | 0 |
+  | 100 working and 3 quiet, all alike | 83 | 0 |
+  | 99 working and 3 quiet at one tide, 1 and 97 at another | 108 | 404 |
+  | 90 working and 97 quiet in a calm, 10 and 3 in a gale that's 12 dB louder | 0 | 96 |
+  | 200 working and 20 quiet in a calm, and as many in a gale that's 20 dB louder | 490 | 18 |
+  | The same, but with 190 working in the calm and 210 in the gale | 104 | 5 |
+
+- **Times that are a millisecond early can make a loud day `under`.** Take a day of quiet minutes at 70 dB, with the columns 100, 200 and 300, and an hour of work from 10:00 at 140 and 140.1 dB in turn. Write every other working time as 10:00:59.999, 10:02:59.999 and so on, as a time that was stored as a float can be. Each pair is rejected as "rows that disagree", and with `--limit 170` the day is `under`, with a `with_gaps` of 144.19. With exact times it's `over`, at 200.38. As with the failed wind gauge above, the loud levels are in the file.
+- **The headline can say "No band is shown to be louder" of work that was 60 dB louder.** It does in each of these cases, with no "Only … could be compared":
+  - 72 of 1,440 working minutes are loud. The working average in `bands` is 47 dB up, but the chart doesn't show it.
+  - 450 of 1,000 are loud, and there are 19 quiet minutes. The verdict is `not_louder`, though there were too few to judge the 95th percentile.
+  - 50 of 51 are loud, and have an empty wind cell. The line below counts 50 rejected, and says "1 of 1 working minute matched".
+- **A day on which the recorder was dead has no line.** Give `exposure --limit 170` all of the 8th and the 10th, and nothing of the 9th. Every line is `under` with 0 missing, so a search for `over` or `unsure` finds nothing.
+- **The legend can say "Noise floor unknown" while the floor decides the verdict.** Take the columns 800, 1000 and 1250, `--bands octave`, and the floor `900,60` and `1100,60`. With three quiet minutes at 40 dB and three working ones at 55, a rise of 15 dB is left unshaded, and only the bar's tooltip says why.
