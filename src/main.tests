@@ -504,8 +504,8 @@ test "exposure lists each day in order, and then the rows that have no time" wit
     ,quiet,0,5,90,90,90
     """
   rows = """
-    2027-01-08,1,1,2,1436,168.57,168.99,200.15,,,
-    2027-01-10,0,1,0,1439,,112.55,200.15,,,
+    2027-01-08,1,1,2,1436,168.57,168.99,224.13,,,
+    2027-01-10,0,1,0,1439,,112.55,224.13,,,
     ,,,2,,,,,,,
     """
   with_tool(() => expect_days("--levels total", input, rows))
@@ -980,4 +980,49 @@ test "a larger correction lowers no level, and changes no count and no day witho
       }
     }
   })
+}
+
+test "a failed wind gauge doesn't make a loud day under" with scenarios {
+  whole_day =
+    spectra_of("100,200,300", [(1320, "quiet,1,5,70,70,70"), (120, "working,1,,140,140,140")])
+  four_minutes =
+    spectra_of("100,200,300", [(3, "quiet,1,5,70,70,70"), (1, "working,1,,140,140,140")])
+  with_tool(() => {
+    expect_days("--limit 170", whole_day, "1970-01-01,0,1320,120,0,,143.76,203.34,,unsure,")
+    expect_days(
+      "--limit 170 --min-heard 3",
+      four_minutes,
+      "1970-01-01,0,3,1,1436,,117.32,214.13,,unsure,",
+    )
+  })
+}
+
+test "rows that disagree can fill the gaps, but not a ship or an impossible level" with scenarios {
+  input = """
+    time,activity,tide,wind,100,200,300
+    2027-01-08T10:00Z,quiet,1,5,70,70,70
+    2027-01-08T10:01Z,quiet,1,5,70,70,70
+    2027-01-08T10:02Z,quiet,1,5,70,70,70
+    2027-01-08T10:03Z,working,1,5,100,100,100
+    2027-01-08T10:03:59.999Z,working,1,5,110,110,110
+    2027-01-08T10:05Z,quiet,-999,5,112,112,112
+    2027-01-08T10:06Z,ship,1,5,150,150,150
+    2027-01-08T10:07Z,working,1,5,160,160,-999
+    2027-01-09T10:00Z,quiet,1,5,70,70,70
+    """
+  rows = """
+    2027-01-08,0,3,4,1433,,117.32,187.19,,unsure,
+    2027-01-09,0,1,0,1439,,112.55,187.19,,unsure,
+    """
+  with_tool(() => expect_days("--correction 3.06 --limit 185 --min-heard 1", input, rows))
+}
+
+test "a quiet row that has no time can fill the gaps, and isn't corrected" with scenarios {
+  input =
+    spectra_of("100,200,300", [(3, "quiet,1,5,70,70,70")]) + "yesterday,quiet,1,5,100,100,100\n"
+  rows = """
+    1970-01-01,0,3,0,1437,,117.32,174.13,,under,
+    ,,,1,,,,,,,
+    """
+  with_tool(() => expect_days("--correction 10 --limit 175 --min-heard 3", input, rows))
 }
