@@ -949,9 +949,9 @@ test "a correction doesn't lower the level to which wide columns lift the noise"
   })
 }
 
-// The cells of each day that `exposure` lists for a case, with these options.
-fn days_of(drawn: model.Permit, options: Str) -> List<List<Text>> {
-  printed = run_command("exposure - {options}", input: drawn.spectra_csv())
+// The cells of each day that `exposure` lists for these spectra, with these options.
+fn days_of(input: Text, options: Str) -> List<List<Text>> {
+  printed = run_command("exposure - {options}", input: input)
   expect printed.exit_code == 0
   printed.stdout.lines()[1..].map(line => line.split(',').map(cell => Text(cell)))
 }
@@ -961,12 +961,12 @@ test "a larger correction lowers no level, and changes no count and no day witho
   a: Correction,
   b: Correction,
 ) with scenarios {
-  drawn = model.Permit.new(seed)
+  input = model.Permit.new(seed).spectra_csv()
   with_tool(() => {
-    expect days_of(drawn, "--correction 0") == days_of(drawn, "")
+    expect days_of(input, "--correction 0") == days_of(input, "")
 
-    lower = days_of(drawn, "--correction {min(a, b)}")
-    higher = days_of(drawn, "--correction {max(a, b)}")
+    lower = days_of(input, "--correction {min(a, b)}")
+    higher = days_of(input, "--correction {max(a, b)}")
     expect lower.map(cells => cells[..5].join(",")) == higher.map(cells => cells[..5].join(","))
     for i, cells in lower {
       (working, exposure, with_gaps) = (1, 6, 7)
@@ -1025,4 +1025,46 @@ test "a quiet row that has no time can fill the gaps, and isn't corrected" with 
     ,,,1,,,,,,,
     """
   with_tool(() => expect_days("--correction 10 --limit 175 --min-heard 3", input, rows))
+}
+
+// Empties the tide or the wind in some of the rows, which may be none of them or all.
+fn with_failed_gauges(input: Str, edit rng: random.Rng) -> Text {
+  share = [0.05, 0.5, 1.0][rng.below(3)]
+  var out = "{input.lines()[0]}\n"
+  for line in input.lines()[1..] {
+    var cells = line.split(',').list()
+    if rng.chance(share) { cells[2 + rng.below(2)] = "" }
+    out.add("{cells.join(",")}\n")
+  }
+
+  out
+}
+
+test "emptying a tide or a wind lowers no with_gaps, and makes no day under" (seed: u64)
+    with scenarios {
+  drawn = model.Permit.new(seed)
+  var rng = random.new(seed)
+  emptied = with_failed_gauges(drawn.spectra_csv(), edit rng)
+  with_tool(() => {
+    before = days_of(drawn.spectra_csv(), drawn.options())
+    after = days_of(emptied, drawn.options())
+    expect after.map(cells => cells[0]) == before.map(cells => cells[0])
+    for i, cells in before {
+      (with_gaps, verdict) = (7, 9)
+      if cells[with_gaps].to_float() is some(level) {
+        expect after[i][with_gaps].to_float() is some(later) and later >= level
+      }
+
+      if after[i][verdict] == "under" { expect cells[verdict] == "under" }
+    }
+  })
+}
+
+test "a gauge's garbled bytes don't hide a row's levels" with scenarios {
+  garbled: List<u8> = each([0xff], ['"'], ['5', '"'])
+  row = concat([`"1970-01-01T00:03:00,0Z","working",1,`, garbled, ",140,140,140"])
+  with_tool(() => {
+    write_file("in", concat([spectra_of("100,200,300", [(3, "quiet,1,5,70,70,70")]), row]))
+    expect run_command("exposure in").stdout.ends_with(",0,3,1,1436,,117.32,214.13,,,\n")
+  })
 }

@@ -9,8 +9,41 @@ const column_edges = [400.0, 500.0, 600.0, 725.0, 900.0, 1125.0, 1425.0, 1800.0,
 
 const max_rows = 60
 
+// Each of these rejects a row's minute.
+table Damage | spares_levels: Bool {
+  no_tide    | true
+  no_wind    | true
+  wild_wind  | true
+  odd_quote  | true
+  wild_level | false
+  extra_cell | false
+}
+
 // The tide is in centimetres, the wind in tenths of a m/s, and the levels in dB per hertz.
-data Row { minute: Int, activity: Text, tide: Int, wind: Int, levels: List<Int> }
+data Row {
+  minute: Int,
+  activity: Text,
+  tide: Int,
+  wind: Int,
+  levels: List<Int>,
+  damage: Damage? = none,
+}
+
+// The cells that follow the time.
+fn Row.cells(self) -> Text {
+  var cells = [@activity, "{@tide}e-2", "{@wind}e-1"] + @levels.map(level => "{level}")
+  match @damage {
+    some(:no_tide) => cells[1] = ""
+    some(:no_wind) => cells[2] = ""
+    some(:wild_wind) => cells[2] = "99"
+    some(:odd_quote) => cells[1] = "4'6\""
+    some(:wild_level) => cells[3] = "-999"
+    some(:extra_cell) => cells.push("60")
+    none => {}
+  }
+
+  cells.join(",")
+}
 
 data FlatFloor { low: F64, high: F64, level: Int }
 
@@ -78,12 +111,7 @@ pub fn Case.spectra_csv(self) -> Text {
 
 fn Case.spectra_at(self, time_of: fn(Int) -> Text) -> Text {
   var out = "{header}\n"
-  for row in @rows {
-    out.add("{time_of(row.minute)},{row.activity},{row.tide}e-2,{row.wind}e-1")
-    for level in row.levels { out.add(",{level}") }
-    out.add("\n")
-  }
-
+  for row in @rows { out.add("{time_of(row.minute)},{row.cells()}\n") }
   out
 }
 
@@ -102,13 +130,12 @@ pub fn Case.band_edges(self) -> List<F64> {
   [400.0, 446.684, 562.341, 707.946, 891.251, 1122.018, 1412.538, 1778.279, 2200.0]
 }
 
-// One row for each minute whose rows all agree and have this activity.
+// One row for each minute whose rows are whole, all agree and have this activity.
 fn Case.minutes_of(self, activity: Str) -> List<Row> {
   var found = List<Row>()
   for row in @rows {
-    if row.activity == activity and @rows.all(other => other.minute != row.minute or other == row) {
-      found.push_unique(row)
-    }
+    if row.activity != activity or row.damage is not none { continue }
+    if @rows.all(other => other.minute != row.minute or other == row) { found.push_unique(row) }
   }
 
   found
@@ -285,7 +312,7 @@ table Animal | a: F64 | f1: F64 | f2: F64 | c: F64 {
 pub type Permit {
   pub readonly case: Case,
   starts: List<Int>,
-  undated: Int,
+  undated: List<Row>,
   animal: Animal?,
   correction: Int,
   day_starts: Int,
@@ -303,11 +330,23 @@ pub fn Permit.new(seed: u64) -> Permit {
     _ = starts.push_unique(1440 * (1 + 2 * rng.below(3)) + 60 * day_starts + into_day)
   }
 
+  var case = Case.new(seed), undated = List<Row>()
+  for edit row in case.rows {
+    if rng.chance(0.1) { row.damage = Damage.all[rng.below(Damage.all.size)] }
+
+    // A row that's left out is often the loudest.
+    if rng.chance(if row.damage is none { 0.01 } else { 0.3 }) { row.levels[1] += 30 }
+  }
+
+  for _ in 0..rng.below(3) {
+    if case.rows.pop() is some(row) { undated.push(row) }
+  }
+
   largest_correction = [0, 600, 4000][rng.below(3)]
   var permit = Permit {
-    case: Case.new(seed),
+    case,
     starts,
-    undated: rng.below(3),
+    undated,
     animal: Animal.all.get(rng.below(5)),
     correction: rng.below(2 * largest_correction + 1) - largest_correction,
     day_starts,
@@ -332,7 +371,8 @@ fn time_text(minute: Int) -> Text {
 }
 
 pub fn Permit.spectra_csv(self) -> Text {
-  @case.spectra_at(minute => time_text(@starts[minute])) + "noon,quiet\n".repeat(@undated)
+  @case.spectra_at(minute => time_text(@starts[minute]))
+    + @undated.map(row => "noon,{row.cells()}\n").join("")
 }
 
 pub fn Permit.options(self) -> Text {
@@ -401,7 +441,10 @@ fn Permit.noise_alone(self, rows: [Row]) -> F64 {
 }
 
 fn Permit.with_gaps(self, heard: [Row]) -> F64 {
-  all = @case.minutes_of("working") + @case.minutes_of("quiet")
+  all = (@case.rows + @undated).filter(row => {
+    row.activity is "working" | "quiet" and (row.damage?.spares_levels else true)
+  })
+
   @total(heard) + F64(1440 - heard.size) * (all.map(row => @total([row])).max() else 0.0)
 }
 
@@ -446,7 +489,7 @@ pub fn Permit.day_rows(self) -> Text {
     out.add("{cell(floor)},{@verdict(heard, floor)}\n")
   }
 
-  if @undated > 0 { out + ",,,{@undated},,,,,,,\n" } else { out }
+  if @undated.is_empty() { out } else { out + ",,,{@undated.size},,,,,,,\n" }
 }
 
 test "the cases for exposure have plenty of each verdict" {
