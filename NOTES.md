@@ -16,6 +16,7 @@
 10. Where the instrument's noise is given, it alone never makes a day `over`.
 11. A correction of 0 changes no answer, and no correction changes a count, or the `exposure` of a day with no working minute.
 12. Raising the correction never lowers a day's `exposure` or `with_gaps`.
+13. Emptying a row's tide or wind never lowers any day's `with_gaps`, and never turns a day into `under`.
 
 ## Other rules
 - A line ends with LF, CR LF or CR, in any mix, and blank lines are skipped. A line is one row.
@@ -23,6 +24,7 @@
 - Rows for the same minute count once. If they differ in activity, conditions or band energies, or one is damaged, the minute is rejected.
 - An activity other than `working` or `quiet`, in any case, rejects the minute. That's how to leave out a passing ship.
 - One missing or impossible value rejects its whole minute, so that fill values such as -999 are never used. A level has to be from -40 to 210 dB per hertz, a tide from -50 to 50 m, and a wind from 0 to 90 m/s.
+- A row that isn't valid CSV is rejected, but can still fill the gaps if a stray quote or byte spoils just its time, tide or wind. Quotes then protect a comma only if they enclose its whole cell.
 - The last row needs no line ending.
 - Tide and wind are read to three decimal places, and a difference that equals the tolerance is similar. The tolerance for a light wind isn't rounded.
 - A spectrum has two or more rising frequencies, from 0 to 1 MHz, which are read to the millihertz. They needn't be evenly spaced.

@@ -91,8 +91,10 @@ That multiplies the whole of each working minute's exposure, after weighting, by
 |-|-|
 | `working_exposure` | The day's working minutes |
 | `exposure` | Its heard minutes |
-| `with_gaps` | Those, and for each rejected or missing minute the whole input's loudest, after weighting and correcting, which may be a quiet one |
+| `with_gaps` | Those, and for each rejected or missing minute the whole input's loudest row, after weighting and correcting, which may be a quiet one |
 | `floor` | The instrument's noise over the heard minutes, weighted alike but never corrected, in as much of each band as `--floor` covers |
+
+The loudest row is any that says `working` or `quiet`, has the right number of cells, and has only possible levels. It counts even if its time, tide or wind can't be used, or it disagrees with another row, so a failed wind gauge can't hide loud work. Its own minute stays rejected, and adds nothing to `exposure`.
 
 | Verdict | Meaning |
 |-|-|
@@ -106,7 +108,7 @@ No verdict changes the exit code. The instrument's noise isn't guessed where `--
 Before you hold a day against a permit:
 - **The levels are the hydrophone's, apart from `--correction`, and over the measured pitches only.** An animal somewhere else, or one that hears other pitches, may get more.
 - **One correction serves every pitch and every day,** though the real loss with distance varies with both.
-- **A gap may have been louder than any heard minute,** as when a hammer overloads the recorder. So `with_gaps` is an estimate, and not an upper bound.
+- **A gap may have been louder than any row,** as when a hammer overloads the recorder. So `with_gaps` is an estimate, and not an upper bound.
 - **Work that spans a day's start is split** between two days, and each may be `under` though the whole job wouldn't be.
 
 Weighting multiplies a band's energy by the factor below. Here f is the geometric mean of the band's edges, or half its upper edge if it starts at 0 Hz.
@@ -149,11 +151,11 @@ Proved of `exposure`:
 - The days are in date order, and every minute is on exactly one line.
 - Each day counts and adds up exactly the minutes that start in it, with the working ones corrected and the quiet ones left alone. Its `missing` count is only tested.
 - With no weighting or correction, the days add up to exactly the energy that was heard. A rejected minute adds nothing, even if its levels could be read.
-- `with_gaps` fills each of a day's 1,440 minutes that wasn't heard with the whole input's loudest heard minute, after weighting and correcting.
+- `with_gaps` fills each of a day's 1,440 minutes that wasn't heard with the loudest of the heard minutes and of the rejected rows that were kept, after weighting and correcting. Rows that are rejected only for disagreeing are always kept. That the other rejected rows are kept if their levels can be used is only tested.
 - A correction changes no day's working, quiet or rejected count, nor the `exposure` of a day with no working minute.
 - A larger correction never lowers a day's `exposure` or `with_gaps`. For `with_gaps` that rests on a day having at most 1,440 heard minutes, which is only tested.
 - A day is `under` exactly if enough minutes were heard, and both its `exposure` and its `with_gaps` are below the limit.
 - A day is `over` or `at_floor` exactly as [Daily exposure](#daily-exposure) says. The time in `reached` is only tested.
 - A day that has a `floor` is never `over` if it's no louder than the given noise alone would make it, corrected or not. **That promises no margin.** With a correction or very wide columns, a day that's only 0.01 dB louder than that noise can be `over`, and a real instrument's noise varies by more.
 
-To test the steps together, generated surveys are run through the whole command and compared with a plain model, src/model.tests. That covers every cell of `bands`, the counts, the headline's decibels, and where the chart's shading, hatching, curves, floor and bars lie, and every cell of `exposure`. Those surveys have up to 60 rows, one set of frequencies and a flat floor. Generated frequencies, runs of standard bands and sloping floors are compared with plain sums in tests of their own.
+To test the steps together, generated surveys are run through the whole command and compared with a plain model, src/model.tests. That covers every cell of `bands`, the counts, the headline's decibels, and where the chart's shading, hatching, curves, floor and bars lie, and every cell of `exposure`, whose surveys have damaged rows too. Those surveys have up to 60 rows, one set of frequencies and a flat floor. Generated frequencies, runs of standard bands and sloping floors are compared with plain sums in tests of their own.

@@ -4,7 +4,7 @@ import time { Hour }
 import ./correction { Factor, unit_factor }
 import ./energy { Decibels }
 import ./hearing { Gain }
-import ./minutes { Ledger, Minute, MinuteId, Outcome }
+import ./minutes { Ledger, Minute, MinuteId, Outcome, Sound }
 
 pub const minutes_per_day = 1440
 
@@ -60,6 +60,10 @@ spec fn heard_in(outcome: Outcome, gains: [Int], factor: Int) -> Int {
     :quiet(reading) => unit_factor * weighted(reading.energies, gains)
     :rejected(_) => 0
   }
+}
+
+spec fn loudness(sound: Sound, gains: [Int], factor: Int) -> Int {
+  (if sound.is_working { factor } else { unit_factor }) * weighted(sound.energies, gains)
 }
 
 spec fn energy_in(outcome: Outcome) -> Int {
@@ -121,13 +125,22 @@ fn total_of(minutes: [Dated]) -> Exposure {
   total
 }
 
-fn loudest_of(minutes: [Dated]) -> Exposure {
+fn loudest_of(minutes: [Dated], rejected: [Sound], gains: [Gain], factor: Factor) -> Exposure {
   claim every minute in minutes { minute.exposure.value() <= result.value() }
-  claim result.value() == 0 or any minute in minutes { minute.exposure.value() == result.value() }
+  claim every sound in rejected { loudness(sound, gains, factor) <= result.value() }
+  claim result.value() == 0
+    or (any minute in minutes { minute.exposure.value() == result.value() })
+    or (any sound in rejected { loudness(sound, gains, factor) == result.value() })
 
   var loudest = Integer.from_int(0)
   for minute in minutes {
     if minute.exposure.compare(loudest) > 0 { loudest = minute.exposure }
+  }
+
+  for sound in rejected {
+    exposure =
+      exposure_of(sound.energies, gains, if sound.is_working { factor } else { unit_factor })
+    if exposure.compare(loudest) > 0 { loudest = exposure }
   }
 
   loudest
@@ -249,15 +262,15 @@ pub fn diary_of(ledger: Ledger, gains: [Gain], factor: Factor, day_starts: Hour)
       == flat_unit() * timed.sum(entry => energy_in(entry.value.outcome))
   }
 
-  // Every minute that wasn't heard counts as the loudest of the whole survey.
+  // Every minute that wasn't heard counts as the survey's loudest row, even a rejected one.
   claim any gap: Exposure {
-    is_loudest(gap.value(), timed, gains, factor) and every day in result.days {
+    is_loudest(gap.value(), ledger, gains, factor) and every day in result.days {
       day.with_gaps.value() == day.exposure.value() + (1440 - day.working - day.quiet) * gap.value()
     }
   }
 
   dated = dated_minutes(ledger, gains, factor)
-  loudest = loudest_of(dated)
+  loudest = loudest_of(dated, ledger.rejected_sounds, gains, factor)
   by_day = dated.group_by(minute => day_of(minute.start, day_starts))
   days = by_day.entry_list().map(entry => add_up(entry.key, entry.value, loudest))
   prove every day in days { adds_up(day, timed, gains, factor, day_starts) } by {
@@ -315,37 +328,40 @@ pub proof fn a_larger_factor_lowers_nothing(
     before.with_gaps.value() <= after.with_gaps.value()
   }
 
-  timed = timed_in(ledger)
-  own = timed.filter(entry => is_on(entry.key, before.number, day_starts))
+  own = timed_in(ledger).filter(entry => is_on(entry.key, before.number, day_starts))
   sum_rises(own, gains, low, high)
-  prove fills_gaps(before, timed, gains, low)
-  prove fills_gaps(after, timed, gains, high)
-  gaps_rise(before, after, timed, gains, low, high)
+  prove fills_gaps(before, ledger, gains, low)
+  prove fills_gaps(after, ledger, gains, high)
+  gaps_rise(before, after, ledger, gains, low, high)
 }
 
-spec fn fills_gaps(day: Day, timed: [Entry], gains: [Int], factor: Int) -> Bool {
+spec fn fills_gaps(day: Day, ledger: Ledger, gains: [Int], factor: Int) -> Bool {
   any gap: Exposure {
-    is_loudest(gap.value(), timed, gains, factor)
+    is_loudest(gap.value(), ledger, gains, factor)
       and day.with_gaps.value()
         == day.exposure.value() + (1440 - day.working - day.quiet) * gap.value()
   }
 }
 
-spec fn is_loudest(gap: Int, timed: [Entry], gains: [Int], factor: Int) -> Bool {
+spec fn is_loudest(gap: Int, ledger: Ledger, gains: [Int], factor: Int) -> Bool {
+  (timed, rejected) = (timed_in(ledger), ledger.rejected_sounds)
   (every entry in timed { heard_in(entry.value.outcome, gains, factor) <= gap })
-    and (gap == 0 or any entry in timed { heard_in(entry.value.outcome, gains, factor) == gap })
+    and (every sound in rejected { loudness(sound, gains, factor) <= gap })
+    and (gap == 0
+      or (any entry in timed { heard_in(entry.value.outcome, gains, factor) == gap })
+      or (any sound in rejected { loudness(sound, gains, factor) == gap }))
 }
 
 proof fn gaps_rise(
   before: Day,
   after: Day,
-  timed: [Entry],
+  ledger: Ledger,
   gains: [Gain],
   low: Factor,
   high: Factor,
 ) {
-  require low <= high and timed.size > 0
-  require fills_gaps(before, timed, gains, low) and fills_gaps(after, timed, gains, high)
+  require low <= high and timed_in(ledger).size > 0
+  require fills_gaps(before, ledger, gains, low) and fills_gaps(after, ledger, gains, high)
   require before.working == after.working and before.quiet == after.quiet
   require before.exposure.value() <= after.exposure.value()
   claim if before.working + before.quiet <= 1440 {
@@ -353,17 +369,17 @@ proof fn gaps_rise(
   }
 
   prove every a: Exposure, b: Exposure {
-    if is_loudest(a.value(), timed, gains, low) and is_loudest(b.value(), timed, gains, high) {
+    if is_loudest(a.value(), ledger, gains, low) and is_loudest(b.value(), ledger, gains, high) {
       a.value() <= b.value()
     }
   } by {
-    loudest_rises(a.value(), b.value(), timed, gains, low, high)
+    loudest_rises(a.value(), b.value(), ledger, gains, low, high)
   }
 }
 
-proof fn loudest_rises(a: Int, b: Int, timed: [Entry], gains: [Gain], low: Factor, high: Factor) {
-  require low <= high and timed.size > 0
-  claim if is_loudest(a, timed, gains, low) and is_loudest(b, timed, gains, high) { a <= b }
+proof fn loudest_rises(a: Int, b: Int, ledger: Ledger, gains: [Gain], low: Factor, high: Factor) {
+  require low <= high and timed_in(ledger).size > 0
+  claim if is_loudest(a, ledger, gains, low) and is_loudest(b, ledger, gains, high) { a <= b }
 }
 
 proof fn sum_rises(own: [Entry], gains: [Gain], low: Factor, high: Factor) {

@@ -25,15 +25,40 @@ pub table Reason   | message: Str {
 
 pub type Outcome = working(Reading) | quiet(Reading) | rejected(Reason)
 
+// What a row's activity and levels say, whether or not its minute can be used.
+pub data Sound { is_working: Bool, energies: List<Energy> }
+
+pub fn Outcome.sound(self) -> Sound? {
+  match self {
+    :working(reading) => Sound { is_working: true, energies: reading.energies }
+    :quiet(reading) => Sound { is_working: false, energies: reading.energies }
+    :rejected(_) => none
+  }
+}
+
 // A row whose time can't be read is a minute of its own, and is known by its line.
 pub type MinuteId = starting(Moment) | on_line(Int)
 
 // `line` is the first line that has this minute.
 pub data Minute { line: Int, outcome: Outcome }
 
-pub type Ledger { pub readonly minutes: Map<MinuteId, Minute>, pub readonly repeated_rows: Int }
+// `rejected_sounds` are those of the rows whose minutes are rejected. They may still be the
+// loudest.
+pub type Ledger {
+  pub readonly minutes: Map<MinuteId, Minute>,
+  pub readonly repeated_rows: Int,
+  pub readonly rejected_sounds: List<Sound>,
+}
 
-pub fn Ledger.new() -> Ledger { Ledger { minutes: Map(), repeated_rows: 0 } }
+pub fn Ledger.new() -> Ledger {
+  Ledger { minutes: Map(), repeated_rows: 0, rejected_sounds: [] }
+}
+
+spec fn Ledger.has_sound(self, sound: Sound) -> Bool {
+  @rejected_sounds.has(sound) or any _, minute in @minutes { minute.outcome.sound() == sound }
+}
+
+pub fn Ledger.keep_rejected(edit self, take sound: Sound) { @rejected_sounds.push(sound) }
 
 // Records a row. A minute that has several rows still counts once, and is rejected if they
 // disagree, since there's no telling which is right.
@@ -50,8 +75,18 @@ pub fn Ledger.record(edit self, id: MinuteId, line: Int, outcome: Outcome) {
     other == id or @minutes.get(other) == (old @minutes).get(other)
   }
 
+  // Rows that disagree lose their minute, but not their sounds.
+  claim every sound: Sound {
+    @has_sound(sound) == ((old self).has_sound(sound) or outcome.sound() == sound)
+  }
+
   if edit @minutes.get(id) is some(earlier) {
-    if earlier.outcome != outcome { earlier.outcome = :rejected(:conflicting_rows) }
+    if earlier.outcome != outcome {
+      if earlier.outcome.sound() is some(sound) { @rejected_sounds.push(sound) }
+      if outcome.sound() is some(sound) { @rejected_sounds.push(sound) }
+      earlier.outcome = :rejected(:conflicting_rows)
+    }
+
     @repeated_rows += 1
   } else {
     @minutes[id] = Minute { line, outcome }

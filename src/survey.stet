@@ -2,8 +2,11 @@
 import csv
 import time
 import ./bands { Millihertz, Ranges, Spacing }
-import ./energy { Density }
-import ./minutes { Conditions, Ledger, Measure, MinuteId, Outcome, Reading, Reason, Tide, Wind }
+import ./energy { Density, Energy }
+import ./minutes {
+  Conditions, Ledger, Measure, MinuteId, Outcome, Reading, Reason, Sound, Tide, Wind,
+}
+import ./rough_csv
 
 const leading_names: List<Text> = ["time", "activity", "tide", "wind"]
 const between_names = ascii_set(" \t\",")
@@ -114,21 +117,36 @@ pub fn Survey.add_row(edit self, line_number: Int, line: [u8]) {
   claim @ledger.minutes.size + @ledger.repeated_rows
     == old @ledger.minutes.size + old @ledger.repeated_rows + 1
 
-  outcome = @outcome_of(line) catch reason { Outcome.rejected(reason) }
-
   // The time is read apart from the other cells, so that a damaged row still names its minute.
   start = parse_minute(first_cell(line))
   id: MinuteId = if start is some(moment) { :starting(moment) } else { :on_line(line_number) }
-  @ledger.record(id, line_number, if start is none { :rejected(:bad_time) } else { outcome })
+  cells = cells_of(line)
+  outcome = @outcome_of(start, cells) catch reason { Outcome.rejected(reason) }
+  @ledger.record(id, line_number, outcome)
+  if outcome is :rejected(_) and @sound_in(cells else rough_csv.texts_in(line)) is some(sound) {
+    @ledger.keep_rejected(sound)
+  }
 }
 
-fn Survey.outcome_of(self, line: [u8]) -> Outcome {
-  cells = cells_of(line) else fail Reason.malformed_row
+fn Survey.outcome_of(self, start: Moment?, parsed: List<Text>?) -> Outcome {
+  if start is none { fail Reason.bad_time }
+
+  cells = parsed else fail Reason.malformed_row
+  if @is_working(cells) { :working(@reading_of(cells)) } else { :quiet(@reading_of(cells)) }
+}
+
+// A sound needs no time, tide or wind.
+fn Survey.sound_in(self, cells: [Text]) -> Sound? {
+  (Sound { is_working: @is_working(cells), energies: @energies_in(cells) }) catch _ { none }
+}
+
+// Fails unless the row has the right number of cells, and is working or quiet.
+fn Survey.is_working(self, cells: [Text]) -> Bool {
   if cells.size != leading_names.size + @columns.count() { fail Reason.wrong_size }
 
   match cells[1].trim().lower_ascii() {
-    "working" => :working(@reading_of(cells))
-    "quiet" => :quiet(@reading_of(cells))
+    "working" => true
+    "quiet" => false
     else => fail Reason.other_activity
   }
 }
@@ -136,14 +154,17 @@ fn Survey.outcome_of(self, line: [u8]) -> Outcome {
 fn Survey.reading_of(self, cells: [Text]) -> Reading {
   tide = Tide.of(parse_measure(cells[2]) else fail Reason.bad_tide) else fail Reason.bad_tide
   wind = Wind.of(parse_measure(cells[3]) else fail Reason.bad_wind) else fail Reason.bad_wind
+  Reading { conditions: Conditions { tide, wind }, energies: @energies_in(cells) }
+}
+
+fn Survey.energies_in(self, cells: [Text]) -> List<Energy> {
   var densities = List<Density>()
   for column, cell in cells[leading_names.size..] {
     level = cell.trim().to_float() else fail Reason.bad_level
     densities.push(energy.density_of(level - @offsets[column]) else fail Reason.bad_level)
   }
 
-  energies = energy.regroup(@columns, densities, @bands)
-  Reading { conditions: Conditions { tide, wind }, energies }
+  energy.regroup(@columns, densities, @bands)
 }
 
 // Each line is parsed by itself, so that an unclosed quote can't swallow the minutes after it.
