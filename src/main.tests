@@ -897,11 +897,11 @@ test "a correction doesn't make the instrument's noise over" with scenarios {
     2027-01-13T10:00Z,quiet,0,5,53,53
     """
   rows = """
-    2027-01-08,1,0,0,1439,100.79,100.79,135.37,90.79,at_floor,
-    2027-01-09,1,1,0,1438,100.79,101.21,135.37,93.80,at_floor,
+    2027-01-08,1,0,0,1439,100.79,100.79,135.37,100.79,at_floor,
+    2027-01-09,1,1,0,1438,100.79,101.21,135.37,101.21,at_floor,
     2027-01-10,0,1,0,1439,,90.79,135.37,90.79,at_floor,
-    2027-01-11,1,0,0,1439,103.78,103.78,135.38,90.79,at_floor,
-    2027-01-12,1,0,0,1439,103.79,103.79,135.38,90.79,over,2027-01-12T10:00:00Z
+    2027-01-11,1,0,0,1439,103.78,103.78,135.38,100.79,at_floor,
+    2027-01-12,1,0,0,1439,103.79,103.79,135.38,100.79,over,2027-01-12T10:00:00Z
     2027-01-13,0,1,0,1439,,93.79,135.37,90.79,over,2027-01-13T10:00:00Z
     """
   with_tool(() => {
@@ -910,15 +910,16 @@ test "a correction doesn't make the instrument's noise over" with scenarios {
   })
 }
 
-test "unless the corrected noise would be over, a corrected day only has to be clear of its floor"
-    with scenarios {
+test "a corrected day has to be 3 dB above its corrected floor" with scenarios {
   (level, decibels, ending) = each(
-    ("50", "2.99", "93.78,93.78,125.37,90.79,at_floor,"),
-    ("50.01", "2.99", "93.79,93.79,125.38,90.79,over,1970-01-01T00:00:00Z"),
-    ("50", "3", "93.79,93.79,125.38,90.79,at_floor,"),
-    ("50.01", "3", "93.80,93.80,125.39,90.79,at_floor,"),
-    ("62.99", "-10", "93.78,93.78,125.37,90.79,at_floor,"),
-    ("63", "-10", "93.79,93.79,125.38,90.79,over,1970-01-01T00:00:00Z"),
+    ("50", "2.99", "93.78,93.78,125.37,93.78,at_floor,"),
+    ("50.01", "2.99", "93.79,93.79,125.38,93.78,at_floor,"),
+    ("50", "3", "93.79,93.79,125.38,93.79,at_floor,"),
+    ("50.01", "3", "93.80,93.80,125.39,93.79,at_floor,"),
+    ("52.99", "2.99", "96.77,96.77,128.36,93.78,at_floor,"),
+    ("53", "2.99", "96.78,96.78,128.37,93.78,over,1970-01-01T00:00:00Z"),
+    ("62.99", "-10", "93.78,93.78,125.37,80.79,over,1970-01-01T00:00:00Z"),
+    ("63", "-10", "93.79,93.79,125.38,80.79,over,1970-01-01T00:00:00Z"),
   )
   input = spectra_of("100,200", [(1, "working,1,5,{level},{level}")])
   with_tool(() => {
@@ -928,16 +929,16 @@ test "unless the corrected noise would be over, a corrected day only has to be c
   })
 }
 
-// Once they're corrected, these are the last two days of the test of wide columns above.
-test "a correction doesn't lower the level to which wide columns lift the noise" with scenarios {
+// These are the last two days of the test of wide columns above, as working minutes.
+test "the noise that wide columns lift is corrected like the floor" with scenarios {
   input = """
     time,activity,tide,wind,10,100,1000,10000
-    2027-01-09T10:00Z,working,0,5,112.91,95.13,85.13,73.52
-    2027-01-10T10:00Z,working,0,5,112.92,95.14,85.14,73.53
+    2027-01-09T10:00Z,working,0,5,102.91,85.13,75.13,63.52
+    2027-01-10T10:00Z,working,0,5,102.92,85.14,75.14,63.53
     """
   rows = """
-    2027-01-09,1,0,0,1439,82.36,82.36,113.95,75.83,at_floor,
-    2027-01-10,1,0,0,1439,82.37,82.37,113.95,75.83,over,2027-01-10T10:00:00Z
+    2027-01-09,1,0,0,1439,72.36,72.36,103.95,65.83,at_floor,
+    2027-01-10,1,0,0,1439,72.37,72.37,103.95,65.83,over,2027-01-10T10:00:00Z
     """
   with_tool(() => {
     write_file("floor", "frequency,level\n1,100\n100000,0\n")
@@ -1067,4 +1068,54 @@ test "a gauge's garbled bytes don't hide a row's levels" with scenarios {
     write_file("in", concat([spectra_of("100,200,300", [(3, "quiet,1,5,70,70,70")]), row]))
     expect run_command("exposure in").stdout.ends_with(",0,3,1,1436,,117.32,214.13,,,\n")
   })
+}
+
+// Expects these days, over a floor of 60 dB.
+fn expect_days_over_floor(options: Str, input: Text, rows: Str) {
+  with_tool(() => {
+    write_file("floor", "frequency,level\n10,60\n1000,60\n")
+    expect_days("--floor floor {options}", input, rows)
+  })
+}
+
+test "a correction doesn't make a day that's barely above the floor over" with scenarios {
+  (working, quiet) = ("working,1,5,60.1,60.1,60.1", "quiet,1,5,60.1,60.1,60.1")
+  expect_days_over_floor(
+    "--limit 130 --correction 3.06",
+    spectra_of("100,200,300", [(1380, working), (60, quiet)]),
+    "1970-01-01,1380,60,0,0,137.11,137.20,137.20,137.10,at_floor,",
+  )
+}
+
+test "a correction of just under 3 dB doesn't use up the margin over the floor" with scenarios {
+  expect_days_over_floor(
+    "--limit 100 --correction 2.9",
+    spectra_of("100,200,300", [(4, "working,1,5,60.2,60.2,60.2")]),
+    "1970-01-01,4,0,0,1436,111.67,111.67,137.24,111.47,at_floor,",
+  )
+}
+
+test "a negative correction doesn't sink a day of clear work into the floor" with scenarios {
+  expect_days_over_floor(
+    "--limit 130 --correction -18",
+    spectra_of("100,200,300", [(1440, "working,1,5,80,80,80")]),
+    "1970-01-01,1440,0,0,0,136.14,136.14,136.14,116.14,over,1970-01-01T05:50:00Z",
+  )
+}
+
+test "the floor is corrected in the working minutes, and not in the quiet ones" with scenarios {
+  input = """
+    time,activity,tide,wind,100,200,300
+    2027-01-08T10:00Z,working,1,5,80,80,80
+    2027-01-08T10:01Z,working,1,5,80,80,80
+    2027-01-09T10:00Z,working,1,5,80,80,80
+    2027-01-09T10:01Z,quiet,1,5,60,60,60
+    2027-01-10T10:00Z,quiet,1,5,64,64,64
+    """
+  rows = """
+    2027-01-08,2,0,0,1438,107.56,107.56,138.13,87.56,over,2027-01-08T10:00:00Z
+    2027-01-09,1,1,0,1438,104.55,106.68,138.13,102.62,over,2027-01-09T10:00:00Z
+    2027-01-10,0,1,0,1439,,106.55,138.14,102.55,over,2027-01-10T10:00:00Z
+    """
+  expect_days_over_floor("--limit 100 --correction -18", input, rows)
 }
