@@ -1119,3 +1119,50 @@ test "the floor is corrected in the working minutes, and not in the quiet ones" 
     """
   expect_days_over_floor("--limit 100 --correction -18", input, rows)
 }
+
+test "a correction moves exposure and floor alike, if every heard minute is working" (
+  seed: u64,
+  decibels: Correction,
+) with scenarios {
+  animal = each("none", "vhf")
+  drawn = model.Permit.new(seed)
+  input = drawn.spectra_csv().replace(",quiet,", ",working,")
+  with_tool(() => {
+    write_file("floor", drawn.case.floor_csv())
+    corrected = days_of(input, "--floor floor --hearing {animal} --correction {decibels}")
+    for i, cells in days_of(input, "--floor floor --hearing {animal}") {
+      (exposure, floor) = (6, 8)
+      for column in [exposure, floor] {
+        if cells[column].to_float() is some(before) {
+          // Each level is rounded, so they may be a hundredth out.
+          expect corrected[i][column].to_float() is some(after)
+            and (100.0 * (after - before)).round().is_near(F64(decibels.units), 1.0)
+        } else {
+          expect corrected[i][column] == ""
+        }
+      }
+    }
+  })
+}
+
+type MinuteCount = Int where 0 <= it <= 30
+type Hundredths = Int where 0 <= it <= 600
+
+// Rounding can decide a day that's within 0.01 dB of the margin, so those have tests of their own.
+test "a steady day is over just if it's 3 dB above the floor, whatever its work and correction" (
+  working: MinuteCount,
+  quiet: MinuteCount,
+  above: Hundredths,
+  decibels: Correction,
+) with scenarios {
+  if above == 299 or above == 300 { return }
+
+  levels = ",{6000 + above}e-2".repeat(3)
+  input =
+    spectra_of("100,200,300", [(working + 1, "working,1,5{levels}"), (quiet, "quiet,1,5{levels}")])
+  with_tool(() => {
+    write_file("floor", "frequency,level\n10,60\n1000,60\n")
+    day = days_of(input, "--floor floor --limit 0 --correction {decibels}")[0]
+    expect day[9] == if above > 300 { "over" } else { "at_floor" }
+  })
+}

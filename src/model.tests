@@ -478,7 +478,7 @@ pub fn Permit.day_rows(self) -> Text {
     if listed == 0 { continue }
 
     (working, heard) = (@heard_on(day, ["working"]), @heard_on(day, ["working", "quiet"]))
-    floor = level_in(noise * F64(heard.size))
+    floor = level_in(heard.sum(row => @factor_for(row) * noise))
     out.add(
       "2027-01-0{day + 1},{working.size},{heard.size - working.size},{listed - heard.size},{1440 - listed},"
     )
