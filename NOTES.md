@@ -1,7 +1,7 @@
 # Notes
 
 ## Open questions about the spec
-- **Should `floor` be corrected too?** `--correction` multiplies the instrument's noise in a working minute along with the rest, but the ticket leaves `floor` as it was. With `--correction 10`, working minutes of nothing but that noise come to 10 dB above `floor`, which the ticket's verdicts call `over`. Rule 10 is kept, as it is for wide columns: where the corrected noise alone would be clear of the floor, a day has to be 3 dB above that noise, or it's `at_floor`. Everywhere else the ticket is followed. So on a day of working minutes, a correction of 2.9 dB leaves only 0.1 dB of the margin over the noise, raising it to 3 can turn `over` into `at_floor`, and a negative one can make work that was clearly heard `at_floor`. Correcting `floor` in the working minutes would keep the margin at 3 dB throughout.
+There are none.
 
 ## Rules that must always hold
 1. Levels are combined as energy, and never by adding or averaging decibels.
@@ -17,6 +17,7 @@
 11. A correction of 0 changes no answer, and no correction changes a count, or the `exposure` of a day with no working minute.
 12. Raising the correction never lowers a day's `exposure` or `with_gaps`.
 13. Emptying a row's tide or wind never lowers any day's `with_gaps`, and never turns a day into `under`.
+14. On a day whose heard minutes are all working, a correction moves `exposure` and `floor` alike, apart from rounding.
 
 ## Other rules
 - A line ends with LF, CR LF or CR, in any mix, and blank lines are skipped. A line is one row.

@@ -92,7 +92,7 @@ That multiplies the whole of each working minute's exposure, after weighting, by
 | `working_exposure` | The day's working minutes |
 | `exposure` | Its heard minutes |
 | `with_gaps` | Those, and for each rejected or missing minute the whole input's loudest row, after weighting and correcting, which may be a quiet one |
-| `floor` | The instrument's noise over the heard minutes, weighted alike but never corrected, in as much of each band as `--floor` covers |
+| `floor` | The instrument's noise over the heard minutes, weighted alike, in as much of each band as `--floor` covers. It's corrected in the working minutes, and not in the quiet ones |
 
 The loudest row is any that says `working` or `quiet`, has the right number of cells, and has only possible levels. It counts even if its time, tide or wind can't be used, or it disagrees with another row, so a failed wind gauge can't hide loud work. Its own minute stays rejected, and adds nothing to `exposure`.
 
@@ -103,7 +103,7 @@ The loudest row is any that says `working` or `quiet`, has the right number of c
 | `under` | `with_gaps` is below the limit, and at least `--min-heard` minutes were heard. |
 | `unsure` | Any other day. |
 
-No verdict changes the exit code. The instrument's noise isn't guessed where `--floor` doesn't reach, so give a floor that covers all the measured pitches. Very wide columns can spread the instrument's noise to pitches that have more weight. If that alone would lift it 3 dB above `floor`, a day has to be 3 dB above the lifted level to be `over`. A correction multiplies the noise in the working minutes too. If that noise alone would then be loud enough to be `over`, a day has to be 3 dB above it.
+No verdict changes the exit code. The instrument's noise isn't guessed where `--floor` doesn't reach, so give a floor that covers all the measured pitches. Very wide columns can spread the instrument's noise to pitches that have more weight. If that alone would lift it 3 dB above `floor`, a day has to be 3 dB above the lifted level to be `over`. The lifted noise is corrected as `floor` is.
 
 Before you hold a day against a permit:
 - **The levels are the hydrophone's, apart from `--correction`, and over the measured pitches only.** An animal somewhere else, or one that hears other pitches, may get more.
@@ -129,7 +129,7 @@ The proofs hold for every run that finishes. Each is about one step, and takes w
 - Reading the input: splitting it into rows, telling which are headers, and reading times and cells.
 - Placing the edges of the columns and bands, and telling whether the columns are standard bands.
 - Converting between decibels and energy, which rounds. That includes the hearing weights, and the factor that `--correction` multiplies by.
-- Working out the instrument's noise, in a band or over a day.
+- Working out the instrument's noise, in a band or over a day, and so that a correction moves `floor` as it does `exposure`.
 - Passing the options, and each step's results, on to the next step.
 - The tables, the drawing and its shading, and the headline, including that it fits the page in Helvetica or Arial.
 - That a run doesn't crash, and that `--out` never replaces an input.
@@ -156,6 +156,6 @@ Proved of `exposure`:
 - A larger correction never lowers a day's `exposure` or `with_gaps`. For `with_gaps` that rests on a day having at most 1,440 heard minutes, which is only tested.
 - A day is `under` exactly if enough minutes were heard, and both its `exposure` and its `with_gaps` are below the limit.
 - A day is `over` or `at_floor` exactly as [Daily exposure](#daily-exposure) says. The time in `reached` is only tested.
-- A day that has a `floor` is never `over` if it's no louder than the given noise alone would make it, corrected or not. **That promises no margin.** With a correction or very wide columns, a day that's only 0.01 dB louder than that noise can be `over`, and a real instrument's noise varies by more.
+- A day that has a `floor` is never `over` if it's less than 3 dB above that, or no louder than the given noise alone would make it. **With very wide columns, that promises no margin.** They can lift the noise 2.99 dB above `floor`, so a day that's only 0.01 dB louder than that noise can be `over`, and a real instrument's noise varies by more.
 
 To test the steps together, generated surveys are run through the whole command and compared with a plain model, src/model.tests. That covers every cell of `bands`, the counts, the headline's decibels, and where the chart's shading, hatching, curves, floor and bars lie, and every cell of `exposure`, whose surveys have damaged rows too. Those surveys have up to 60 rows, one set of frequencies and a flat floor. Generated frequencies, runs of standard bands and sloping floors are compared with plain sums in tests of their own.

@@ -34,7 +34,7 @@ spec fn is_flat(gains: [Int], factor: Int) -> Bool {
 spec fn flat_unit() -> Int { unit_factor * hearing.unit_gain }
 
 // The exposure in one minute that has this energy in each band.
-pub fn exposure_of(energies: [i128], gains: [Gain], factor: Factor) -> Exposure {
+fn exposure_of(energies: [i128], gains: [Gain], factor: Factor) -> Exposure {
   require energies.size == gains.size
   claim result.value() == factor * weighted(energies, gains)
   claim if is_flat(gains, factor) { result.value() == flat_unit() * energies.sum() }
@@ -47,6 +47,20 @@ pub fn exposure_of(energies: [i128], gains: [Gain], factor: Factor) -> Exposure 
   }
 
   total.mul(Integer.from_i128(factor))
+}
+
+// The exposure that a sound which never stops gives in a working minute, and in a quiet one.
+pub type Steady { working: Exposure, quiet: Exposure }
+
+pub fn Steady.new(energies: [i128], gains: [Gain], factor: Factor) -> Steady {
+  require energies.size == gains.size
+  claim result.working.value() == factor * weighted(energies, gains)
+  claim result.quiet.value() == unit_factor * weighted(energies, gains)
+
+  Steady {
+    working: exposure_of(energies, gains, factor),
+    quiet: exposure_of(energies, gains, unit_factor),
+  }
 }
 
 pub type CountedAs = working | quiet | rejected
@@ -165,14 +179,9 @@ pub data Day {
 pub fn Day.heard(self) -> Int { @working + @quiet }
 pub fn Day.missing(self) -> Int { minutes_per_day - @heard() - @rejected }
 
-// The level that the day would have if each minute that was heard had this exposure.
-pub fn Day.level_with(self, each_minute: Exposure) -> Decibels? {
-  level_of(each_minute.mul_int(@heard()))
-}
-
-// The same, if its working minutes had one exposure and its quiet ones another.
-pub fn Day.level_with_each(self, working: Exposure, quiet: Exposure) -> Decibels? {
-  level_of(working.mul_int(@working).add(quiet.mul_int(@quiet)))
+// The level that the day would have if each minute that was heard had just this sound.
+pub fn Day.level_with(self, sound: Steady) -> Decibels? {
+  level_of(sound.working.mul_int(@working).add(sound.quiet.mul_int(@quiet)))
 }
 
 // Returns the earliest minute by whose end the day's exposure was at least this level.

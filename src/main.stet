@@ -6,8 +6,8 @@ import time
 import ./bands { Spacing }
 import ./chart
 import ./comparison { Margin }
-import ./correction { Correction, unit_factor }
-import ./days
+import ./correction { Correction }
+import ./days { Steady }
 import ./energy { Decibels }
 import ./hearing { Hearing }
 import ./matching { MinQuiet, Rule, Tolerance }
@@ -155,11 +155,13 @@ fn list_exposure(file: cli.FileOrDash, own: ExposureOptions, options: Options) -
   measured = read_survey(file, :third, options)
   gains = bands.describe(measured.bands, :third).map(band => own.hearing.gain_in(band))
   factor = correction.factor_of(own.correction)
-  regrouped = floor.regrouped_energies(measured.columns, measured.bands)
   noise = Noise {
-    floor: days.exposure_of(floor.known_energies(measured.bands), gains, unit_factor),
-    regrouped: days.exposure_of(regrouped, gains, unit_factor),
-    corrected: days.exposure_of(regrouped, gains, factor),
+    floor: Steady.new(floor.known_energies(measured.bands), gains, factor),
+    regrouped: Steady.new(
+      floor.regrouped_energies(measured.columns, measured.bands),
+      gains,
+      factor,
+    ),
   }
 
   limit = own.limit.map(level => Limit { level, min_heard: own.min_heard })

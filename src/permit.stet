@@ -1,6 +1,6 @@
 // Judges a day's exposure against a permit's limit.
 import ./comparison { floor_clearance }
-import ./days { Day, Exposure }
+import ./days { Day, Steady }
 import ./energy { Decibels }
 
 pub type MinHeard = Int where 1 <= it <= days.minutes_per_day
@@ -11,21 +11,15 @@ pub data Limit { level: Decibels, min_heard: MinHeard }
 // A day that's over has the minute in which it reached the limit.
 pub type Verdict = over(Moment) | at_floor | under | unsure
 
-// The instrument's own exposure in one minute. `regrouped` is what a spectrum of just that noise
-// would give, which is more if wide columns spread it to pitches that have more weight.
-// `corrected` is what that spectrum would give in a working minute.
-pub data Noise { floor: Exposure, regrouped: Exposure, corrected: Exposure }
+// The instrument's own noise. `regrouped` is what a spectrum of just that noise would give, which
+// is more if wide columns spread it to pitches that have more weight.
+pub data Noise { floor: Steady, regrouped: Steady }
 
-// The level that a day has to be clear of. That's its floor, unless the instrument alone would be,
-// whether by the width of the columns or by the correction.
+// The level that a day has to be clear of. That's its floor, unless the instrument alone would be.
 fn level_to_clear(day: Day, noise: Noise) -> Decibels? {
   floor = try day.level_with(noise.floor)
-  as_heard = lifted_to(floor, day.level_with(noise.regrouped))
-  lifted_to(as_heard, day.level_with_each(noise.corrected, noise.regrouped))
-}
-
-fn lifted_to(floor: Decibels, noise: Decibels?) -> Decibels {
-  if noise is some(alone) and alone >= floor + floor_clearance { alone } else { floor }
+  alone = day.level_with(noise.regrouped) else floor
+  if alone >= floor + floor_clearance { alone } else { floor }
 }
 
 spec fn reaches(level: Decibels?, hundredths: Int) -> Bool {
@@ -40,13 +34,12 @@ spec fn raised(threshold: Int, noise: Decibels?) -> Int {
 pub fn judge(day: Day, noise: Noise, limit: Limit) -> Verdict {
   spec exposure = days.level_of(day.exposure)
   spec floor = day.level_with(noise.floor)
-  spec spread = day.level_with(noise.regrouped)
-  spec alone = day.level_with_each(noise.corrected, noise.regrouped)
+  spec alone = day.level_with(noise.regrouped)
   claim (result is :over(_) | :at_floor) == reaches(exposure, limit.level.units)
   claim (result is :at_floor)
     == (reaches(exposure, limit.level.units)
       and floor is some(level)
-      and not reaches(exposure, raised(raised(level.units + 300, spread), alone)))
+      and not reaches(exposure, raised(level.units + 300, alone)))
 
   // Unheard minutes are never taken for silence.
   claim (result is :under)
@@ -55,15 +48,13 @@ pub fn judge(day: Day, noise: Noise, limit: Limit) -> Verdict {
       and days.level_of(day.with_gaps) is some(filled)
       and filled < limit.level)
 
-  // A day that's no louder than the instrument alone would make it is never over, whether that
-  // noise is corrected or not.
+  // A day that's no louder than the instrument alone would make it is never over.
   claim if result is :over(_) and floor is not none and alone is some(level) {
     reaches(exposure, level.units + 1)
   }
 
-  claim if result is :over(_) and floor is not none and spread is some(level) {
-    reaches(exposure, level.units + 1)
-  }
+  // Nor is one that's less than 3 dB above its floor.
+  claim if result is :over(_) and floor is some(level) { reaches(exposure, level.units + 300) }
 
   if days.level_of(day.exposure) is some(level) and level >= limit.level {
     if level_to_clear(day, noise) is some(floor) and level < floor + floor_clearance {
