@@ -1166,3 +1166,25 @@ test "a steady day is over just if it's 3 dB above the floor, whatever its work 
     expect day[9] == if above > 300 { "over" } else { "at_floor" }
   })
 }
+
+test "a remark that names the columns only rejects its minute" with scenarios {
+  input = """
+    time,activity,tide,wind,100,200,300
+    2027-01-08T10:00Z,quiet,1,5,70,70,70
+    2027-01-08T10:01Z,"standby, wind, tide",1,5,70,70,70
+    2027-01-08T10:02Z,"wind, tide",1,5,70,70,70
+    2027-01-08T10:03Z,working,1,5,70,70,70
+    """
+  listing = """
+    line,time,counted_as,reason
+    2,2027-01-08T10:00:00Z,quiet,
+    3,2027-01-08T10:01:00Z,rejected,the activity isn't working or quiet
+    4,2027-01-08T10:02:00Z,rejected,the activity isn't working or quiet
+    5,2027-01-08T10:03:00Z,working,
+
+    """
+  with_tool(() => {
+    expect run_command("minutes -", input: input)
+      == CommandResult { stdout: listing, stderr: "4 minutes: 1 working, 1 quiet, 2 rejected\n" }
+  })
+}
