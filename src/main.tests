@@ -1188,3 +1188,69 @@ test "a remark that names the columns only rejects its minute" with scenarios {
       == CommandResult { stdout: listing, stderr: "4 minutes: 1 working, 1 quiet, 2 rejected\n" }
   })
 }
+
+table RemarkPart | text: Str {
+  time           | "time"
+  activity       | "Activity"
+  tide           | "tide"
+  wind           | "wind"
+  header         | "time,activity,tide,wind,100,200,300"
+  comma          | ","
+  space          | " "
+  quote          | "\"\""
+  level          | "70"
+}
+
+// What may follow a row on its line, where the next file is joined with no line ending between.
+table RunOn | text: Str                             | is_refused: Bool {
+  nothing   | ""                                    | false
+  plain     | "time,activity,tide,wind,100,200,300" | false
+  quoted    | `"time","activity",tide,wind,100,200,"300"` | false
+  marked    | "\u{feff}\"time\",\"activity\",tide,wind,100,200,\"300\"" | false
+  retuned   | "time,activity,tide,wind,100,200,400" | true
+  swapped   | "time,activity,wind,tide,100,200,300" | true
+}
+
+test "no quoted remark is taken for a header, or hides one that runs on from its row" (
+  parts: List<RemarkPart>,
+  run_on: RunOn,
+) with scenarios {
+  remark = "\"{parts.map(part => part.text).join("")}\""
+  row = each(
+    "2027-01-08T10:01Z,{remark},1,5,70,71,72",
+    "\"2027-01-08T10:01:00,5Z\", {remark} ,tide,5,70,71,72",
+    "noon,{remark},1,5,70,71,72",
+    "2027-01-08T10:01Z,quiet,1,{remark},70,71,-999",
+  )
+  input = spectra_of("100,200,300", [(1, "quiet,1,5,70,70,70")]) + "{row}{run_on.text}\n"
+  with_tool(() => {
+    printed = run_command("minutes -", input: input)
+    if run_on.is_refused {
+      expect printed.exit_code == 1 and printed.stderr.contains(": line 3: ")
+    } else {
+      expect printed.exit_code == 0
+      expect printed.stderr == "2 minutes: 0 working, 1 quiet, 1 rejected\n"
+    }
+  })
+}
+
+test "a header that runs on from a row is checked, wherever that row was cut off" with scenarios {
+  row = `"2027-01-08T10:01Z","standby, ""B"", wind","1","5",70,70,70`
+  cut = each(1..=row.size)
+  run_on = each(RunOn.all)
+  if run_on is :nothing { return }
+
+  input = spectra_of("100,200,300", []) + "{row[..cut]}{run_on.text}\n"
+  with_tool(() => {
+    printed = run_command("minutes -", input: input)
+    expect printed.exit_code == if run_on.is_refused { 1 } else { 0 }
+    expect run_on.is_refused or printed.stderr == "1 minute: 0 working, 0 quiet, 1 rejected\n"
+  })
+}
+
+test "quotes don't hide a later header that has the wrong columns" with scenarios {
+  header = each(`"time","activity",100,200`, `"time,activity,tide,wind,100,200"`)
+  with_tool(() => {
+    expect run_command("minutes -", input: spectra_of("100,200", []) + header).exit_code == 1
+  })
+}
