@@ -20,7 +20,7 @@ There are none.
 14. On a day whose heard minutes are all working, a correction moves `exposure` and `floor` alike, apart from rounding.
 
 ## Other rules
-- A line ends with LF, CR LF or CR, in any mix, and blank lines are skipped. A line is one row.
+- A line ends with LF, CR LF or CR, in any mix, and blank lines are skipped. A line is one row, even if it ends inside quotes.
 - A time with no offset is in UTC, and its seconds are ignored. A row whose time can't be read counts as one rejected minute.
 - Rows for the same minute count once. If they differ in activity, conditions or band energies, or one is damaged, the minute is rejected.
 - An activity other than `working` or `quiet`, in any case, rejects the minute. That's how to leave out a passing ship.

@@ -35,7 +35,7 @@ The spectra are CSV, from a file or from `-` for standard input. Each row is a m
 
 If there are three or more frequencies, and they're successive standard third-octave centers or successive standard octave centers, each column is exactly that band. Each may be up to 2% from its exact center, so 31.5, 125 and 160 count. Otherwise every column reaches halfway to its neighbors.
 
-Files can be joined, as in `cat day*.csv | tmp/main chart -`. Their headers have to have the same frequencies, or the run is refused.
+Files can be joined, as in `cat day*.csv | tmp/main chart -`. Their headers have to have the same frequencies, or the run is refused. A later line is a header if two of the names `time`, `activity`, `tide` and `wind` are among its cells, even if it runs on from the row before. A quoted remark in the activity cell, such as `"standby, wind, tide"`, only rejects its minute.
 
 Two rows with no line ending between them count as one rejected minute, and a file that's cut off inside its last number isn't seen to be damaged.
 

@@ -14,6 +14,8 @@ pub fn split(line: [u8]) -> List<[u8]> {
   }
 }
 
+pub fn is_quoted(cell: [u8]) -> Bool { quoted_size(cell) is not none }
+
 // Returns the size of the first cell, if it's in quotes.
 fn quoted_size(line: [u8]) -> Int? {
   var at = line.skip(0, blanks)

@@ -9,7 +9,7 @@ import ./minutes {
 import ./rough_csv
 
 const leading_names: List<Text> = ["time", "activity", "tide", "wind"]
-const between_names = ascii_set(" \t\",")
+const around_name = ascii_set(" \t\"")
 const byte_order_mark = "\u{feff}"
 
 pub table HeaderProblem | message: Str {
@@ -67,14 +67,18 @@ pub fn Survey.new(header: [u8], spacing: Spacing, unit: LevelUnit = :density) ->
 
 // Two of the names are enough, so that a header with the wrong columns is still seen to be one.
 fn has_header(line: [u8]) -> Bool {
+  // Searching first saves splitting every row into cells.
   lower = line.lower_ascii()
-  named = leading_names.count(name => {
-    // Searching first saves splitting every row into cells.
-    lower.contains(name)
-      and lower.split(',').any(cell => cell.trim_chars(between_names) == name.bytes)
-  })
+  if leading_names.count(name => lower.contains(name)) < 2 { return false }
 
-  named >= 2
+  // A quoted activity that follows a time is a remark, even if it's just one of the names.
+  var cells = rough_csv.split(lower)
+  is_timed = parse_minute(first_cell(line)) is not none
+  if is_timed and cells.get(1) is some(cell) and rough_csv.is_quoted(cell) { _ = cells.remove(1) }
+
+  // A whole header may have been quoted as one cell.
+  cells.extend(cells[0].split(',').list())
+  leading_names.count(name => cells.any(cell => cell.trim_chars(around_name) == name.bytes)) >= 2
 }
 
 // A line is one row, unless a file with no last line ending was joined to the next one's header.
@@ -82,12 +86,16 @@ pub fn rows_in(line: [u8]) -> List<[u8]> {
   if not has_header(line) { return [line] }
 
   lower = line.lower_ascii()
-  var rows = List<[u8]>(), start = 0
-  for at in lower.find_all_bytes("time") {
-    after = lower[at + "time".size..]
-    if not after.trim_start_chars(between_names).starts_with("activity") { continue }
+  cells = rough_csv.split(lower)
+  var rows = List<[u8]>(), start = 0, next_cell = 0
+  for i in 1..cells.size {
+    (cell, cell_start) = (cells[i - 1], next_cell)
+    next_cell += cell.size + 1
+    before = cell.trim_end_chars(around_name).strip_suffix("time") else continue
+    if not cells[i].trim_start_chars(around_name).starts_with("activity") { continue }
 
-    end = if after.starts_with("\"") and line.get(at - 1) == '"' { at - 1 } else { at }
+    is_quoted = before.ends_with("\"") and cell[before.size..].starts_with("time\"")
+    end = cell_start + before.size - if is_quoted { 1 } else { 0 }
     row = line[start..end]
     rows.push(row.strip_suffix(byte_order_mark) else row)
     start = end
