@@ -1254,3 +1254,53 @@ test "quotes don't hide a later header that has the wrong columns" with scenario
     expect run_command("minutes -", input: spectra_of("100,200", []) + header).exit_code == 1
   })
 }
+
+test "a joined file whose header has other names is refused" with scenarios {
+  input = """
+    time,activity,tide,wind,100,200,300
+    2027-01-08T10:00Z,quiet,1,5,70,70,70
+    2027-01-08T10:01Z,quiet,1,5,70,70,70
+    2027-01-08T10:02Z,quiet,1,5,70,70,70
+    timestamp,activity,tide_m,wind_ms,10000,20000,30000
+    2027-01-09T10:00Z,working,1,5,120,70,70
+    """
+  with_tool(() => {
+    expect run_command("exposure - --hearing vhf --limit 160 --min-heard 1", input: input)
+      == CommandResult {
+        exit_code: 1,
+        stderr: "seanoise: -: line 5: the header has to begin with time,activity,tide,wind\n",
+      }
+  })
+}
+
+test "a row of words isn't a header unless all of the rule fits it" with scenarios {
+  row = each(
+    "NaT,nan,nan,nan,nan,nan,nan",
+    "soon,quiet,NaN,NaN,70,71,72",
+    "soon, Working ,NaN,NaN,70,71,72",
+    "quiet,soon,NaN,NaN,70,71,72",
+    "soon,ship,NaN,5,70,71,72",
+    "soon,ship,,NaN,70,71,72",
+    "soon,ship,NaN,NaN,70,71,71",
+    "soon,ship,NaN,NaN,-999,71,72",
+    "soon,ship,NaN,NaN,70",
+    `soon,"ship, north, slow",70,71,72`,
+  )
+  input = """
+    time,activity,tide,wind,100,200,300
+    2027-01-08T10:00Z,quiet,1,5,70,70,70
+    {row}
+    2027-01-08T10:01Z,quiet,1,5,70,70,70
+    """
+  listing = """
+    line,time,counted_as,reason
+    2,2027-01-08T10:00:00Z,quiet,
+    3,,rejected,the time can't be read
+    4,2027-01-08T10:01:00Z,quiet,
+
+    """
+  with_tool(() => {
+    expect run_command("minutes -", input: input)
+      == CommandResult { stdout: listing, stderr: "3 minutes: 0 working, 2 quiet, 1 rejected\n" }
+  })
+}
