@@ -436,9 +436,14 @@ test "a survey is the same however its lines end" (seed: u64) with scenarios {
 
 // A case's spectra as if they were several files, joined by `cat`. The later files have these
 // column names, written in various ways, and any file may lack its last line ending.
-fn as_joined_files(case: model.Case, names: [Text], edit rng: random.Rng) -> Text {
+fn as_joined_files(
+  case: model.Case,
+  names: [Text],
+  edit rng: random.Rng,
+  most_joins: Int = 3,
+) -> Text {
   var lines = case.spectra_csv().lines().map(line => Text(line))
-  for _ in 0..=rng.below(3) {
+  for _ in 0..=rng.below(most_joins) {
     quote = if rng.chance(0.3) { "\"" } else { "" }
     var header = names.map(name => "{quote}{name}{quote}").join(",")
     if rng.chance(0.3) { header = header.upper_ascii() }
@@ -477,6 +482,27 @@ test "joined files are refused if their columns differ" (seed: u64, change: Head
 
   with_tool(() => {
     printed = bands_of(case, as_joined_files(case, names, edit rng), case.floor_csv())
+    expect printed.exit_code == 1 and printed.stdout == ""
+  })
+}
+
+// At least one of the four names is changed, and the frequencies may be the same or others.
+test "joined files are refused if their columns have other names" (seed: u64) with scenarios {
+  case = model.Case.new(seed)
+  var rng = random.new(seed), names = column_names(case)
+  others = ["timestamp", "state", "tide_m", "Wind (m/s)", "e", "H\u{f6}he", "\u{e9}tat", "\u{6f6e}"]
+  changed = rng.below(4)
+  for i in 0..4 {
+    if i == changed or rng.chance(0.8) { names[i] = others[rng.below(others.size)] }
+  }
+
+  if rng.chance(0.5) {
+    names = names[..4] + List.filled_by(2 + rng.below(12), i => "{1000 * i}")
+  }
+
+  with_tool(() => {
+    printed =
+      bands_of(case, as_joined_files(case, names, edit rng, most_joins: 1), case.floor_csv())
     expect printed.exit_code == 1 and printed.stdout == ""
   })
 }
@@ -1302,5 +1328,19 @@ test "a row of words isn't a header unless all of the rule fits it" with scenari
   with_tool(() => {
     expect run_command("minutes -", input: input)
       == CommandResult { stdout: listing, stderr: "3 minutes: 0 working, 2 quiet, 1 rejected\n" }
+  })
+}
+
+test "a row that's too long, or has words for levels, isn't taken to end in a header"
+    with scenarios {
+  row = each(
+    "2027-01-08T10:01Z,quiet,1,5,70,70,702027-01-08T10:02Z,ship,NaN,NaN,70,71,72",
+    "2027-01-08T10:01Z,quiet,1,5,70,70,nan,nan,nan,nan,71,72",
+    "2027-01-08T10:01Z,quiet,1,5,70,70,7e1,nan,nan,nan,71,72",
+    "2027-01-08T10:01Z,standby,rain,swell,fog,1,5,70,71,72",
+  )
+  with_tool(() => {
+    expect run_command("minutes -", input: spectra_of("100,200,300", []) + row).stderr
+      == "1 minute: 0 working, 0 quiet, 1 rejected\n"
   })
 }
