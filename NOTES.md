@@ -1,7 +1,7 @@
 # Notes
 
 ## Open questions about the spec
-There are none.
+- **Should a damaged row that looks just like a header refuse the run?** `NaT,ship,NaN,NaN,70,71,72` has four cells that begin with a letter, and then rising numbers, so it does. That holds even if the activity is a quoted remark, though the ticket also says that no such text makes a header, since nothing tells that row from a quoted header with other names. The message names the line, so it can be removed.
 
 ## Rules that must always hold
 1. Levels are combined as energy, and never by adding or averaging decibels.
@@ -21,6 +21,7 @@ There are none.
 
 ## Other rules
 - A line ends with LF, CR LF or CR, in any mix, and blank lines are skipped. A line is one row, even if it ends inside quotes.
+- A header's name may begin with a letter of any alphabet, in UTF-8. A header with other names is found at the end of a row only if that row has all its cells, and ends in a number.
 - A time with no offset is in UTC, and its seconds are ignored. A row whose time can't be read counts as one rejected minute.
 - Rows for the same minute count once. If they differ in activity, conditions or band energies, or one is damaged, the minute is rejected.
 - An activity other than `working` or `quiet`, in any case, rejects the minute. That's how to leave out a passing ship.

@@ -35,7 +35,11 @@ The spectra are CSV, from a file or from `-` for standard input. Each row is a m
 
 If there are three or more frequencies, and they're successive standard third-octave centers or successive standard octave centers, each column is exactly that band. Each may be up to 2% from its exact center, so 31.5, 125 and 160 count. Otherwise every column reaches halfway to its neighbors.
 
-Files can be joined, as in `cat day*.csv | tmp/main chart -`. Their headers have to have the same frequencies, or the run is refused. A later line is a header if two of the names `time`, `activity`, `tide` and `wind` are among its cells, even if it runs on from the row before. A quoted remark in the activity cell, such as `"standby, wind, tide"`, only rejects its minute.
+Files can be joined, as in `cat day*.csv | tmp/main chart -`. Their headers have to have the same names and frequencies, or the run is refused. Wrong names refuse it whatever the frequencies. A later line is a header in either of these cases, even if it runs on from a whole row before it:
+- Two of the names `time`, `activity`, `tide` and `wind` are among its cells. A quoted remark in the activity cell, such as `"standby, wind, tide"`, doesn't count, and only rejects its minute.
+- Its first four cells each begin with a letter, none of them is `working` or `quiet`, and the rest are two or more rising frequencies.
+
+**Other headers may go unnoticed.** Such a header counts as one rejected minute, and the rows below it are read at the first file's pitches.
 
 Two rows with no line ending between them count as one rejected minute, and a file that's cut off inside its last number isn't seen to be damaged.
 

@@ -1,6 +1,7 @@
 // Reads a survey's CSV file a line at a time, and keeps only each minute's bands.
 import csv
 import time
+import unicode
 import ./bands { Millihertz, Ranges, Spacing }
 import ./energy { Density, Energy }
 import ./minutes {
@@ -10,6 +11,7 @@ import ./rough_csv
 
 const leading_names: List<Text> = ["time", "activity", "tide", "wind"]
 const around_name = ascii_set(" \t\"")
+const in_number = ascii_set("0123456789.+- \"")
 const byte_order_mark = "\u{feff}"
 
 pub table HeaderProblem | message: Str {
@@ -66,7 +68,7 @@ pub fn Survey.new(header: [u8], spacing: Spacing, unit: LevelUnit = :density) ->
 }
 
 // Two of the names are enough, so that a header with the wrong columns is still seen to be one.
-fn has_header(line: [u8]) -> Bool {
+fn has_names(line: [u8]) -> Bool {
   // Searching first saves splitting every row into cells.
   lower = line.lower_ascii()
   if leading_names.count(name => lower.contains(name)) < 2 { return false }
@@ -81,9 +83,55 @@ fn has_header(line: [u8]) -> Bool {
   leading_names.count(name => cells.any(cell => cell.trim_chars(around_name) == name.bytes)) >= 2
 }
 
+fn begins_with_letter(text: [u8]) -> Bool {
+  text.decode_char(0) is some((first, _)) and unicode.is_letter(first)
+}
+
+// Whether the cells are four names of any kind, and then two or more rising frequencies.
+fn has_header_shape(cells: [Text]) -> Bool {
+  if cells.size < leading_names.size + 2 { return false }
+
+  for name in cells[..leading_names.size] {
+    if not begins_with_letter(name) or name.lower_ascii() is "working" | "quiet" { return false }
+  }
+
+  var below = -1
+  for cell in cells[leading_names.size..] {
+    frequency = bands.parse_frequency(cell) else return false
+    if frequency <= below { return false }
+    below = frequency
+  }
+
+  true
+}
+
+// Whether a row has a header's shape, from its start or from where its last level ends.
+fn has_other_header(row: [u8], column_count: Int) -> Bool {
+  // Looking at the first byte and the commas saves splitting every row into cells.
+  last = leading_names.size + column_count - 1
+  start = (row.strip_prefix(byte_order_mark) else row).trim_start_chars(around_name)
+  if not begins_with_letter(start) and row.count(byte => byte == ',') <= last { return false }
+
+  var cells = rough_csv.texts_in(row.replace(byte_order_mark, ""))
+  if has_header_shape(cells) { return true }
+
+  // Only a number comes before a name that runs on. The e of 7e1 isn't one, nor the T of a time.
+  joined = cells.get(last) else return false
+  name = Text(joined.trim_start_chars(in_number))
+  level = joined.trim_suffix(name).trim_chars(around_name)
+  if level.to_float() is none or joined.to_float() is not none { return false }
+
+  cells[last] = name
+  has_header_shape(cells[last..])
+}
+
+fn is_header(row: [u8], column_count: Int) -> Bool {
+  has_names(row) or has_other_header(row, column_count)
+}
+
 // A line is one row, unless a file with no last line ending was joined to the next one's header.
 pub fn rows_in(line: [u8]) -> List<[u8]> {
-  if not has_header(line) { return [line] }
+  if not has_names(line) { return [line] }
 
   lower = line.lower_ascii()
   cells = rough_csv.split(lower)
@@ -110,9 +158,11 @@ pub fn rows_in(line: [u8]) -> List<[u8]> {
 pub fn Survey.add_row_or_header(edit self, line_number: Int, row: [u8]) {
   // Only a header is left out of the count.
   claim @ledger.minutes.size + @ledger.repeated_rows
-    == old @ledger.minutes.size + old @ledger.repeated_rows + if has_header(row) { 0 } else { 1 }
+    == old @ledger.minutes.size
+      + old @ledger.repeated_rows
+      + if is_header(row, @columns.count()) { 0 } else { 1 }
 
-  if not has_header(row) {
+  if not is_header(row, @columns.count()) {
     @add_row(line_number, row)
   } else if frequencies_in(row) != @frequencies {
     fail HeaderProblem.other_frequencies
