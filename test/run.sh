@@ -52,6 +52,12 @@ grep -q '^177.828,.*,louder$' out
 grep -q '^11.22,.*,not_louder$' out
 grep -q '^14125.375,.*,not_louder$' out
 
+# The only copy of the spectra may be saved during the run, or be behind a large here-string.
+"$PROGRAM" sample 2> sample_err | tee raw.csv | expect_exit 1 "$PROGRAM" chart - --out raw.csv
+cmp sample.csv raw.csv
+expect_exit 1 bash -c '"$PROGRAM" chart - --out raw.csv <<< "$(cat raw.csv)"'
+cmp sample.csv raw.csv
+
 expect_exit 0 "$PROGRAM" chart sample.csv
 python3 -c 'import sys, xml.dom.minidom; xml.dom.minidom.parse(sys.stdin)' < out
 
