@@ -36,7 +36,7 @@
 - The floor runs straight between its points on a logarithmic axis. A band that it doesn't wholly cover has no floor drawn or listed, but to get either shading it still has to be 3 dB clear of the noise in the part that's covered. The rest isn't guessed.
 - The bars show the median's rise, so only a `louder` band's is colored.
 - The headline's two figures may come from different bands. The 95th percentile's is given even if it's zero or negative, as it can be where only the median rose.
-- A file that's redirected to standard input is an input, so `--out` can't name it. Any file could be behind a pipe, so if an input is piped, `--out` replaces only an empty file or one that begins as a chart or one of the tables does.
+- A file that's redirected to standard input is an input, so `--out` can't name it. Any file could be behind a pipe, a here-string or a deleted file. So if an input comes that way, `--out` replaces only an empty file, or one that begins as a chart or one of the tables does and holds no input's header. That's judged once the inputs have ended, so `minutes` and `sample` then read a piped floor too, though they don't use it.
 - `exposure` compares a minute's repeated rows in third-octaves, whatever `--bands` says. So it rejects a minute whose rows agree only in octaves.
 - `--limit` has at most two decimal places. Unlike `--margin`, it may be zero or negative, as a weighted level can be.
 - A day that starts before the year 0 is named -0001-12-31.

@@ -24,7 +24,7 @@ Shows which pitches construction work raises above the sea's ordinary background
 | `--min-quiet` | 3 | How many similar quiet minutes a working minute needs |
 | `--margin` | 3 | The smallest rise of the median, or of the 95th percentile, that counts as louder, in dB |
 
-The exit code is 1 for a header or a floor that can't be used, or an `--out` that may be an input, 2 for a wrong option or a file that can't be read, and 3 if the output can't be written. Rejected minutes don't fail a run. Nothing stops the shell's own redirection, such as `>`, from writing onto an input.
+The exit code is 1 for a header or a floor that can't be used, or an `--out` that may be an input, 2 for a wrong option or a file that can't be read, and 3 if the output can't be written. Rejected minutes don't fail a run. If an input comes by a pipe or a here-string, `--out` has to be a new file, an empty one or an earlier result when that input ends, so a copy that `tee` saves is safe. A file that another program only fills after that can't be seen in time, and nothing stops the shell's own redirection, such as `>`, from writing onto an input.
 
 ## The input
 The spectra are CSV, from a file or from `-` for standard input. Each row is a minute. The tide is in metres and the wind in m/s. Each later column is headed by its frequency in hertz, and holds levels in dB re 1 µPa²/Hz.

@@ -1,5 +1,6 @@
 // The command line, and all the reading and writing of files.
 import cli
+import file_details
 import io
 import system
 import time
@@ -62,22 +63,52 @@ fn refuse_to_overwrite(input: io.Stat?, options: Options) {
   (some(source), some(out)) = (input, options.out) else return
   written = io.stat(out.path()) else return
   if source.is_same_file(written) { fail BadInput { message: "--out is one of the inputs" } }
+}
 
-  // A pipe doesn't say which files it was filled from, so it could be any but an earlier result.
-  has_contents = written.kind is :file and written.size > 0
-  if source.kind is :pipe | :socket and has_contents and not is_earlier_result(out.path()) {
+// A pipe doesn't say which files it was filled from, and nor does a deleted file, which is how a
+// shell passes a large here-string.
+fn is_untraceable(input: Path) -> Bool {
+  source = file_details.metadata(input, follow: true) else return false
+  source.kind is :pipe | :socket or (source.kind is :file and source.links == 0)
+}
+
+fn has_untraceable_input(options: Options) -> Bool {
+  if options.floor is some(floor) and is_untraceable(floor.path()) { return true }
+
+  match options.command {
+    :chart(file) | :bands(file) | :minutes(file) | :exposure(file, _) =>
+      is_untraceable(file.path() else "/dev/stdin")
+    :sample => false
+  }
+}
+
+// An untraceable input could be any file but an earlier result. This has to wait until the inputs
+// have ended, since `tee` may be saving one to `out`, and would be cut short if the run stopped.
+fn refuse_to_overwrite_untraceable(out: Path, options: Options) {
+  is_floor_unread = options.command is :minutes(_) | :sample
+  if is_floor_unread and options.floor is some(floor) and io.stat(floor.path())?.kind == :pipe {
+    _ = io.read(floor.path())
+  }
+
+  written = io.stat(out) else return
+  if written.kind is :file and written.size > 0 and not is_earlier_result(out) {
     fail BadInput { message: "--out may be a piped input, as it isn't an earlier result" }
   }
 }
 
+// A result to which an input has been added, as by `tee -a`, doesn't count.
 fn is_earlier_result(path: Path) -> Bool {
   var file = io.reader(path)
-  for opening in ["<svg ", tables.bands_header, tables.minutes_header, tables.exposure_header] {
-    _ = file.fill(opening.size)
-    if file.buffered().starts_with(opening) { return true }
-  }
+  openings = ["<svg ", tables.bands_header, tables.minutes_header, tables.exposure_header]
+  for opening in openings { _ = file.fill(opening.size) }
+  if not openings.any(opening => file.buffered().starts_with(opening)) { return false }
 
-  false
+  var has_input = false
+  each_line(file, line => {
+    if survey.has_names(line) or noise_floor.has_names(line) { has_input = true }
+  })
+
+  not has_input
 }
 
 // Opens a file, or standard input if there's none, unless the output would replace it.
@@ -173,7 +204,9 @@ fn list_exposure(file: cli.FileOrDash, own: ExposureOptions, options: Options) -
 fn make(options: Options) -> Product {
   if options.floor is some(file) { refuse_to_overwrite(io.stat(file.path()), options) }
 
-  match options.command {
+  // A named pipe may be gone once it has been read.
+  may_hide_out = options.out is not none and has_untraceable_input(options)
+  product = match options.command {
     :chart(file) => study_and_write(file, options, chart.svg)
     :bands(file) => study_and_write(file, options, results => tables.bands_csv(results.comparison))
     :minutes(file) => {
@@ -184,6 +217,12 @@ fn make(options: Options) -> Product {
     :exposure(file, own) => list_exposure(file, own, options)
     :sample => Product { output: sample.spectra_csv(), summary: "These spectra are made up" }
   }
+
+  if may_hide_out and options.out is some(out) {
+    refuse_to_overwrite_untraceable(out.path(), options)
+  }
+
+  product
 }
 
 fn main() -> u8 {

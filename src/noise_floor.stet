@@ -2,6 +2,7 @@
 import csv
 import ./bands { Band, Millihertz, Ranges }
 import ./energy { Decibels }
+import ./rough_csv
 
 // `level` is in dB re 1 µPa²/Hz.
 data Point { frequency: Millihertz, level: F64 }
@@ -34,6 +35,13 @@ pub fn parse(text: Str) -> Floor {
   }
 
   Floor { points }
+}
+
+// Whether a line ends in a floor's header.
+pub fn has_names(line: [u8]) -> Bool {
+  // Searching first saves splitting every line into cells.
+  lower = line.lower_ascii()
+  lower.contains("frequency") and rough_csv.texts_in(lower).last() == "level"
 }
 
 fn read_points(edit rows: csv.Reader) -> List<Point> {

@@ -68,7 +68,7 @@ pub fn Survey.new(header: [u8], spacing: Spacing, unit: LevelUnit = :density) ->
 }
 
 // Two of the names are enough, so that a header with the wrong columns is still seen to be one.
-fn has_names(line: [u8]) -> Bool {
+pub fn has_names(line: [u8]) -> Bool {
   // Searching first saves splitting every row into cells.
   lower = line.lower_ascii()
   if leading_names.count(name => lower.contains(name)) < 2 { return false }

@@ -2,7 +2,7 @@
 # However an input reaches the program, --out can't replace it, and can replace an earlier result.
 set -eu
 
-# The blank lines make each input too large for a pipe to hold. Then a writer that's left unread is
+# Blank lines can make an input too large for a pipe to hold. Then a writer that's left unread is
 # cut short, and bash puts a here-string in a deleted file.
 padding() { head -c "$padding_bytes" /dev/zero | tr '\0' '\n'; }
 
@@ -23,6 +23,11 @@ piped() { cat spectra more_rows | "$PROGRAM" "$@" -; }
 decoded() { tr 'a-z' 'n-za-m' < encoded | "$PROGRAM" "$@" -; }
 piped_by_name() { cat spectra | "$PROGRAM" "$@" /dev/stdin; }
 substituted() { "$PROGRAM" "$@" <(cat spectra); }
+named_pipe() {
+  mkfifo pipe
+  { rm pipe; cat spectra; } > pipe &
+  "$PROGRAM" "$@" pipe
+}
 here() { "$PROGRAM" "$@" - <<< "$(cat spectra)"; }
 here_by_name() { "$PROGRAM" "$@" /dev/fd/3 3<<< "$(cat spectra)"; }
 floor_piped() { cat floor | "$PROGRAM" "$@" spectra --floor /dev/stdin; }
@@ -60,8 +65,9 @@ for padding_bytes in 0 200000; do
   make_inputs
   for command in chart bands minutes exposure; do
     for pair in by_name:spectra by_name:floor redirected:spectra piped:spectra piped:more_rows \
-        decoded:encoded piped_by_name:spectra substituted:spectra here:spectra \
-        here_by_name:spectra floor_piped:floor floor_substituted:floor floor_here:floor; do
+        decoded:encoded piped_by_name:spectra substituted:spectra named_pipe:spectra \
+        here:spectra here_by_name:spectra floor_piped:floor floor_substituted:floor \
+        floor_here:floor; do
       route=${pair%:*} input=${pair#*:}
       cp "$input" expected
       expect_spared "$input"
