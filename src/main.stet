@@ -10,6 +10,7 @@ import ./comparison { Margin }
 import ./correction { Correction }
 import ./days { Steady }
 import ./energy { Decibels }
+import ./headers
 import ./hearing { Hearing }
 import ./matching { MinQuiet, Rule, Tolerance }
 import ./noise_floor { BadFloor, Floor }
@@ -105,7 +106,7 @@ fn is_earlier_result(path: Path) -> Bool {
 
   var has_input = false
   each_line(file, line => {
-    if survey.has_names(line) or noise_floor.has_names(line) { has_input = true }
+    if headers.has_names(line) or noise_floor.has_names(line) { has_input = true }
   })
 
   not has_input
@@ -145,7 +146,7 @@ fn read_survey(file: cli.FileOrDash, spacing: Spacing, options: Options) -> Surv
   var started: Survey? = none, line_number = 0
   each_line(open_input(file.path(), options), line => {
     line_number += 1
-    for row in survey.rows_in(line) {
+    for row in headers.rows_in(line) {
       if row.trim().is_empty() { continue }
 
       if edit started is some(so_far) {

@@ -103,7 +103,7 @@ test "a header that can't be used is refused" {
 test "a row that only has a header's words in it is still a minute" {
   activity = each("downtime", "wind", "no activity due to wind and tide")
   var survey = Survey.new(header, :third)
-  for row in rows_in("2027-01-08T10:00Z,{activity},1,5,60,60{each("", header)}") {
+  for row in headers.rows_in("2027-01-08T10:00Z,{activity},1,5,60,60{each("", header)}") {
     survey.add_row_or_header(2, row)
   }
 
