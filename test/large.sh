@@ -47,6 +47,10 @@ awk -F, '
   END { exit !(NR == 15 && ratio > 0.9988 && ratio < 1.0012) }
 ' corrected.csv
 
+# With no wind at all, every minute is rejected, and each day is filled with the loudest row.
+awk -F, -v OFS=, 'NR > 1 { $4 = "" } 1' spectra.csv | "$PROGRAM" exposure - > unheard.csv 2> err
+test "$(grep -c ',0,0,1440,0,,,149.74,,,$' unheard.csv)" -eq 14
+
 "$PROGRAM" chart spectra.csv > chart.svg 2> err
 grep -q '>Construction work raised 89.1 Hz to 224 Hz,<' chart.svg
 grep -q '>by up to 20 dB at the median and 20 dB at the 95th percentile<' chart.svg
