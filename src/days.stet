@@ -381,14 +381,7 @@ proof fn gaps_rise(
     if is_loudest(a.value(), ledger, gains, low) and is_loudest(b.value(), ledger, gains, high) {
       a.value() <= b.value()
     }
-  } by {
-    loudest_rises(a.value(), b.value(), ledger, gains, low, high)
   }
-}
-
-proof fn loudest_rises(a: Int, b: Int, ledger: Ledger, gains: [Gain], low: Factor, high: Factor) {
-  require low <= high and timed_in(ledger).size > 0
-  claim if is_loudest(a, ledger, gains, low) and is_loudest(b, ledger, gains, high) { a <= b }
 }
 
 proof fn sum_rises(own: [Entry], gains: [Gain], low: Factor, high: Factor) {
