@@ -1,8 +1,5 @@
 # Notes
 
-## Open questions about the spec
-- **Should a damaged row that looks just like a header refuse the run?** `NaT,ship,NaN,NaN,70,71,72` has four cells that begin with a letter, and then rising numbers, so it does. That holds even if the activity is a quoted remark, though the ticket also says that no such text makes a header, since nothing tells that row from a quoted header with other names. The message names the line, so it can be removed.
-
 ## Rules that must always hold
 1. Levels are combined as energy, and never by adding or averaging decibels.
 2. Regrouping into bands neither adds nor loses energy, and moves none to another pitch. When the columns are standard bands, none leaves its column's band.

@@ -41,6 +41,8 @@ Files can be joined, as in `cat day*.csv | tmp/main chart -`. Their headers have
 
 **Other headers may go unnoticed.** Such a header counts as one rejected minute, and the rows below it are read at the first file's pitches.
 
+A damaged row that looks just like a header, such as `NaT,ship,NaN,NaN,70,71,72`, refuses the run. The message names its line, so that you can remove it.
+
 Two rows with no line ending between them count as one rejected minute, and a file that's cut off inside its last number isn't seen to be damaged.
 
 The floor is CSV too, with the columns `frequency,level`, always in dB re 1 µPa²/Hz. A few points from a data sheet will do, as in examples/floor.csv.
