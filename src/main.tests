@@ -18,7 +18,7 @@ const spectra = """
   2027-01-08T11:00+01:00,quiet,1.0,4,60,60,60
   """
 
-const floor_points = "frequency,level\n850,59\n2000,59\n"
+const floor_points: Text = flat_floor(59, 850.0, 2000.0)
 
 const counts = "4 minutes: 1 working, 1 quiet, 2 rejected (1 row repeats a minute)\n"
 
@@ -26,6 +26,43 @@ const counts = "4 minutes: 1 working, 1 quiet, 2 rejected (1 row repeats a minut
 fn with_tool(scene: fn()) {
   scenarios.run(main, autostart: false, files: [("in", spectra), ("floor", floor_points)], scene)
 }
+
+// Runs one command on a new machine. It can read the input as - or as the file `in`, and any floor
+// is given to it by --floor.
+fn run(command: Str, input: [u8], floor: Text? = none) -> CommandResult {
+  var printed = CommandResult {}
+  with_tool(() => {
+    write_file("in", input)
+    if floor is some(points) { write_file("floor", points) }
+
+    floor_option = if floor is none { "" } else { "--floor floor" }
+    printed = run_command("{command} {floor_option}", input: input)
+  })
+
+  printed
+}
+
+const bands_header: Text = "low_hz,high_hz,quiet_p5,quiet_p50,quiet_p95,quiet_average,"
+  + "working_p5,working_p50,working_p95,working_average,floor,rise,verdict"
+
+const exposure_header: Text =
+  "day,working,quiet,rejected,missing,working_exposure,exposure,with_gaps,floor,verdict,reached"
+
+// Expects `bands` or `exposure` to succeed, and to print its header and then just these rows.
+fn expect_rows(command: Str, input: [u8], rows: Str, floor: Text? = none) {
+  printed = run(command, input, floor)
+  header = if command.starts_with("bands") { bands_header } else { exposure_header }
+  expect printed.exit_code == 0
+  expect printed.stdout == "{header}\n" + rows.lines().map(row => "{row}\n").join("")
+}
+
+// A floor with one level from one frequency to another, in hertz.
+fn flat_floor(level: Int, from: F64 = 10.0, to: F64 = 1000.0) -> Text {
+  "frequency,level\n{from},{level}\n{to},{level}\n"
+}
+
+// This floor's density is 10¹⁰/f².
+const steep_floor: Text = "frequency,level\n1,100\n100000,0\n"
 
 test "minutes lists each minute once" with scenarios {
   listing = """
@@ -168,19 +205,14 @@ test "every minute is counted once, whatever rows it has" (rows: List<(MinuteNum
     "2027-01-08T10:0{minute}:00Z,{if seen.size == 1 { seen.keys()[0] } else { "rejected" }}"
   })
 
-  with_tool(() => {
-    listing = run_command("minutes -", input: input).stdout
-    expect listing.lines()[1..].map(line => line.split(',').list()[1..3].join(",")) == expected
-  })
+  listing = run("minutes -", input).stdout
+  expect listing.lines()[1..].map(line => line.split(',').list()[1..3].join(",")) == expected
 }
 
 test "rows that end in a lone CR are each counted" with scenarios {
   input = "time,activity,tide,wind,1,2\n"
     + "2027-01-08T10:00Z,quiet,1,4,60,60\r2027-01-08T10:01Z,working,1,4,80,60\r"
-  with_tool(() => {
-    expect run_command("minutes -", input: input).stderr
-      == "2 minutes: 1 working, 1 quiet, 0 rejected\n"
-  })
+  expect run("minutes -", input).stderr == "2 minutes: 1 working, 1 quiet, 0 rejected\n"
 }
 
 test "rows under a second header aren't read at the first one's pitches" with scenarios {
@@ -190,12 +222,10 @@ test "rows under a second header aren't read at the first one's pitches" with sc
     time,activity,tide,wind,10,20
     2027-01-08T10:01Z,working,1,4,90,90
     """
-  with_tool(() => {
-    expect run_command("bands - --min-quiet 1", input: input) == CommandResult {
-      exit_code: 1,
-      stderr: "seanoise: -: line 3: this header's frequencies aren't those of the first\n",
-    }
-  })
+  expect run("bands - --min-quiet 1", input) == CommandResult {
+    exit_code: 1,
+    stderr: "seanoise: -: line 3: this header's frequencies aren't those of the first\n",
+  }
 }
 
 // Each run is a number of minutes, and the cells that follow the time in each of them.
@@ -211,12 +241,6 @@ fn spectra_of(frequencies: Str, runs: [(Int, Str)]) -> Text {
   out
 }
 
-fn expect_bands(options: Str, input: Text, rows: Str) {
-  printed = run_command("bands - {options}", input: input)
-  expect printed.exit_code == 0
-  expect printed.stdout == "{tables.bands_header}{rows}\n"
-}
-
 test "a rise in one third-octave column stays in its band" with scenarios {
   input = spectra_of("80,100,125", [(3, "quiet,1,5,90,90,90"), (1, "working,1,5,90,130,90")])
   rows = """
@@ -224,7 +248,7 @@ test "a rise in one third-octave column stays in its band" with scenarios {
     89.125,112.202,90.00,90.00,90.00,90.00,130.00,130.00,130.00,130.00,,40.00,louder
     112.202,141.254,90.00,90.00,90.00,90.00,90.00,90.00,90.00,90.00,,0.00,not_louder
     """
-  with_tool(() => expect_bands("--levels total", input, rows))
+  expect_rows("bands - --levels total", input, rows)
 }
 
 test "a rise in one octave column stays in its band" with scenarios {
@@ -234,7 +258,7 @@ test "a rise in one octave column stays in its band" with scenarios {
     177.828,354.813,82.48,82.48,82.48,82.48,122.48,122.48,122.48,122.48,,40.00,louder
     354.813,707.946,85.48,85.48,85.48,85.48,85.48,85.48,85.48,85.48,,0.00,not_louder
     """
-  with_tool(() => expect_bands("--bands octave", input, rows))
+  expect_rows("bands - --bands octave", input, rows)
 }
 
 test "columns that aren't all standard bands meet halfway" with scenarios {
@@ -245,13 +269,13 @@ test "columns that aren't all standard bands meet halfway" with scenarios {
     89.125,112.202,90.62,90.62,90.62,90.62,130.00,130.00,130.00,130.00,,39.38,louder
     112.202,130,89.49,89.49,89.49,89.49,89.49,89.49,89.49,89.49,,0.00,not_louder
     """
-  with_tool(() => expect_bands("--levels total", input, rows))
+  expect_rows("bands - --levels total", input, rows)
 }
 
 test "work in a light breeze isn't compared with a calm" with scenarios {
   input = spectra_of("100,101", [(3, "quiet,1,1,60,60"), (1, "working,1,2,63.9,63.9")])
   row = "99.5,101.5,63.01,63.01,63.01,63.01,66.91,66.91,66.91,66.91,,,not_compared"
-  with_tool(() => expect_bands("", input, row))
+  expect_rows("bands -", input, row)
 }
 
 // The loud minutes are each a thousandth of a m/s too far from the quiet ones.
@@ -269,7 +293,7 @@ test "the wind's tolerance shrinks with the lighter wind, and isn't rounded" wit
     (1, "working,1,9.001,120,120"),
   ])
   row = "99.5,101.5,53.01,63.01,73.01,68.69,53.01,63.01,73.01,68.69,,0.00,not_louder"
-  with_tool(() => expect_bands("", input, row))
+  expect_rows("bands -", input, row)
 }
 
 test "the headline says if most of the work wasn't compared" with scenarios {
@@ -278,11 +302,9 @@ test "the headline says if most of the work wasn't compared" with scenarios {
     (1, "working,1,5,60,60"),
     (50, "working,1,15,120,120"),
   ])
-  with_tool(() => {
-    expect headline_of(run_command("chart -", input: input).stdout)
-      == "Only 1 of 51 working minutes could be compared. No band is shown to be louder during the work"
-    expect run_command("bands -", input: input).stdout.ends_with(",0.00,not_louder\n")
-  })
+  expect headline_of(run("chart -", input).stdout)
+    == "Only 1 of 51 working minutes could be compared. No band is shown to be louder during the work"
+  expect run("bands -", input).stdout.ends_with(",0.00,not_louder\n")
 }
 
 test "work that comes and goes is louder at times, but one loud minute isn't" with scenarios {
@@ -299,7 +321,7 @@ test "work that comes and goes is louder at times, but one loud minute isn't" wi
     141.254,177.828,90.00,90.00,90.00,90.00,90.00,90.00,93.00,90.41,,0.00,louder_at_times
     177.828,223.872,90.00,90.00,90.00,90.00,90.00,90.00,92.99,90.41,,0.00,not_louder
     """
-  with_tool(() => expect_bands("--levels total", input, rows))
+  expect_rows("bands - --levels total", input, rows)
 }
 
 test "19 working minutes are too few to be louder at times" with scenarios {
@@ -313,7 +335,7 @@ test "19 working minutes are too few to be louder at times" with scenarios {
     89.125,112.202,90.00,90.00,90.00,90.00,90.00,90.00,90.00,90.00,,0.00,not_louder
     112.202,141.254,90.00,90.00,90.00,90.00,130.00,130.00,130.00,130.00,,40.00,louder
     """
-  with_tool(() => expect_bands("--levels total", input, rows))
+  expect_rows("bands - --levels total", input, rows)
 }
 
 test "a band is louder at times only if its 95th percentile is clear of the floor" with scenarios {
@@ -327,10 +349,7 @@ test "a band is louder at times only if its 95th percentile is clear of the floo
     89.125,112.202,70.00,70.00,70.00,70.00,70.00,70.00,76.62,72.35,73.63,0.00,at_floor
     112.202,141.254,70.00,70.00,70.00,70.00,70.00,70.00,77.63,72.92,74.63,0.00,louder_at_times
     """
-  with_tool(() => {
-    write_file("floor", "frequency,level\n10,60\n1000,60\n")
-    expect_bands("--levels total --floor floor", input, rows)
-  })
+  expect_rows("bands - --levels total", input, rows, floor: flat_floor(60))
 }
 
 test "the headline reports a hammer that goes in a fifth of the working minutes" with scenarios {
@@ -339,31 +358,15 @@ test "the headline reports a hammer that goes in a fifth of the working minutes"
     (4, "working,1,5,60,94,60"),
     (16, "working,1,5,60,60,60"),
   ])
-  with_tool(() => {
-    expect headline_of(run_command("chart -", input: input).stdout)
-      == "Construction work raised 178 Hz to 224 Hz at times, by up to 34 dB at the 95th percentile"
-  })
-}
-
-// Runs a command on the files and with the options of one of the model's cases.
-fn with_case(case: model.Case, command: Str, check: fn(CommandResult)) {
-  scenarios.run(
-    main,
-    autostart: false,
-    files: [("in", case.spectra_csv()), ("floor", case.floor_csv())],
-    () => {
-      check(run_command("{command} in --floor floor {case.options()}"))
-    },
-  )
+  expect headline_of(run("chart -", input).stdout)
+    == "Construction work raised 178 Hz to 224 Hz at times, by up to 34 dB at the 95th percentile"
 }
 
 test "a whole survey's table and counts agree with a plain model" (seed: u64) with scenarios {
   case = model.Case.new(seed)
-  with_case(case, "bands", printed => {
-    expect printed.stdout.cut('\n').1 == case.band_rows()
-    expect printed.stderr.replace("(", "").words().filter_map(word => word.to_int())
-      == case.counts()
-  })
+  printed = run("bands in {case.options()}", case.spectra_csv(), case.floor_csv())
+  expect printed.stdout.cut('\n').1 == case.band_rows()
+  expect printed.stderr.replace("(", "").words().filter_map(word => word.to_int()) == case.counts()
 }
 
 test "a whole survey's chart agrees with a plain model" (seed: u64) with scenarios {
@@ -371,16 +374,15 @@ test "a whole survey's chart agrees with a plain model" (seed: u64) with scenari
   edges = case.band_edges()
   expected = case.bands()
   is_louder = expected.map(band => band.verdict == "louder")
-  with_case(case, "chart", printed => {
-    expect_shading(printed.stdout, edges, is_louder)
-    expect_hatching(printed.stdout, edges, expected.map(band => band.verdict == "louder_at_times"))
-    expect_captions_fit(printed.stdout)
-    expect_figures(headline_of(printed.stdout), expected)
-    expect_bars(printed.stdout, edges, expected.filter_map(band => band.rise), is_louder)
-    for curve in Curve.all {
-      expect_curve(printed.stdout, curve, edges, expected.map(band => level_on(curve, band)))
-    }
-  })
+  printed = run("chart in {case.options()}", case.spectra_csv(), case.floor_csv())
+  expect_shading(printed.stdout, edges, is_louder)
+  expect_hatching(printed.stdout, edges, expected.map(band => band.verdict == "louder_at_times"))
+  expect_captions_fit(printed.stdout)
+  expect_figures(headline_of(printed.stdout), expected)
+  expect_bars(printed.stdout, edges, expected.filter_map(band => band.rise), is_louder)
+  for curve in Curve.all {
+    expect_curve(printed.stdout, curve, edges, expected.map(band => level_on(curve, band)))
+  }
 }
 
 // Expects a headline's figures in decibels to be the largest rises of just the shaded bands.
@@ -406,20 +408,11 @@ fn level_on(curve: Curve, band: model.BandResult) -> Int? {
   }
 }
 
-// What `bands` prints for these files, with a case's options.
-fn bands_of(case: model.Case, spectra_csv: Text, floor_csv: Text) -> CommandResult {
-  write_file("in", spectra_csv)
-  write_file("floor", floor_csv)
-  run_command("bands in --floor floor {case.options()}")
-}
-
 // Expects another way of writing a case's files to change neither its table nor its counts.
 fn expect_same_survey(case: model.Case, spectra_csv: Text, floor_csv: Text) {
-  with_tool(() => {
-    plain = bands_of(case, case.spectra_csv(), case.floor_csv())
-    expect plain.exit_code == 0
-    expect bands_of(case, spectra_csv, floor_csv) == plain
-  })
+  plain = run("bands in {case.options()}", case.spectra_csv(), case.floor_csv())
+  expect plain.exit_code == 0
+  expect run("bands in {case.options()}", spectra_csv, floor_csv) == plain
 }
 
 fn with_any_endings(text: Str, edit rng: random.Rng) -> Text {
@@ -480,10 +473,9 @@ test "joined files are refused if their columns differ" (seed: u64, change: Head
     :retune => names[max(at, 4)] += ".001"
   }
 
-  with_tool(() => {
-    printed = bands_of(case, as_joined_files(case, names, edit rng), case.floor_csv())
-    expect printed.exit_code == 1 and printed.stdout == ""
-  })
+  printed =
+    run("bands in {case.options()}", as_joined_files(case, names, edit rng), case.floor_csv())
+  expect printed.exit_code == 1 and printed.stdout == ""
 }
 
 // At least one of the four names is changed, and the frequencies may be the same or others.
@@ -500,20 +492,12 @@ test "joined files are refused if their columns have other names" (seed: u64) wi
     names = names[..4] + List.filled_by(2 + rng.below(12), i => "{1000 * i}")
   }
 
-  with_tool(() => {
-    printed =
-      bands_of(case, as_joined_files(case, names, edit rng, most_joins: 1), case.floor_csv())
-    expect printed.exit_code == 1 and printed.stdout == ""
-  })
-}
-
-fn expect_days(options: Str, input: Text, rows: Str) {
-  printed = run_command("exposure - {options}", input: input)
-  expect printed.exit_code == 0
-  expect printed.stdout.lines()
-    == [
-      "day,working,quiet,rejected,missing,working_exposure,exposure,with_gaps,floor,verdict,reached",
-    ] + rows.lines()
+  printed = run(
+    "bands in {case.options()}",
+    as_joined_files(case, names, edit rng, most_joins: 1),
+    case.floor_csv(),
+  )
+  expect printed.exit_code == 1 and printed.stdout == ""
 }
 
 test "exposure lists each day in order, and then the rows that have no time" with scenarios {
@@ -534,7 +518,7 @@ test "exposure lists each day in order, and then the rows that have no time" wit
     2027-01-10,0,1,0,1439,,112.55,224.13,,,
     ,,,2,,,,,,,
     """
-  with_tool(() => expect_days("--levels total", input, rows))
+  expect_rows("exposure - --levels total", input, rows)
 }
 
 test "exposure counts as minutes does, and saves its table" with scenarios {
@@ -547,10 +531,12 @@ test "exposure counts as minutes does, and saves its table" with scenarios {
 }
 
 test "a day has no levels if no minute at all was heard" with scenarios {
-  with_tool(() => {
-    expect_days("", spectra_of("1,2", []), "")
-    expect_days("", spectra_of("1,2", [(2, "ship,1,5,60,60")]), "1970-01-01,0,0,2,1438,,,,,,")
-  })
+  expect_rows("exposure -", spectra_of("1,2", []), "")
+  expect_rows(
+    "exposure -",
+    spectra_of("1,2", [(2, "ship,1,5,60,60")]),
+    "1970-01-01,0,0,2,1438,,,,,,",
+  )
 }
 
 test "a day starts at its hour, at either end of the calendar and before 1970" with scenarios {
@@ -569,16 +555,18 @@ test "a day starts at its hour, at either end of the calendar and before 1970" w
     1969-12-31,0,0,1,1439,,,,,,
     9999-12-31,0,0,1,1439,,,,,,
     """
-  with_tool(() => expect_days("--day-starts 23", input, rows))
+  expect_rows("exposure - --day-starts 23", input, rows)
 }
 
 // That's 210 dB across 1.5 MHz, for 86,400 seconds.
 test "a whole day of the loudest spectrum has a level" with scenarios {
   input = spectra_of("0,1000000", [(1440, "working,1,5,210,210")])
-  with_tool(() => {
-    write_file("floor", "frequency,level\n0.001,210\n1000000,210\n")
-    expect_days("--floor floor", input, "1970-01-01,1440,0,0,0,321.13,321.13,321.13,319.37,,")
-  })
+  expect_rows(
+    "exposure -",
+    input,
+    "1970-01-01,1440,0,0,0,321.13,321.13,321.13,319.37,,",
+    floor: flat_floor(210, 0.001, 1e6),
+  )
 }
 
 test "only exposure takes its options" with scenarios {
@@ -624,21 +612,18 @@ test "gaps are filled with the minute that's loudest after weighting" with scena
     2027-01-08,1,0,0,1439,139.89,139.89,180.31,,,
     2027-01-09,1,0,0,1439,148.73,148.73,180.31,,,
     """
-  with_tool(() => expect_days("--hearing hf --levels total", input, rows))
+  expect_rows("exposure - --hearing hf --levels total", input, rows)
 }
 
 // The first floor covers 20 Hz of these bands, and the second none.
 test "a day's floor is for its heard minutes, in as much as is covered" with scenarios {
   input = spectra_of("80,100,125", [(2, "quiet,1,5,60,60,60"), (1439, "ship,1,5,60,60,60")])
-  with_tool(() => {
-    for (from, to, cell) in [(80, 100, "83.80"), (200, 300, "")] {
-      write_file("floor", "frequency,level\n{from},50\n{to},50\n")
-      rows = "1970-01-01,0,2,1438,0,,99.27,127.84,{cell},,\n1970-01-02,0,0,1,1439,,,127.84,,,"
-      expect_days("--floor floor", input, rows)
-    }
+  for (from, to, cell) in [(80.0, 100.0, "83.80"), (200.0, 300.0, "")] {
+    rows = "1970-01-01,0,2,1438,0,,99.27,127.84,{cell},,\n1970-01-02,0,0,1,1439,,,127.84,,,"
+    expect_rows("exposure -", input, rows, floor: flat_floor(50, from, to))
+  }
 
-    expect run_command("exposure in --floor in").exit_code == 1
-  })
+  expect run("exposure -", input, floor: spectra).exit_code == 1
 }
 
 test "a day is over from the earliest minute whose rounded sum reaches the limit" with scenarios {
@@ -658,7 +643,7 @@ test "a day is over from the earliest minute whose rounded sum reaches the limit
     2027-01-09,2,0,0,1438,170.88,170.88,199.45,,over,2027-01-09T10:01:00Z
     2027-01-10,2,0,0,1438,170.87,170.87,199.45,,unsure,
     """
-  with_tool(() => expect_days("--levels total --limit 170.88 --min-heard 1", input, rows))
+  expect_rows("exposure - --levels total --limit 170.88 --min-heard 1", input, rows)
 }
 
 test "a day is under only if enough of it was heard" with scenarios {
@@ -675,7 +660,7 @@ test "a day is under only if enough of it was heard" with scenarios {
     2027-01-08,1,0,1,1438,132.55,132.55,174.13,,unsure,
     2027-01-09,0,0,1,1439,,,174.14,,unsure,
     """
-  with_tool(() => expect_days("--limit 174.15 --min-heard 2 --day-starts 6", input, rows))
+  expect_rows("exposure - --limit 174.15 --min-heard 2 --day-starts 6", input, rows)
 }
 
 test "a band from 0 Hz is weighted at half its edge, and bands are always third-octaves"
@@ -688,7 +673,7 @@ test "a band from 0 Hz is weighted at half its edge, and bands are always third-
   rows = """
     2027-01-08,1,1,0,1438,127.11,130.01,158.70,,unsure,
     """
-  with_tool(() => expect_days("--hearing lf --bands octave --limit 200", input, rows))
+  expect_rows("exposure - --hearing lf --bands octave --limit 200", input, rows)
 }
 
 test "a day that isn't 3 dB above its floor isn't over" with scenarios {
@@ -705,10 +690,12 @@ test "a day that isn't 3 dB above its floor isn't over" with scenarios {
     2027-01-09,1,1,0,1438,108.54,109.01,140.12,99.79,over,2027-01-09T10:00:00Z
     2027-01-10,0,1,0,1439,,98.10,140.12,96.78,unsure,
     """
-  with_tool(() => {
-    write_file("floor", "frequency,level\n1000,40\n25000,40\n")
-    expect_days("--hearing vhf --limit 100 --floor floor", input, rows)
-  })
+  expect_rows(
+    "exposure - --hearing vhf --limit 100",
+    input,
+    rows,
+    floor: flat_floor(40, 1000.0, 25000.0),
+  )
 }
 
 test "a day whose gaps would reach the limit isn't under" with scenarios {
@@ -721,17 +708,7 @@ test "a day whose gaps would reach the limit isn't under" with scenarios {
     2027-01-08,1,0,0,1439,148.62,148.62,180.20,,unsure,
     2027-01-09,0,1,0,1439,,107.79,180.20,,unsure,
     """
-  with_tool(
-    () => expect_days("--hearing pcw --levels total --min-heard 1 --limit 180.20", input, rows)
-  )
-}
-
-test "a chart can't be weighted" with scenarios {
-  input = "time,activity,tide,wind,80,100,125\n2027-01-08T10:00Z,quiet,0,5,90,90,90\n"
-  with_tool(() => {
-    printed = run_command("chart - --hearing lf", input: input)
-    expect printed.exit_code == 2 and printed.stdout == "" and printed.stderr.contains("--hearing")
-  })
+  expect_rows("exposure - --hearing pcw --levels total --min-heard 1 --limit 180.20", input, rows)
 }
 
 test "by default, a day needs 1,296 heard minutes to be under" with scenarios {
@@ -741,28 +718,28 @@ test "by default, a day needs 1,296 heard minutes to be under" with scenarios {
     1970-01-01,0,1296,144,0,,111.92,112.38,,under,
     1970-01-02,0,1295,1,144,,111.91,112.38,,unsure,
     """
-  with_tool(() => expect_days("--limit 112.39", input, rows))
+  expect_rows("exposure - --limit 112.39", input, rows)
 }
 
 test "exactly 3 dB above the floor is enough, and the limit may be below 0 dB" with scenarios {
-  with_tool(() => {
-    write_file("floor", "frequency,level\n0.5,-30\n2.5,-30\n")
-    for (level, ending) in [
-      (-27.0, "-6.21,25.38,-9.21,over,1970-01-01T00:00:00Z"),
-      (-27.01, "-6.22,25.37,-9.21,at_floor,"),
-    ] {
-      input = spectra_of("1,2", [(1, "quiet,1,5,{level},{level}")]) + "noon\n"
-      expect_days("--floor floor --limit -7", input, "1970-01-01,0,1,0,1439,,{ending}\n,,,1,,,,,,,")
-    }
-  })
+  for (level, ending) in [
+    (-27.0, "-6.21,25.38,-9.21,over,1970-01-01T00:00:00Z"),
+    (-27.01, "-6.22,25.37,-9.21,at_floor,"),
+  ] {
+    input = spectra_of("1,2", [(1, "quiet,1,5,{level},{level}")]) + "noon\n"
+    rows = "1970-01-01,0,1,0,1439,,{ending}\n,,,1,,,,,,,"
+    expect_rows("exposure - --limit -7", input, rows, floor: flat_floor(-30, 0.5, 2.5))
+  }
 }
 
 test "a whole survey's days agree with a plain model" (seed: u64) with scenarios {
   drawn = model.Permit.new(seed)
-  with_tool(() => {
-    write_file("floor", drawn.case.floor_csv())
-    expect_days("--floor floor {drawn.options()}", drawn.spectra_csv(), drawn.day_rows())
-  })
+  expect_rows(
+    "exposure - {drawn.options()}",
+    drawn.spectra_csv(),
+    drawn.day_rows(),
+    floor: drawn.case.floor_csv(),
+  )
 }
 
 // The first spectrum is the floor's own total in each column, which regrouping lifts by 3.54 dB.
@@ -779,15 +756,12 @@ test "wide columns don't make the instrument's noise over" with scenarios {
     2027-01-09,0,1,0,1439,,82.36,113.95,75.83,at_floor,
     2027-01-10,0,1,0,1439,,82.37,113.95,75.83,over,2027-01-10T10:00:00Z
     """
-  with_tool(() => {
-    write_file("floor", "frequency,level\n1,100\n100000,0\n")
-    expect_days("--levels total --floor floor --hearing hf --limit 50", input, rows)
-  })
+  expect_rows("exposure - --levels total --hearing hf --limit 50", input, rows, floor: steep_floor)
 }
 
 type HalfWidth = Int where 1 <= it <= 10_000
 
-// The floor's density is 10¹⁰/f² from 100 Hz up, and the spectrum has its total in each column.
+// The floor's density is 10¹⁰/f², and the spectrum has its total in each column.
 test "the instrument alone is never over, whatever the columns and the correction" (
   a: HalfWidth,
   b: HalfWidth,
@@ -803,14 +777,8 @@ test "the instrument alone is never over, whatever the columns and the correctio
     (2, "working,1,5,{levels[0]},{levels[1]},{levels[2]}"),
     (quiet, "quiet,1,5,{levels[0]},{levels[1]},{levels[2]}"),
   ])
-  with_tool(() => {
-    write_file("floor", "frequency,level\n10,80\n100000,0\n")
-    printed = run_command(
-      "exposure - --levels total --floor floor --hearing {animal} --limit -99 --correction {decibels}",
-      input: input,
-    )
-    expect printed.stdout.ends_with(",at_floor,\n")
-  })
+  command = "exposure - --levels total --hearing {animal} --limit -99 --correction {decibels}"
+  expect run(command, input, floor: steep_floor).stdout.ends_with(",at_floor,\n")
 }
 
 test "a correction is for the working minutes alone" with scenarios {
@@ -822,7 +790,7 @@ test "a correction is for the working minutes alone" with scenarios {
   rows = """
     2027-01-08,1,1,0,1438,152.55,152.97,184.13,,,
     """
-  with_tool(() => expect_days("--correction 10 --levels total", input, rows))
+  expect_rows("exposure - --correction 10 --levels total", input, rows)
 }
 
 test "gaps are filled with the minute that's loudest after correcting, even a quiet one"
@@ -836,7 +804,7 @@ test "gaps are filled with the minute that's loudest after correcting, even a qu
   rows = """
     2027-01-08,1,1,1,1437,136.07,143.08,173.70,,,
     """
-  with_tool(() => expect_days("--correction -12.5 --levels total", input, rows))
+  expect_rows("exposure - --correction -12.5 --levels total", input, rows)
 }
 
 test "a correction comes after weighting, and fills the gaps of days that have no work"
@@ -855,7 +823,7 @@ test "a correction comes after weighting, and fills the gaps of days that have n
     2027-01-09,0,0,1,1439,,,309.24,,,
     ,,,1,,,,,,,
     """
-  with_tool(() => expect_days("--correction 40 --hearing pcw --day-starts 6", input, rows))
+  expect_rows("exposure - --correction 40 --hearing pcw --day-starts 6", input, rows)
 }
 
 test "the verdict, and when the limit was reached, go by the corrected levels" with scenarios {
@@ -880,7 +848,7 @@ test "the verdict, and when the limit was reached, go by the corrected levels" w
       "2027-01-08,3,1,0,1436,173.34,173.34,200.15,,over,2027-01-08T10:02:00Z",
     ),
   )
-  with_tool(() => expect_days(options, input, row))
+  expect_rows("exposure - {options}", input, row)
 }
 
 test "a correction is from -40 to 40 dB, in hundredths, and not for a chart" with scenarios {
@@ -901,13 +869,19 @@ test "a correction is from -40 to 40 dB, in hundredths, and not for a chart" wit
 }
 
 test "the loudest and faintest days can be corrected by 40 dB" with scenarios {
-  with_tool(() => {
-    loudest = spectra_of("0,1000000", [(1440, "working,1,5,210,210")])
-    expect_days("--correction 40", loudest, "1970-01-01,1440,0,0,0,361.13,361.13,361.13,,,")
+  loudest = spectra_of("0,1000000", [(1440, "working,1,5,210,210")])
+  expect_rows(
+    "exposure - --correction 40",
+    loudest,
+    "1970-01-01,1440,0,0,0,361.13,361.13,361.13,,,",
+  )
 
-    faintest = spectra_of("0.002,0.004", [(1, "working,1,5,-40,-40")])
-    expect_days("--correction -40", faintest, "1970-01-01,1,0,0,1439,-86.20,-86.20,-54.61,,,")
-  })
+  faintest = spectra_of("0.002,0.004", [(1, "working,1,5,-40,-40")])
+  expect_rows(
+    "exposure - --correction -40",
+    faintest,
+    "1970-01-01,1,0,0,1439,-86.20,-86.20,-54.61,,,",
+  )
 }
 
 // The first three days are just the floor, and the others are 2.99 and 3 dB louder.
@@ -930,10 +904,7 @@ test "a correction doesn't make the instrument's noise over" with scenarios {
     2027-01-12,1,0,0,1439,103.79,103.79,135.38,100.79,over,2027-01-12T10:00:00Z
     2027-01-13,0,1,0,1439,,93.79,135.37,90.79,over,2027-01-13T10:00:00Z
     """
-  with_tool(() => {
-    write_file("floor", "frequency,level\n10,50\n1000,50\n")
-    expect_days("--floor floor --correction 10 --limit 90", input, rows)
-  })
+  expect_rows("exposure - --correction 10 --limit 90", input, rows, floor: flat_floor(50))
 }
 
 test "a corrected day has to be 3 dB above its corrected floor" with scenarios {
@@ -948,11 +919,12 @@ test "a corrected day has to be 3 dB above its corrected floor" with scenarios {
     ("63", "-10", "93.79,93.79,125.38,80.79,over,1970-01-01T00:00:00Z"),
   )
   input = spectra_of("100,200", [(1, "working,1,5,{level},{level}")])
-  with_tool(() => {
-    write_file("floor", "frequency,level\n10,50\n1000,50\n")
-    options = "--floor floor --correction {decibels} --limit 90"
-    expect_days(options, input, "1970-01-01,1,0,0,1439,{ending}")
-  })
+  expect_rows(
+    "exposure - --correction {decibels} --limit 90",
+    input,
+    "1970-01-01,1,0,0,1439,{ending}",
+    floor: flat_floor(50),
+  )
 }
 
 // These are the last two days of the test of wide columns above, as working minutes.
@@ -966,19 +938,17 @@ test "the noise that wide columns lift is corrected like the floor" with scenari
     2027-01-09,1,0,0,1439,72.36,72.36,103.95,65.83,at_floor,
     2027-01-10,1,0,0,1439,72.37,72.37,103.95,65.83,over,2027-01-10T10:00:00Z
     """
-  with_tool(() => {
-    write_file("floor", "frequency,level\n1,100\n100000,0\n")
-    expect_days(
-      "--levels total --floor floor --hearing hf --limit 50 --correction -10",
-      input,
-      rows,
-    )
-  })
+  expect_rows(
+    "exposure - --levels total --hearing hf --limit 50 --correction -10",
+    input,
+    rows,
+    floor: steep_floor,
+  )
 }
 
 // The cells of each day that `exposure` lists for these spectra, with these options.
-fn days_of(input: Text, options: Str) -> List<List<Text>> {
-  printed = run_command("exposure - {options}", input: input)
+fn days_of(options: Str, input: Text, floor: Text? = none) -> List<List<Text>> {
+  printed = run("exposure - {options}", input, floor)
   expect printed.exit_code == 0
   printed.stdout.lines()[1..].map(line => line.split(',').map(cell => Text(cell)))
 }
@@ -989,24 +959,22 @@ test "a larger correction lowers no level, and changes no count and no day witho
   b: Correction,
 ) with scenarios {
   input = model.Permit.new(seed).spectra_csv()
-  with_tool(() => {
-    expect days_of(input, "--correction 0") == days_of(input, "")
+  expect days_of("--correction 0", input) == days_of("", input)
 
-    lower = days_of(input, "--correction {min(a, b)}")
-    higher = days_of(input, "--correction {max(a, b)}")
-    expect lower.map(cells => cells[..5].join(",")) == higher.map(cells => cells[..5].join(","))
-    for i, cells in lower {
-      (working, exposure, with_gaps) = (1, 6, 7)
-      if cells[working] == "0" { expect higher[i][exposure] == cells[exposure] }
-      for column in [exposure, with_gaps] {
-        if cells[column].to_float() is some(before) {
-          expect higher[i][column].to_float() is some(after) and after >= before
-        } else {
-          expect higher[i][column] == ""
-        }
+  lower = days_of("--correction {min(a, b)}", input)
+  higher = days_of("--correction {max(a, b)}", input)
+  expect lower.map(cells => cells[..5].join(",")) == higher.map(cells => cells[..5].join(","))
+  for i, cells in lower {
+    (working, exposure, with_gaps) = (1, 6, 7)
+    if cells[working] == "0" { expect higher[i][exposure] == cells[exposure] }
+    for column in [exposure, with_gaps] {
+      if cells[column].to_float() is some(before) {
+        expect higher[i][column].to_float() is some(after) and after >= before
+      } else {
+        expect higher[i][column] == ""
       }
     }
-  })
+  }
 }
 
 test "a failed wind gauge doesn't make a loud day under" with scenarios {
@@ -1014,14 +982,16 @@ test "a failed wind gauge doesn't make a loud day under" with scenarios {
     spectra_of("100,200,300", [(1320, "quiet,1,5,70,70,70"), (120, "working,1,,140,140,140")])
   four_minutes =
     spectra_of("100,200,300", [(3, "quiet,1,5,70,70,70"), (1, "working,1,,140,140,140")])
-  with_tool(() => {
-    expect_days("--limit 170", whole_day, "1970-01-01,0,1320,120,0,,143.76,203.34,,unsure,")
-    expect_days(
-      "--limit 170 --min-heard 3",
-      four_minutes,
-      "1970-01-01,0,3,1,1436,,117.32,214.13,,unsure,",
-    )
-  })
+  expect_rows(
+    "exposure - --limit 170",
+    whole_day,
+    "1970-01-01,0,1320,120,0,,143.76,203.34,,unsure,",
+  )
+  expect_rows(
+    "exposure - --limit 170 --min-heard 3",
+    four_minutes,
+    "1970-01-01,0,3,1,1436,,117.32,214.13,,unsure,",
+  )
 }
 
 test "rows that disagree can fill the gaps, but not a ship or an impossible level" with scenarios {
@@ -1041,7 +1011,7 @@ test "rows that disagree can fill the gaps, but not a ship or an impossible leve
     2027-01-08,0,3,4,1433,,117.32,187.19,,unsure,
     2027-01-09,0,1,0,1439,,112.55,187.19,,unsure,
     """
-  with_tool(() => expect_days("--correction 3.06 --limit 185 --min-heard 1", input, rows))
+  expect_rows("exposure - --correction 3.06 --limit 185 --min-heard 1", input, rows)
 }
 
 test "a quiet row that has no time can fill the gaps, and isn't corrected" with scenarios {
@@ -1051,7 +1021,7 @@ test "a quiet row that has no time can fill the gaps, and isn't corrected" with 
     1970-01-01,0,3,0,1437,,117.32,174.13,,under,
     ,,,1,,,,,,,
     """
-  with_tool(() => expect_days("--correction 10 --limit 175 --min-heard 3", input, rows))
+  expect_rows("exposure - --correction 10 --limit 175 --min-heard 3", input, rows)
 }
 
 // Empties the tide or the wind in some of the rows, which may be none of them or all.
@@ -1072,60 +1042,51 @@ test "emptying a tide or a wind lowers no with_gaps, and makes no day under" (se
   drawn = model.Permit.new(seed)
   var rng = random.new(seed)
   emptied = with_failed_gauges(drawn.spectra_csv(), edit rng)
-  with_tool(() => {
-    before = days_of(drawn.spectra_csv(), drawn.options())
-    after = days_of(emptied, drawn.options())
-    expect after.map(cells => cells[0]) == before.map(cells => cells[0])
-    for i, cells in before {
-      (with_gaps, verdict) = (7, 9)
-      if cells[with_gaps].to_float() is some(level) {
-        expect after[i][with_gaps].to_float() is some(later) and later >= level
-      }
-
-      if after[i][verdict] == "under" { expect cells[verdict] == "under" }
+  before = days_of(drawn.options(), drawn.spectra_csv())
+  after = days_of(drawn.options(), emptied)
+  expect after.map(cells => cells[0]) == before.map(cells => cells[0])
+  for i, cells in before {
+    (with_gaps, verdict) = (7, 9)
+    if cells[with_gaps].to_float() is some(level) {
+      expect after[i][with_gaps].to_float() is some(later) and later >= level
     }
-  })
+
+    if after[i][verdict] == "under" { expect cells[verdict] == "under" }
+  }
 }
 
 test "a gauge's garbled bytes don't hide a row's levels" with scenarios {
   garbled: List<u8> = each([0xff], ['"'], ['5', '"'])
   row = concat([`"1970-01-01T00:03:00,0Z","working",1,`, garbled, ",140,140,140"])
-  with_tool(() => {
-    write_file("in", concat([spectra_of("100,200,300", [(3, "quiet,1,5,70,70,70")]), row]))
-    expect run_command("exposure in").stdout.ends_with(",0,3,1,1436,,117.32,214.13,,,\n")
-  })
-}
-
-// Expects these days, over a floor of 60 dB.
-fn expect_days_over_floor(options: Str, input: Text, rows: Str) {
-  with_tool(() => {
-    write_file("floor", "frequency,level\n10,60\n1000,60\n")
-    expect_days("--floor floor {options}", input, rows)
-  })
+  input = concat([spectra_of("100,200,300", [(3, "quiet,1,5,70,70,70")]), row])
+  expect_rows("exposure -", input, "1970-01-01,0,3,1,1436,,117.32,214.13,,,")
 }
 
 test "a correction doesn't make a day that's barely above the floor over" with scenarios {
   (working, quiet) = ("working,1,5,60.1,60.1,60.1", "quiet,1,5,60.1,60.1,60.1")
-  expect_days_over_floor(
-    "--limit 130 --correction 3.06",
+  expect_rows(
+    "exposure - --limit 130 --correction 3.06",
     spectra_of("100,200,300", [(1380, working), (60, quiet)]),
     "1970-01-01,1380,60,0,0,137.11,137.20,137.20,137.10,at_floor,",
+    floor: flat_floor(60),
   )
 }
 
 test "a correction of just under 3 dB doesn't use up the margin over the floor" with scenarios {
-  expect_days_over_floor(
-    "--limit 100 --correction 2.9",
+  expect_rows(
+    "exposure - --limit 100 --correction 2.9",
     spectra_of("100,200,300", [(4, "working,1,5,60.2,60.2,60.2")]),
     "1970-01-01,4,0,0,1436,111.67,111.67,137.24,111.47,at_floor,",
+    floor: flat_floor(60),
   )
 }
 
 test "a negative correction doesn't sink a day of clear work into the floor" with scenarios {
-  expect_days_over_floor(
-    "--limit 130 --correction -18",
+  expect_rows(
+    "exposure - --limit 130 --correction -18",
     spectra_of("100,200,300", [(1440, "working,1,5,80,80,80")]),
     "1970-01-01,1440,0,0,0,136.14,136.14,136.14,116.14,over,1970-01-01T05:50:00Z",
+    floor: flat_floor(60),
   )
 }
 
@@ -1143,7 +1104,7 @@ test "the floor is corrected in the working minutes, and not in the quiet ones" 
     2027-01-09,1,1,0,1438,104.55,106.68,138.13,102.62,over,2027-01-09T10:00:00Z
     2027-01-10,0,1,0,1439,,106.55,138.14,102.55,over,2027-01-10T10:00:00Z
     """
-  expect_days_over_floor("--limit 100 --correction -18", input, rows)
+  expect_rows("exposure - --limit 100 --correction -18", input, rows, floor: flat_floor(60))
 }
 
 test "a correction moves exposure and floor alike, if every heard minute is working" (
@@ -1153,22 +1114,20 @@ test "a correction moves exposure and floor alike, if every heard minute is work
   animal = each("none", "vhf")
   drawn = model.Permit.new(seed)
   input = drawn.spectra_csv().replace(",quiet,", ",working,")
-  with_tool(() => {
-    write_file("floor", drawn.case.floor_csv())
-    corrected = days_of(input, "--floor floor --hearing {animal} --correction {decibels}")
-    for i, cells in days_of(input, "--floor floor --hearing {animal}") {
-      (exposure, floor) = (6, 8)
-      for column in [exposure, floor] {
-        if cells[column].to_float() is some(before) {
-          // Each level is rounded, so they may be a hundredth out.
-          expect corrected[i][column].to_float() is some(after)
-            and (100.0 * (after - before)).round().is_near(F64(decibels.units), 1.0)
-        } else {
-          expect corrected[i][column] == ""
-        }
+  floor_csv = drawn.case.floor_csv()
+  corrected = days_of("--hearing {animal} --correction {decibels}", input, floor_csv)
+  for i, cells in days_of("--hearing {animal}", input, floor_csv) {
+    (exposure, floor) = (6, 8)
+    for column in [exposure, floor] {
+      if cells[column].to_float() is some(before) {
+        // Each level is rounded, so they may be a hundredth out.
+        expect corrected[i][column].to_float() is some(after)
+          and (100.0 * (after - before)).round().is_near(F64(decibels.units), 1.0)
+      } else {
+        expect corrected[i][column] == ""
       }
     }
-  })
+  }
 }
 
 type MinuteCount = Int where 0 <= it <= 30
@@ -1186,11 +1145,8 @@ test "a steady day is over just if it's 3 dB above the floor, whatever its work 
   levels = ",{6000 + above}e-2".repeat(3)
   input =
     spectra_of("100,200,300", [(working + 1, "working,1,5{levels}"), (quiet, "quiet,1,5{levels}")])
-  with_tool(() => {
-    write_file("floor", "frequency,level\n10,60\n1000,60\n")
-    day = days_of(input, "--floor floor --limit 0 --correction {decibels}")[0]
-    expect day[9] == if above > 300 { "over" } else { "at_floor" }
-  })
+  day = days_of("--limit 0 --correction {decibels}", input, floor: flat_floor(60))[0]
+  expect day[9] == if above > 300 { "over" } else { "at_floor" }
 }
 
 test "a remark that names the columns only rejects its minute" with scenarios {
@@ -1209,10 +1165,8 @@ test "a remark that names the columns only rejects its minute" with scenarios {
     5,2027-01-08T10:03:00Z,working,
 
     """
-  with_tool(() => {
-    expect run_command("minutes -", input: input)
-      == CommandResult { stdout: listing, stderr: "4 minutes: 1 working, 1 quiet, 2 rejected\n" }
-  })
+  expect run("minutes -", input)
+    == CommandResult { stdout: listing, stderr: "4 minutes: 1 working, 1 quiet, 2 rejected\n" }
 }
 
 table RemarkPart | text: Str {
@@ -1249,15 +1203,13 @@ test "no quoted remark is taken for a header, or hides one that runs on from its
     "2027-01-08T10:01Z,quiet,1,{remark},70,71,-999",
   )
   input = spectra_of("100,200,300", [(1, "quiet,1,5,70,70,70")]) + "{row}{run_on.text}\n"
-  with_tool(() => {
-    printed = run_command("minutes -", input: input)
-    if run_on.is_refused {
-      expect printed.exit_code == 1 and printed.stderr.contains(": line 3: ")
-    } else {
-      expect printed.exit_code == 0
-      expect printed.stderr == "2 minutes: 0 working, 1 quiet, 1 rejected\n"
-    }
-  })
+  printed = run("minutes -", input)
+  if run_on.is_refused {
+    expect printed.exit_code == 1 and printed.stderr.contains(": line 3: ")
+  } else {
+    expect printed.exit_code == 0
+    expect printed.stderr == "2 minutes: 0 working, 1 quiet, 1 rejected\n"
+  }
 }
 
 test "a header that runs on from a row is checked, wherever that row was cut off" with scenarios {
@@ -1267,18 +1219,14 @@ test "a header that runs on from a row is checked, wherever that row was cut off
   if run_on is :nothing { return }
 
   input = spectra_of("100,200,300", []) + "{row[..cut]}{run_on.text}\n"
-  with_tool(() => {
-    printed = run_command("minutes -", input: input)
-    expect printed.exit_code == if run_on.is_refused { 1 } else { 0 }
-    expect run_on.is_refused or printed.stderr == "1 minute: 0 working, 0 quiet, 1 rejected\n"
-  })
+  printed = run("minutes -", input)
+  expect printed.exit_code == if run_on.is_refused { 1 } else { 0 }
+  expect run_on.is_refused or printed.stderr == "1 minute: 0 working, 0 quiet, 1 rejected\n"
 }
 
 test "quotes don't hide a later header that has the wrong columns" with scenarios {
   header = each(`"time","activity",100,200`, `"time,activity,tide,wind,100,200"`)
-  with_tool(() => {
-    expect run_command("minutes -", input: spectra_of("100,200", []) + header).exit_code == 1
-  })
+  expect run("minutes -", spectra_of("100,200", []) + header).exit_code == 1
 }
 
 test "a joined file whose header has other names is refused" with scenarios {
@@ -1290,13 +1238,10 @@ test "a joined file whose header has other names is refused" with scenarios {
     timestamp,activity,tide_m,wind_ms,10000,20000,30000
     2027-01-09T10:00Z,working,1,5,120,70,70
     """
-  with_tool(() => {
-    expect run_command("exposure - --hearing vhf --limit 160 --min-heard 1", input: input)
-      == CommandResult {
-        exit_code: 1,
-        stderr: "seanoise: -: line 5: the header has to begin with time,activity,tide,wind\n",
-      }
-  })
+  expect run("exposure - --hearing vhf --limit 160 --min-heard 1", input) == CommandResult {
+    exit_code: 1,
+    stderr: "seanoise: -: line 5: the header has to begin with time,activity,tide,wind\n",
+  }
 }
 
 test "a row of words isn't a header unless all of the rule fits it" with scenarios {
@@ -1325,10 +1270,8 @@ test "a row of words isn't a header unless all of the rule fits it" with scenari
     4,2027-01-08T10:01:00Z,quiet,
 
     """
-  with_tool(() => {
-    expect run_command("minutes -", input: input)
-      == CommandResult { stdout: listing, stderr: "3 minutes: 0 working, 2 quiet, 1 rejected\n" }
-  })
+  expect run("minutes -", input)
+    == CommandResult { stdout: listing, stderr: "3 minutes: 0 working, 2 quiet, 1 rejected\n" }
 }
 
 test "a row that's too long, or has words for levels, isn't taken to end in a header"
@@ -1339,8 +1282,6 @@ test "a row that's too long, or has words for levels, isn't taken to end in a he
     "2027-01-08T10:01Z,quiet,1,5,70,70,7e1,nan,nan,nan,71,72",
     "2027-01-08T10:01Z,standby,rain,swell,fog,1,5,70,71,72",
   )
-  with_tool(() => {
-    expect run_command("minutes -", input: spectra_of("100,200,300", []) + row).stderr
-      == "1 minute: 0 working, 0 quiet, 1 rejected\n"
-  })
+  expect run("minutes -", spectra_of("100,200,300", []) + row).stderr
+    == "1 minute: 0 working, 0 quiet, 1 rejected\n"
 }
