@@ -206,7 +206,10 @@ test "every minute is counted once, whatever rows it has" (rows: List<(MinuteNum
   })
 
   listing = run("minutes -", input).stdout
-  expect listing.lines()[1..].map(line => line.split(',').list()[1..3].join(",")) == expected
+  expect expected == listing.lines()[1..].map(line => {
+    [_line, start, counted_as, _reason] = line.split(',').list() else panic("it has four cells")
+    "{start},{counted_as}"
+  })
 }
 
 test "rows that end in a lone CR are each counted" with scenarios {
@@ -390,7 +393,7 @@ fn expect_figures(headline: Str, expected: [model.BandResult]) {
   medians = expected.filter(band => band.verdict == "louder").filter_map(band => band.rise)
   highs = expected
     .filter(band => band.verdict.starts_with("louder"))
-    .filter_map(band => (try band.working).percentiles[2] - (try band.quiet).percentiles[2])
+    .filter_map(band => (try level_on(:working_high, band)) - (try level_on(:quiet_high, band)))
   var figures = List<Text>()
   for (largest, name) in [(medians.max(), "median"), (highs.max(), "95th percentile")] {
     if largest is some(rise) { figures.push("{F64(rise) / 100.0} dB at the {name}") }
@@ -459,6 +462,9 @@ test "a survey is the same when it's joined from several files" (seed: u64) with
   expect_same_survey(case, as_joined_files(case, column_names(case), edit rng), case.floor_csv())
 }
 
+// A header has this many names before its frequencies.
+const name_count = 4
+
 type HeaderChange = swap | drop | add | retune
 
 test "joined files are refused if their columns differ" (seed: u64, change: HeaderChange)
@@ -470,7 +476,7 @@ test "joined files are refused if their columns differ" (seed: u64, change: Head
     :swap => names.swap(at, (at + 1) % names.size)
     :drop => _ = names.remove(at)
     :add => names.push("2500")
-    :retune => names[max(at, 4)] += ".001"
+    :retune => names[max(at, name_count)] += ".001"
   }
 
   printed =
@@ -483,13 +489,13 @@ test "joined files are refused if their columns have other names" (seed: u64) wi
   case = model.Case.new(seed)
   var rng = random.new(seed), names = column_names(case)
   others = ["timestamp", "state", "tide_m", "Wind (m/s)", "e", "H\u{f6}he", "\u{e9}tat", "\u{6f6e}"]
-  changed = rng.below(4)
-  for i in 0..4 {
+  changed = rng.below(name_count)
+  for i in 0..name_count {
     if i == changed or rng.chance(0.8) { names[i] = others[rng.below(others.size)] }
   }
 
   if rng.chance(0.5) {
-    names = names[..4] + List.filled_by(2 + rng.below(12), i => "{1000 * i}")
+    names = names[..name_count] + List.filled_by(2 + rng.below(12), i => "{1000 * i}")
   }
 
   printed = run(
@@ -946,11 +952,79 @@ test "the noise that wide columns lift is corrected like the floor" with scenari
   )
 }
 
-// The cells of each day that `exposure` lists for these spectra, with these options.
-fn days_of(options: Str, input: Text, floor: Text? = none) -> List<List<Text>> {
+// One line that `exposure` prints, with each cell as it's written.
+data DayLine {
+  date: Text,
+  working: Text,
+  quiet: Text,
+  rejected: Text,
+  missing: Text,
+  working_exposure: Text,
+  exposure: Text,
+  with_gaps: Text,
+  floor: Text,
+  verdict: Text,
+  reached: Text,
+}
+
+// Reads back the lines that `exposure` prints, for a test that compares runs and not fixed rows.
+fn days_of(options: Str, input: Text, floor: Text? = none) -> List<DayLine> {
   printed = run("exposure - {options}", input, floor)
   expect printed.exit_code == 0
-  printed.stdout.lines()[1..].map(line => line.split(',').map(cell => Text(cell)))
+  printed.stdout.lines()[1..].map(day_line)
+}
+
+fn day_line(line: Str) -> DayLine {
+  [
+    date,
+    working,
+    quiet,
+    rejected,
+    missing,
+    working_exposure,
+    exposure,
+    with_gaps,
+    floor,
+    verdict,
+    reached,
+  ] = line.split(',').list() else panic("a line has a cell for each column")
+  DayLine {
+    date,
+    working,
+    quiet,
+    rejected,
+    missing,
+    working_exposure,
+    exposure,
+    with_gaps,
+    floor,
+    verdict,
+    reached,
+  }
+}
+
+fn counts_in(day: DayLine) -> List<Text> {
+  [day.date, day.working, day.quiet, day.rejected, day.missing]
+}
+
+// Expects a cell to stay empty, or else its level not to fall.
+fn expect_no_lower(before: Str, after: Str) {
+  if before.to_float() is some(level) {
+    expect after.to_float() is some(later) and later >= level
+  } else {
+    expect after == ""
+  }
+}
+
+// Expects a cell to stay empty, or else its level to move by the correction. Each level is rounded,
+// so they may be a hundredth out.
+fn expect_moved(before: Str, after: Str, decibels: Correction) {
+  if before.to_float() is some(level) {
+    expect after.to_float() is some(later)
+      and (100.0 * (later - level)).round().is_near(F64(decibels.units), 1.0)
+  } else {
+    expect after == ""
+  }
 }
 
 test "a larger correction lowers no level, and changes no count and no day without work" (
@@ -963,17 +1037,12 @@ test "a larger correction lowers no level, and changes no count and no day witho
 
   lower = days_of("--correction {min(a, b)}", input)
   higher = days_of("--correction {max(a, b)}", input)
-  expect lower.map(cells => cells[..5].join(",")) == higher.map(cells => cells[..5].join(","))
-  for i, cells in lower {
-    (working, exposure, with_gaps) = (1, 6, 7)
-    if cells[working] == "0" { expect higher[i][exposure] == cells[exposure] }
-    for column in [exposure, with_gaps] {
-      if cells[column].to_float() is some(before) {
-        expect higher[i][column].to_float() is some(after) and after >= before
-      } else {
-        expect higher[i][column] == ""
-      }
-    }
+  expect lower.map(counts_in) == higher.map(counts_in)
+  for i, day in lower {
+    if day.working == "0" { expect higher[i].exposure == day.exposure }
+
+    expect_no_lower(day.exposure, higher[i].exposure)
+    expect_no_lower(day.with_gaps, higher[i].with_gaps)
   }
 }
 
@@ -1026,11 +1095,12 @@ test "a quiet row that has no time can fill the gaps, and isn't corrected" with 
 
 // Empties the tide or the wind in some of the rows, which may be none of them or all.
 fn with_failed_gauges(input: Str, edit rng: random.Rng) -> Text {
+  (tide_column, wind_column) = (2, 3)
   share = [0.05, 0.5, 1.0][rng.below(3)]
   var out = "{input.lines()[0]}\n"
   for line in input.lines()[1..] {
     var cells = line.split(',').list()
-    if rng.chance(share) { cells[2 + rng.below(2)] = "" }
+    if rng.chance(share) { cells[[tide_column, wind_column][rng.below(2)]] = "" }
     out.add("{cells.join(",")}\n")
   }
 
@@ -1044,14 +1114,10 @@ test "emptying a tide or a wind lowers no with_gaps, and makes no day under" (se
   emptied = with_failed_gauges(drawn.spectra_csv(), edit rng)
   before = days_of(drawn.options(), drawn.spectra_csv())
   after = days_of(drawn.options(), emptied)
-  expect after.map(cells => cells[0]) == before.map(cells => cells[0])
-  for i, cells in before {
-    (with_gaps, verdict) = (7, 9)
-    if cells[with_gaps].to_float() is some(level) {
-      expect after[i][with_gaps].to_float() is some(later) and later >= level
-    }
-
-    if after[i][verdict] == "under" { expect cells[verdict] == "under" }
+  expect after.map(day => day.date) == before.map(day => day.date)
+  for i, day in before {
+    expect_no_lower(day.with_gaps, after[i].with_gaps)
+    if after[i].verdict == "under" { expect day.verdict == "under" }
   }
 }
 
@@ -1116,17 +1182,9 @@ test "a correction moves exposure and floor alike, if every heard minute is work
   input = drawn.spectra_csv().replace(",quiet,", ",working,")
   floor_csv = drawn.case.floor_csv()
   corrected = days_of("--hearing {animal} --correction {decibels}", input, floor_csv)
-  for i, cells in days_of("--hearing {animal}", input, floor_csv) {
-    (exposure, floor) = (6, 8)
-    for column in [exposure, floor] {
-      if cells[column].to_float() is some(before) {
-        // Each level is rounded, so they may be a hundredth out.
-        expect corrected[i][column].to_float() is some(after)
-          and (100.0 * (after - before)).round().is_near(F64(decibels.units), 1.0)
-      } else {
-        expect corrected[i][column] == ""
-      }
-    }
+  for i, day in days_of("--hearing {animal}", input, floor_csv) {
+    expect_moved(day.exposure, corrected[i].exposure, decibels)
+    expect_moved(day.floor, corrected[i].floor, decibels)
   }
 }
 
@@ -1146,7 +1204,7 @@ test "a steady day is over just if it's 3 dB above the floor, whatever its work 
   input =
     spectra_of("100,200,300", [(working + 1, "working,1,5{levels}"), (quiet, "quiet,1,5{levels}")])
   day = days_of("--limit 0 --correction {decibels}", input, floor: flat_floor(60))[0]
-  expect day[9] == if above > 300 { "over" } else { "at_floor" }
+  expect day.verdict == if above > 300 { "over" } else { "at_floor" }
 }
 
 test "a remark that names the columns only rejects its minute" with scenarios {
