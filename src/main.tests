@@ -1,84 +1,93 @@
-// These tests run the real main on a simulated machine.
+// The options and the exit codes. The tests of what each command does are in commands/.
 import random
-import server/scenarios { CommandResult, read_file, run_command, start_command, write_file }
+import server/scenarios { CommandResult, read_file, run_command, start_command }
 import ./correction { Correction }
 import ./model
 import ./svg_reader {
   Curve, expect_bars, expect_captions_fit, expect_curve, expect_hatching, expect_shading,
   headline_of,
 }
-
-const spectra = """
-  time,activity,tide,wind,900,1100,1300
-  2027-01-08T10:00Z,quiet,1.0,4,60,60,60
-  2027-01-08T10:01Z,working,1.1,4.5,80,60,60
-
-  2027-01-08T10:02Z,quiet,1.0,4,60,-999,60
-  noon,quiet,1.0,4,60,60,60
-  2027-01-08T11:00+01:00,quiet,1.0,4,60,60,60
-  """
-
-const floor_points: Text = flat_floor(59, 850.0, 2000.0)
-
-const counts = "4 minutes: 1 working, 1 quiet, 2 rejected (1 row repeats a minute)\n"
+import ./commands/helpers {
+  counts, expect_rows, flat_floor, floor_points, run, spectra, spectra_of, steep_floor,
+}
 
 // Runs a test's commands on a machine that starts with these files.
-fn with_tool(scene: fn()) {
+pub fn with_tool(scene: fn()) {
   scenarios.run(main, autostart: false, files: [("in", spectra), ("floor", floor_points)], scene)
 }
 
-// Runs one command on a new machine. It can read the input as - or as the file `in`, and any floor
-// is given to it by --floor.
-fn run(command: Str, input: [u8], floor: Text? = none) -> CommandResult {
-  var printed = CommandResult {}
+test "each kind of failure has its exit code" with scenarios {
   with_tool(() => {
-    write_file("in", input)
-    if floor is some(points) { write_file("floor", points) }
+    expect run_command("minutes -", input: "\n")
+      == CommandResult { exit_code: 1, stderr: "seanoise: -: there's no header row\n" }
+    expect run_command("minutes -", input: "\ntime,activity,tide,wind,5") == CommandResult {
+      exit_code: 1,
+      stderr: "seanoise: -: line 2: the header needs two or more frequencies, in rising order\n",
+    }
 
-    floor_option = if floor is none { "" } else { "--floor floor" }
-    printed = run_command("{command} {floor_option}", input: input)
+    expect run_command("minutes x")
+      == CommandResult { exit_code: 2, stderr: "seanoise: \"x\": no such file or folder\n" }
+    expect run_command("minutes in --bands fifth").exit_code == 2
+    expect run_command("minutes in --out nowhere/saved").exit_code == 3
+    expect run_command("--help").stdout.contains("usage")
   })
-
-  printed
 }
 
-const bands_header: Text = "low_hz,high_hz,quiet_p5,quiet_p50,quiet_p95,quiet_average,"
-  + "working_p5,working_p50,working_p95,working_average,floor,rise,verdict"
-
-const exposure_header: Text =
-  "day,working,quiet,rejected,missing,working_exposure,exposure,with_gaps,floor,verdict,reached"
-
-// Expects `bands` or `exposure` to succeed, and to print its header and then just these rows.
-fn expect_rows(command: Str, input: [u8], rows: Str, floor: Text? = none) {
-  printed = run(command, input, floor)
-  header = if command.starts_with("bands") { bands_header } else { exposure_header }
-  expect printed.exit_code == 0
-  expect printed.stdout == "{header}\n" + rows.lines().map(row => "{row}\n").join("")
-}
-
-// A floor with one level from one frequency to another, in hertz.
-fn flat_floor(level: Int, from: F64 = 10.0, to: F64 = 1000.0) -> Text {
-  "frequency,level\n{from},{level}\n{to},{level}\n"
-}
-
-// This floor's density is 10¹⁰/f².
-const steep_floor: Text = "frequency,level\n1,100\n100000,0\n"
-
-test "minutes lists each minute once" with scenarios {
-  listing = """
-    line,time,counted_as,reason
-    2,2027-01-08T10:00:00Z,quiet,
-    3,2027-01-08T10:01:00Z,working,
-    5,2027-01-08T10:02:00Z,rejected,a level is missing or out of range
-    6,,rejected,the time can't be read
-
-    """
+test "a reader that goes away ends the tool with 141" with scenarios {
   with_tool(() => {
-    expect run_command("minutes in") == CommandResult { stdout: listing, stderr: counts }
-    expect run_command("minutes -", input: "\u{feff}{spectra.replace("\n", "\r\n")}")
-      == CommandResult { stdout: listing, stderr: counts }
-    expect run_command("minutes in --out saved") == CommandResult { stderr: counts }
-    expect read_file("saved") == listing
+    process = start_command("minutes in")
+    process.close_output()
+    expect process.wait_for_exit(1m) == 141
+  })
+}
+
+test "only exposure takes its options" with scenarios {
+  command = each("chart in", "bands in", "minutes in", "sample")
+  (option, value) = each(
+    ("--correction", "0"),
+    ("--correction", "3"),
+    ("--day-starts", "0"),
+    ("--hearing", "none"),
+    ("--hearing", "lf"),
+    ("--limit", "180"),
+    ("--min-heard", "1296"),
+  )
+  with_tool(() => {
+    for line in ["{command} {option} {value}", "{option} {value} {command}"] {
+      printed = run_command(line)
+      expect printed.exit_code == 2 and printed.stdout == "" and printed.stderr.contains(option)
+    }
+  })
+}
+
+test "exposure refuses an option that's out of range" with scenarios {
+  option = each(
+    "--day-starts 24",
+    "--day-starts -1",
+    "--day-starts 1.5",
+    "--hearing cod",
+    "--limit 180.005",
+    "--limit nan",
+    "--min-heard 0",
+    "--min-heard 1441",
+  )
+  with_tool(() => expect run_command("exposure in {option}").exit_code == 2)
+}
+
+test "a correction is from -40 to 40 dB, in hundredths, and not for a chart" with scenarios {
+  input = "time,activity,tide,wind,80,100,125\n2027-01-08T10:00Z,working,0,5,90,90,90\n"
+  line = each(
+    "exposure - --correction 40.01",
+    "exposure - --correction -40.01",
+    "exposure - --correction 3.065",
+    "exposure - --correction nan",
+    "exposure - --correction 3dB",
+    "chart - --correction 3",
+  )
+  with_tool(() => {
+    printed = run_command(line, input: input)
+    expect printed.exit_code == 2 and printed.stdout == ""
+    expect printed.stderr.contains("--correction")
   })
 }
 
@@ -138,110 +147,6 @@ test "chart saves an SVG picture" with scenarios {
       == CommandResult { stderr: "{counts}1 of 1 working minute matched with 1 quiet minute\n" }
     expect read_file("saved") is some(picture) and picture.starts_with("<svg ")
   })
-}
-
-test "the output never replaces the input" with scenarios {
-  with_tool(() => {
-    expect run_command("minutes in --out ./in")
-      == CommandResult { exit_code: 1, stderr: "seanoise: --out is one of the inputs\n" }
-    expect read_file("in") == spectra
-    expect run_command("bands in --floor floor --out floor").exit_code == 1
-    expect read_file("floor") == floor_points
-  })
-}
-
-test "no command replaces either input" with scenarios {
-  command = each("chart", "bands", "minutes", "exposure")
-  out = each("in", "floor")
-  with_tool(() => {
-    expect run_command("{command} in --floor floor --out {out}")
-      == CommandResult { exit_code: 1, stderr: "seanoise: --out is one of the inputs\n" }
-    expect read_file("in") == spectra and read_file("floor") == floor_points
-  })
-}
-
-test "each kind of failure has its exit code" with scenarios {
-  with_tool(() => {
-    expect run_command("minutes -", input: "\n")
-      == CommandResult { exit_code: 1, stderr: "seanoise: -: there's no header row\n" }
-    expect run_command("minutes -", input: "\ntime,activity,tide,wind,5") == CommandResult {
-      exit_code: 1,
-      stderr: "seanoise: -: line 2: the header needs two or more frequencies, in rising order\n",
-    }
-
-    expect run_command("minutes x")
-      == CommandResult { exit_code: 2, stderr: "seanoise: \"x\": no such file or folder\n" }
-    expect run_command("minutes in --bands fifth").exit_code == 2
-    expect run_command("minutes in --out nowhere/saved").exit_code == 3
-    expect run_command("--help").stdout.contains("usage")
-  })
-}
-
-test "a reader that goes away ends the tool with 141" with scenarios {
-  with_tool(() => {
-    process = start_command("minutes in")
-    process.close_output()
-    expect process.wait_for_exit(1m) == 141
-  })
-}
-
-table Row | cells: Str          | counted_as: Str {
-  working | "working,1,4,80,60" | "working"
-  quiet   | "quiet,1,4,60,60"   | "quiet"
-  damaged | "quiet,1,4,60,\""   | "rejected"
-}
-
-type MinuteNumber = Int where 0 <= it <= 5
-
-test "every minute is counted once, whatever rows it has" (rows: List<(MinuteNumber, Row)>)
-    with scenarios {
-  var input = "time,activity,tide,wind,1,2\n", kinds = Map<Int, Set<Text>>()
-  for (minute, row) in rows {
-    input.add("2027-01-08T10:0{minute}Z,{row.cells}\n")
-    _ = kinds.get_or_insert(minute, Set()).add(row.counted_as)
-  }
-
-  expected = kinds.map((minute, seen) => {
-    "2027-01-08T10:0{minute}:00Z,{if seen.size == 1 { seen.keys()[0] } else { "rejected" }}"
-  })
-
-  listing = run("minutes -", input).stdout
-  expect expected == listing.lines()[1..].map(line => {
-    [_line, start, counted_as, _reason] = line.split(',').list() else panic("it has four cells")
-    "{start},{counted_as}"
-  })
-}
-
-test "rows that end in a lone CR are each counted" with scenarios {
-  input = "time,activity,tide,wind,1,2\n"
-    + "2027-01-08T10:00Z,quiet,1,4,60,60\r2027-01-08T10:01Z,working,1,4,80,60\r"
-  expect run("minutes -", input).stderr == "2 minutes: 1 working, 1 quiet, 0 rejected\n"
-}
-
-test "rows under a second header aren't read at the first one's pitches" with scenarios {
-  input = """
-    time,activity,tide,wind,100,200
-    2027-01-08T10:00Z,quiet,1,4,60,60
-    time,activity,tide,wind,10,20
-    2027-01-08T10:01Z,working,1,4,90,90
-    """
-  expect run("bands - --min-quiet 1", input) == CommandResult {
-    exit_code: 1,
-    stderr: "seanoise: -: line 3: this header's frequencies aren't those of the first\n",
-  }
-}
-
-// Each run is a number of minutes, and the cells that follow the time in each of them.
-fn spectra_of(frequencies: Str, runs: [(Int, Str)]) -> Text {
-  var out = "time,activity,tide,wind,{frequencies}\n", minute = 0
-  for (count, cells) in runs {
-    for _ in 0..count {
-      out.add("{Moment.from_seconds(60 * minute)},{cells}\n")
-      minute += 1
-    }
-  }
-
-  out
 }
 
 test "a rise in one third-octave column stays in its band" with scenarios {
@@ -411,101 +316,6 @@ fn level_on(curve: Curve, band: model.BandResult) -> Int? {
   }
 }
 
-// Expects another way of writing a case's files to change neither its table nor its counts.
-fn expect_same_survey(case: model.Case, spectra_csv: Text, floor_csv: Text) {
-  plain = run("bands in {case.options()}", case.spectra_csv(), case.floor_csv())
-  expect plain.exit_code == 0
-  expect run("bands in {case.options()}", spectra_csv, floor_csv) == plain
-}
-
-fn with_any_endings(text: Str, edit rng: random.Rng) -> Text {
-  endings = ["\n", "\r\n", "\r", "\r\r\n", "\n\r"]
-  text.lines().map(line => "{line}{endings[rng.below(endings.size)]}").join("")
-}
-
-test "a survey is the same however its lines end" (seed: u64) with scenarios {
-  case = model.Case.new(seed)
-  var rng = random.new(seed)
-  spectra_csv = with_any_endings(case.spectra_csv(), edit rng)
-  expect_same_survey(case, spectra_csv, with_any_endings(case.floor_csv(), edit rng))
-}
-
-// A case's spectra as if they were several files, joined by `cat`. The later files have these
-// column names, written in various ways, and any file may lack its last line ending.
-fn as_joined_files(
-  case: model.Case,
-  names: [Text],
-  edit rng: random.Rng,
-  most_joins: Int = 3,
-) -> Text {
-  var lines = case.spectra_csv().lines().map(line => Text(line))
-  for _ in 0..=rng.below(most_joins) {
-    quote = if rng.chance(0.3) { "\"" } else { "" }
-    var header = names.map(name => "{quote}{name}{quote}").join(",")
-    if rng.chance(0.3) { header = header.upper_ascii() }
-    if rng.chance(0.3) { header = "\u{feff}{header}" }
-
-    edit line = lines[rng.below(lines.size)]
-    line += if rng.chance(0.3) { header } else { "\n{header}" }
-  }
-
-  lines.join("\n")
-}
-
-fn column_names(case: model.Case) -> List<Text> {
-  case.spectra_csv().lines()[0].split(',').map(name => Text(name))
-}
-
-test "a survey is the same when it's joined from several files" (seed: u64) with scenarios {
-  case = model.Case.new(seed)
-  var rng = random.new(seed)
-  expect_same_survey(case, as_joined_files(case, column_names(case), edit rng), case.floor_csv())
-}
-
-// A header has this many names before its frequencies.
-const name_count = 4
-
-type HeaderChange = swap | drop | add | retune
-
-test "joined files are refused if their columns differ" (seed: u64, change: HeaderChange)
-    with scenarios {
-  case = model.Case.new(seed)
-  var rng = random.new(seed), names = column_names(case)
-  at = rng.below(names.size)
-  match change {
-    :swap => names.swap(at, (at + 1) % names.size)
-    :drop => _ = names.remove(at)
-    :add => names.push("2500")
-    :retune => names[max(at, name_count)] += ".001"
-  }
-
-  printed =
-    run("bands in {case.options()}", as_joined_files(case, names, edit rng), case.floor_csv())
-  expect printed.exit_code == 1 and printed.stdout == ""
-}
-
-// At least one of the four names is changed, and the frequencies may be the same or others.
-test "joined files are refused if their columns have other names" (seed: u64) with scenarios {
-  case = model.Case.new(seed)
-  var rng = random.new(seed), names = column_names(case)
-  others = ["timestamp", "state", "tide_m", "Wind (m/s)", "e", "H\u{f6}he", "\u{e9}tat", "\u{6f6e}"]
-  changed = rng.below(name_count)
-  for i in 0..name_count {
-    if i == changed or rng.chance(0.8) { names[i] = others[rng.below(others.size)] }
-  }
-
-  if rng.chance(0.5) {
-    names = names[..name_count] + List.filled_by(2 + rng.below(12), i => "{1000 * i}")
-  }
-
-  printed = run(
-    "bands in {case.options()}",
-    as_joined_files(case, names, edit rng, most_joins: 1),
-    case.floor_csv(),
-  )
-  expect printed.exit_code == 1 and printed.stdout == ""
-}
-
 test "exposure lists each day in order, and then the rows that have no time" with scenarios {
   input = """
     time,activity,tide,wind,80,100,125
@@ -573,39 +383,6 @@ test "a whole day of the loudest spectrum has a level" with scenarios {
     "1970-01-01,1440,0,0,0,321.13,321.13,321.13,319.37,,",
     floor: flat_floor(210, 0.001, 1e6),
   )
-}
-
-test "only exposure takes its options" with scenarios {
-  command = each("chart in", "bands in", "minutes in", "sample")
-  (option, value) = each(
-    ("--correction", "0"),
-    ("--correction", "3"),
-    ("--day-starts", "0"),
-    ("--hearing", "none"),
-    ("--hearing", "lf"),
-    ("--limit", "180"),
-    ("--min-heard", "1296"),
-  )
-  with_tool(() => {
-    for line in ["{command} {option} {value}", "{option} {value} {command}"] {
-      printed = run_command(line)
-      expect printed.exit_code == 2 and printed.stdout == "" and printed.stderr.contains(option)
-    }
-  })
-}
-
-test "exposure refuses an option that's out of range" with scenarios {
-  option = each(
-    "--day-starts 24",
-    "--day-starts -1",
-    "--day-starts 1.5",
-    "--hearing cod",
-    "--limit 180.005",
-    "--limit nan",
-    "--min-heard 0",
-    "--min-heard 1441",
-  )
-  with_tool(() => expect run_command("exposure in {option}").exit_code == 2)
 }
 
 test "gaps are filled with the minute that's loudest after weighting" with scenarios {
@@ -855,23 +632,6 @@ test "the verdict, and when the limit was reached, go by the corrected levels" w
     ),
   )
   expect_rows("exposure - {options}", input, row)
-}
-
-test "a correction is from -40 to 40 dB, in hundredths, and not for a chart" with scenarios {
-  input = "time,activity,tide,wind,80,100,125\n2027-01-08T10:00Z,working,0,5,90,90,90\n"
-  line = each(
-    "exposure - --correction 40.01",
-    "exposure - --correction -40.01",
-    "exposure - --correction 3.065",
-    "exposure - --correction nan",
-    "exposure - --correction 3dB",
-    "chart - --correction 3",
-  )
-  with_tool(() => {
-    printed = run_command(line, input: input)
-    expect printed.exit_code == 2 and printed.stdout == ""
-    expect printed.stderr.contains("--correction")
-  })
 }
 
 test "the loudest and faintest days can be corrected by 40 dB" with scenarios {
@@ -1205,141 +965,4 @@ test "a steady day is over just if it's 3 dB above the floor, whatever its work 
     spectra_of("100,200,300", [(working + 1, "working,1,5{levels}"), (quiet, "quiet,1,5{levels}")])
   day = days_of("--limit 0 --correction {decibels}", input, floor: flat_floor(60))[0]
   expect day.verdict == if above > 300 { "over" } else { "at_floor" }
-}
-
-test "a remark that names the columns only rejects its minute" with scenarios {
-  input = """
-    time,activity,tide,wind,100,200,300
-    2027-01-08T10:00Z,quiet,1,5,70,70,70
-    2027-01-08T10:01Z,"standby, wind, tide",1,5,70,70,70
-    2027-01-08T10:02Z,"wind, tide",1,5,70,70,70
-    2027-01-08T10:03Z,working,1,5,70,70,70
-    """
-  listing = """
-    line,time,counted_as,reason
-    2,2027-01-08T10:00:00Z,quiet,
-    3,2027-01-08T10:01:00Z,rejected,the activity isn't working or quiet
-    4,2027-01-08T10:02:00Z,rejected,the activity isn't working or quiet
-    5,2027-01-08T10:03:00Z,working,
-
-    """
-  expect run("minutes -", input)
-    == CommandResult { stdout: listing, stderr: "4 minutes: 1 working, 1 quiet, 2 rejected\n" }
-}
-
-table RemarkPart | text: Str {
-  time           | "time"
-  activity       | "Activity"
-  tide           | "tide"
-  wind           | "wind"
-  header         | "time,activity,tide,wind,100,200,300"
-  comma          | ","
-  space          | " "
-  quote          | "\"\""
-  level          | "70"
-}
-
-// What may follow a row on its line, where the next file is joined with no line ending between.
-table RunOn | text: Str                             | is_refused: Bool {
-  nothing   | ""                                    | false
-  plain     | "time,activity,tide,wind,100,200,300" | false
-  quoted    | `"time","activity",tide,wind,100,200,"300"` | false
-  marked    | "\u{feff}\"time\",\"activity\",tide,wind,100,200,\"300\"" | false
-  retuned   | "time,activity,tide,wind,100,200,400" | true
-  swapped   | "time,activity,wind,tide,100,200,300" | true
-}
-
-test "no quoted remark is taken for a header, or hides one that runs on from its row" (
-  parts: List<RemarkPart>,
-  run_on: RunOn,
-) with scenarios {
-  remark = "\"{parts.map(part => part.text).join("")}\""
-  row = each(
-    "2027-01-08T10:01Z,{remark},1,5,70,71,72",
-    "\"2027-01-08T10:01:00,5Z\", {remark} ,tide,5,70,71,72",
-    "noon,{remark},1,5,70,71,72",
-    "2027-01-08T10:01Z,quiet,1,{remark},70,71,-999",
-  )
-  input = spectra_of("100,200,300", [(1, "quiet,1,5,70,70,70")]) + "{row}{run_on.text}\n"
-  printed = run("minutes -", input)
-  if run_on.is_refused {
-    expect printed.exit_code == 1 and printed.stderr.contains(": line 3: ")
-  } else {
-    expect printed.exit_code == 0
-    expect printed.stderr == "2 minutes: 0 working, 1 quiet, 1 rejected\n"
-  }
-}
-
-test "a header that runs on from a row is checked, wherever that row was cut off" with scenarios {
-  row = `"2027-01-08T10:01Z","standby, ""B"", wind","1","5",70,70,70`
-  cut = each(1..=row.size)
-  run_on = each(RunOn.all)
-  if run_on is :nothing { return }
-
-  input = spectra_of("100,200,300", []) + "{row[..cut]}{run_on.text}\n"
-  printed = run("minutes -", input)
-  expect printed.exit_code == if run_on.is_refused { 1 } else { 0 }
-  expect run_on.is_refused or printed.stderr == "1 minute: 0 working, 0 quiet, 1 rejected\n"
-}
-
-test "quotes don't hide a later header that has the wrong columns" with scenarios {
-  header = each(`"time","activity",100,200`, `"time,activity,tide,wind,100,200"`)
-  expect run("minutes -", spectra_of("100,200", []) + header).exit_code == 1
-}
-
-test "a joined file whose header has other names is refused" with scenarios {
-  input = """
-    time,activity,tide,wind,100,200,300
-    2027-01-08T10:00Z,quiet,1,5,70,70,70
-    2027-01-08T10:01Z,quiet,1,5,70,70,70
-    2027-01-08T10:02Z,quiet,1,5,70,70,70
-    timestamp,activity,tide_m,wind_ms,10000,20000,30000
-    2027-01-09T10:00Z,working,1,5,120,70,70
-    """
-  expect run("exposure - --hearing vhf --limit 160 --min-heard 1", input) == CommandResult {
-    exit_code: 1,
-    stderr: "seanoise: -: line 5: the header has to begin with time,activity,tide,wind\n",
-  }
-}
-
-test "a row of words isn't a header unless all of the rule fits it" with scenarios {
-  row = each(
-    "NaT,nan,nan,nan,nan,nan,nan",
-    "soon,quiet,NaN,NaN,70,71,72",
-    "soon, Working ,NaN,NaN,70,71,72",
-    "quiet,soon,NaN,NaN,70,71,72",
-    "soon,ship,NaN,5,70,71,72",
-    "soon,ship,,NaN,70,71,72",
-    "soon,ship,NaN,NaN,70,71,71",
-    "soon,ship,NaN,NaN,-999,71,72",
-    "soon,ship,NaN,NaN,70",
-    `soon,"ship, north, slow",70,71,72`,
-  )
-  input = """
-    time,activity,tide,wind,100,200,300
-    2027-01-08T10:00Z,quiet,1,5,70,70,70
-    {row}
-    2027-01-08T10:01Z,quiet,1,5,70,70,70
-    """
-  listing = """
-    line,time,counted_as,reason
-    2,2027-01-08T10:00:00Z,quiet,
-    3,,rejected,the time can't be read
-    4,2027-01-08T10:01:00Z,quiet,
-
-    """
-  expect run("minutes -", input)
-    == CommandResult { stdout: listing, stderr: "3 minutes: 0 working, 2 quiet, 1 rejected\n" }
-}
-
-test "a row that's too long, or has words for levels, isn't taken to end in a header"
-    with scenarios {
-  row = each(
-    "2027-01-08T10:01Z,quiet,1,5,70,70,702027-01-08T10:02Z,ship,NaN,NaN,70,71,72",
-    "2027-01-08T10:01Z,quiet,1,5,70,70,nan,nan,nan,nan,71,72",
-    "2027-01-08T10:01Z,quiet,1,5,70,70,7e1,nan,nan,nan,71,72",
-    "2027-01-08T10:01Z,standby,rain,swell,fog,1,5,70,71,72",
-  )
-  expect run("minutes -", spectra_of("100,200,300", []) + row).stderr
-    == "1 minute: 0 working, 0 quiet, 1 rejected\n"
 }
