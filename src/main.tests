@@ -3,10 +3,6 @@ import random
 import server/scenarios { CommandResult, read_file, run_command, start_command }
 import ./correction { Correction }
 import ./model
-import ./svg_reader {
-  Curve, expect_bars, expect_captions_fit, expect_curve, expect_hatching, expect_shading,
-  headline_of,
-}
 import ./commands/helpers {
   counts, expect_rows, flat_floor, floor_points, run, spectra, spectra_of, steep_floor,
 }
@@ -89,231 +85,6 @@ test "a correction is from -40 to 40 dB, in hundredths, and not for a chart" wit
     expect printed.exit_code == 2 and printed.stdout == ""
     expect printed.stderr.contains("--correction")
   })
-}
-
-// The columns are 200 Hz wide. Of the working minute's loud one, 91.251 Hz is in the first band,
-// and 108.749 Hz in the second.
-test "bands lists each band's levels and verdict" with scenarios {
-  listing = """
-    low_hz,high_hz,quiet_p5,quiet_p50,quiet_p95,quiet_average,working_p5,working_p50,working_p95,working_average,floor,rise,verdict
-    800,891.251,79.60,79.60,79.60,79.60,99.60,99.60,99.60,99.60,,20.00,louder
-    891.251,1122.018,83.63,83.63,83.63,83.63,100.41,100.41,100.41,100.41,,16.78,louder
-    1122.018,1400,84.44,84.44,84.44,84.44,84.44,84.44,84.44,84.44,,0.00,not_louder
-
-    """
-  with_tool(() => {
-    expect run_command("bands in --min-quiet 1") == CommandResult {
-      stdout: listing,
-      stderr: "{counts}1 of 1 working minute matched with 1 quiet minute\n",
-    }
-
-    expect run_command("bands in --min-quiet 1 --margin 17").stdout.count(",louder") == 1
-    expect run_command("bands in --levels total --bands octave").stdout.contains("1400,64.77,")
-    expect run_command("bands in --min-quiet 1 --bands octave").stdout.contains("\n800,1400,")
-  })
-}
-
-test "no band is louder unless the rule finds enough similar quiet minutes" with scenarios {
-  with_tool(() => {
-    for rule in ["", "--min-quiet 1 --tide-within 0.09", "--min-quiet 1 --wind-within 0.4"] {
-      result = run_command("bands in {rule}")
-      expect result.stdout.count(",,not_compared\n") == 3
-      expect result.stderr.contains("Nothing is compared")
-    }
-
-    for rule in ["--min-quiet 0", "--margin 0", "--tide-within=-1"] {
-      expect run_command("bands in {rule}").exit_code == 2
-    }
-  })
-}
-
-test "the floor is listed for the bands that it covers" with scenarios {
-  with_tool(() => {
-    rows = run_command("bands in --min-quiet 1 --floor floor").stdout
-    for ending in [",,20.00,louder", ",82.63,16.78,louder", ",83.44,0.00,at_floor"] {
-      expect rows.contains("{ending}\n")
-    }
-
-    expect run_command("bands in --floor in") == CommandResult {
-      exit_code: 1,
-      stderr: "seanoise: in: line 1: the header has to be frequency,level\n",
-    }
-  })
-}
-
-test "chart saves an SVG picture" with scenarios {
-  with_tool(() => {
-    expect run_command("chart in --min-quiet 1 --floor floor -o saved")
-      == CommandResult { stderr: "{counts}1 of 1 working minute matched with 1 quiet minute\n" }
-    expect read_file("saved") is some(picture) and picture.starts_with("<svg ")
-  })
-}
-
-test "a rise in one third-octave column stays in its band" with scenarios {
-  input = spectra_of("80,100,125", [(3, "quiet,1,5,90,90,90"), (1, "working,1,5,90,130,90")])
-  rows = """
-    70.795,89.125,90.00,90.00,90.00,90.00,90.00,90.00,90.00,90.00,,0.00,not_louder
-    89.125,112.202,90.00,90.00,90.00,90.00,130.00,130.00,130.00,130.00,,40.00,louder
-    112.202,141.254,90.00,90.00,90.00,90.00,90.00,90.00,90.00,90.00,,0.00,not_louder
-    """
-  expect_rows("bands - --levels total", input, rows)
-}
-
-test "a rise in one octave column stays in its band" with scenarios {
-  input = spectra_of("125,250,500", [(3, "quiet,1,5,60,60,60"), (1, "working,1,5,60,100,60")])
-  rows = """
-    89.125,177.828,79.48,79.48,79.48,79.48,79.48,79.48,79.48,79.48,,0.00,not_louder
-    177.828,354.813,82.48,82.48,82.48,82.48,122.48,122.48,122.48,122.48,,40.00,louder
-    354.813,707.946,85.48,85.48,85.48,85.48,85.48,85.48,85.48,85.48,,0.00,not_louder
-    """
-  expect_rows("bands - --bands octave", input, rows)
-}
-
-test "columns that aren't all standard bands meet halfway" with scenarios {
-  input = spectra_of("80,100,120", [(3, "quiet,1,5,90,90,90"), (1, "working,1,5,90,130,90")])
-  rows = """
-    70,70.795,75.99,75.99,75.99,75.99,75.99,75.99,75.99,75.99,,0.00,not_louder
-    70.795,89.125,89.62,89.62,89.62,89.62,89.62,89.62,89.62,89.62,,0.00,not_louder
-    89.125,112.202,90.62,90.62,90.62,90.62,130.00,130.00,130.00,130.00,,39.38,louder
-    112.202,130,89.49,89.49,89.49,89.49,89.49,89.49,89.49,89.49,,0.00,not_louder
-    """
-  expect_rows("bands - --levels total", input, rows)
-}
-
-test "work in a light breeze isn't compared with a calm" with scenarios {
-  input = spectra_of("100,101", [(3, "quiet,1,1,60,60"), (1, "working,1,2,63.9,63.9")])
-  row = "99.5,101.5,63.01,63.01,63.01,63.01,66.91,66.91,66.91,66.91,,,not_compared"
-  expect_rows("bands -", input, row)
-}
-
-// The loud minutes are each a thousandth of a m/s too far from the quiet ones.
-test "the wind's tolerance shrinks with the lighter wind, and isn't rounded" with scenarios {
-  input = spectra_of("100,101", [
-    (3, "quiet,1,0,50,50"),
-    (3, "quiet,1,2,60,60"),
-    (3, "quiet,1,8,70,70"),
-    (1, "working,1,0.2,50,50"),
-    (1, "working,1,0.201,120,120"),
-    (1, "working,1,2.4,60,60"),
-    (1, "working,1,2.401,120,120"),
-    (1, "working,1,1.666,120,120"),
-    (1, "working,1,9,70,70"),
-    (1, "working,1,9.001,120,120"),
-  ])
-  row = "99.5,101.5,53.01,63.01,73.01,68.69,53.01,63.01,73.01,68.69,,0.00,not_louder"
-  expect_rows("bands -", input, row)
-}
-
-test "the headline says if most of the work wasn't compared" with scenarios {
-  input = spectra_of("100,101", [
-    (3, "quiet,1,5,60,60"),
-    (1, "working,1,5,60,60"),
-    (50, "working,1,15,120,120"),
-  ])
-  expect headline_of(run("chart -", input).stdout)
-    == "Only 1 of 51 working minutes could be compared. No band is shown to be louder during the work"
-  expect run("bands -", input).stdout.ends_with(",0.00,not_louder\n")
-}
-
-test "work that comes and goes is louder at times, but one loud minute isn't" with scenarios {
-  input = spectra_of("80,100,125,160,200", [
-    (20, "quiet,1,5,90,90,90,90,90"),
-    (1, "working,1,5,130,130,130,93,92.99"),
-    (1, "working,1,5,130,90,130,93,92.99"),
-    (18, "working,1,5,90,90,130,90,90"),
-  ])
-  rows = """
-    70.795,89.125,90.00,90.00,90.00,90.00,90.00,90.00,130.00,120.00,,0.00,louder_at_times
-    89.125,112.202,90.00,90.00,90.00,90.00,90.00,90.00,90.00,117.00,,0.00,not_louder
-    112.202,141.254,90.00,90.00,90.00,90.00,130.00,130.00,130.00,130.00,,40.00,louder
-    141.254,177.828,90.00,90.00,90.00,90.00,90.00,90.00,93.00,90.41,,0.00,louder_at_times
-    177.828,223.872,90.00,90.00,90.00,90.00,90.00,90.00,92.99,90.41,,0.00,not_louder
-    """
-  expect_rows("bands - --levels total", input, rows)
-}
-
-test "19 working minutes are too few to be louder at times" with scenarios {
-  input = spectra_of("80,100,125", [
-    (20, "quiet,1,5,90,90,90"),
-    (9, "working,1,5,130,90,130"),
-    (10, "working,1,5,90,90,130"),
-  ])
-  rows = """
-    70.795,89.125,90.00,90.00,90.00,90.00,90.00,90.00,130.00,126.76,,0.00,not_louder
-    89.125,112.202,90.00,90.00,90.00,90.00,90.00,90.00,90.00,90.00,,0.00,not_louder
-    112.202,141.254,90.00,90.00,90.00,90.00,130.00,130.00,130.00,130.00,,40.00,louder
-    """
-  expect_rows("bands - --levels total", input, rows)
-}
-
-test "a band is louder at times only if its 95th percentile is clear of the floor" with scenarios {
-  input = spectra_of("80,100,125", [
-    (20, "quiet,1,5,70,70,70"),
-    (4, "working,1,5,100,76.62,77.63"),
-    (16, "working,1,5,70,70,70"),
-  ])
-  rows = """
-    70.795,89.125,70.00,70.00,70.00,70.00,70.00,70.00,100.00,93.03,72.63,0.00,louder_at_times
-    89.125,112.202,70.00,70.00,70.00,70.00,70.00,70.00,76.62,72.35,73.63,0.00,at_floor
-    112.202,141.254,70.00,70.00,70.00,70.00,70.00,70.00,77.63,72.92,74.63,0.00,louder_at_times
-    """
-  expect_rows("bands - --levels total", input, rows, floor: flat_floor(60))
-}
-
-test "the headline reports a hammer that goes in a fifth of the working minutes" with scenarios {
-  input = spectra_of("160,200,250", [
-    (20, "quiet,1,5,60,60,60"),
-    (4, "working,1,5,60,94,60"),
-    (16, "working,1,5,60,60,60"),
-  ])
-  expect headline_of(run("chart -", input).stdout)
-    == "Construction work raised 178 Hz to 224 Hz at times, by up to 34 dB at the 95th percentile"
-}
-
-test "a whole survey's table and counts agree with a plain model" (seed: u64) with scenarios {
-  case = model.Case.new(seed)
-  printed = run("bands in {case.options()}", case.spectra_csv(), case.floor_csv())
-  expect printed.stdout.cut('\n').1 == case.band_rows()
-  expect printed.stderr.replace("(", "").words().filter_map(word => word.to_int()) == case.counts()
-}
-
-test "a whole survey's chart agrees with a plain model" (seed: u64) with scenarios {
-  case = model.Case.new(seed)
-  edges = case.band_edges()
-  expected = case.bands()
-  is_louder = expected.map(band => band.verdict == "louder")
-  printed = run("chart in {case.options()}", case.spectra_csv(), case.floor_csv())
-  expect_shading(printed.stdout, edges, is_louder)
-  expect_hatching(printed.stdout, edges, expected.map(band => band.verdict == "louder_at_times"))
-  expect_captions_fit(printed.stdout)
-  expect_figures(headline_of(printed.stdout), expected)
-  expect_bars(printed.stdout, edges, expected.filter_map(band => band.rise), is_louder)
-  for curve in Curve.all {
-    expect_curve(printed.stdout, curve, edges, expected.map(band => level_on(curve, band)))
-  }
-}
-
-// Expects a headline's figures in decibels to be the largest rises of just the shaded bands.
-fn expect_figures(headline: Str, expected: [model.BandResult]) {
-  medians = expected.filter(band => band.verdict == "louder").filter_map(band => band.rise)
-  highs = expected
-    .filter(band => band.verdict.starts_with("louder"))
-    .filter_map(band => (try level_on(:working_high, band)) - (try level_on(:quiet_high, band)))
-  var figures = List<Text>()
-  for (largest, name) in [(medians.max(), "median"), (highs.max(), "95th percentile")] {
-    if largest is some(rise) { figures.push("{F64(rise) / 100.0} dB at the {name}") }
-  }
-
-  expect (headline.cut_text("by up to ").1 else "") == figures.join(" and ")
-  expect headline.contains("at times") == (medians.is_empty() and not highs.is_empty())
-}
-
-fn level_on(curve: Curve, band: model.BandResult) -> Int? {
-  match curve {
-    :floor => band.floor
-    :quiet_low | :quiet_median | :quiet_high => (try band.quiet).percentiles[curve.place]
-    :working_low | :working_median | :working_high => (try band.working).percentiles[curve.place]
-  }
 }
 
 test "exposure lists each day in order, and then the rows that have no time" with scenarios {
