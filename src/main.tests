@@ -1,10 +1,10 @@
 // The options and the exit codes. The tests of what each command does are in commands/.
-import random
-import server/scenarios { CommandResult, read_file, run_command, start_command }
+import server/scenarios { CommandResult, run_command, start_command }
 import ./correction { Correction }
 import ./model
+import ./commands/day_reader { DayLine, days_of, expect_no_lower }
 import ./commands/helpers {
-  counts, expect_rows, flat_floor, floor_points, run, spectra, spectra_of, steep_floor,
+  expect_rows, flat_floor, floor_points, run, spectra, spectra_of, steep_floor,
 }
 
 // Runs a test's commands on a machine that starts with these files.
@@ -87,88 +87,6 @@ test "a correction is from -40 to 40 dB, in hundredths, and not for a chart" wit
   })
 }
 
-test "exposure lists each day in order, and then the rows that have no time" with scenarios {
-  input = """
-    time,activity,tide,wind,80,100,125
-    2027-01-10T00:00Z,quiet,0,5,90,90,90
-    2027-01-08T10:00Z,working,2,15,140,150,140
-    2027-01-08T10:00Z,working,2,15,140,150,140
-    2027-01-09T00:30+01:00,quiet,0,5,130,140,130
-    2027-01-08T10:01Z,ship,0,5,170,170,170
-    noon,working,0,5,170,170,170
-    2027-01-08T10:02Z,working,0,5,150,160,150
-    2027-01-08T10:02Z,working,0,5,150,161,150
-    ,quiet,0,5,90,90,90
-    """
-  rows = """
-    2027-01-08,1,1,2,1436,168.57,168.99,224.13,,,
-    2027-01-10,0,1,0,1439,,112.55,224.13,,,
-    ,,,2,,,,,,,
-    """
-  expect_rows("exposure - --levels total", input, rows)
-}
-
-test "exposure counts as minutes does, and saves its table" with scenarios {
-  with_tool(() => {
-    printed = run_command("exposure in")
-    expect printed.stderr == counts
-    expect run_command("exposure in --out saved") == CommandResult { stderr: counts }
-    expect read_file("saved") == printed.stdout
-  })
-}
-
-test "a day has no levels if no minute at all was heard" with scenarios {
-  expect_rows("exposure -", spectra_of("1,2", []), "")
-  expect_rows(
-    "exposure -",
-    spectra_of("1,2", [(2, "ship,1,5,60,60")]),
-    "1970-01-01,0,0,2,1438,,,,,,",
-  )
-}
-
-test "a day starts at its hour, at either end of the calendar and before 1970" with scenarios {
-  var input = "time,activity,tide,wind,1,2\n"
-  for start in [
-    "9999-12-31T23:59", "1969-12-31T23:00", "1969-12-31T22:59", "0000-01-01T23:00",
-    "0000-01-01T00:00",
-  ] {
-    input.add("{start}Z,ship,1,5,60,60\n")
-  }
-
-  rows = """
-    -0001-12-31,0,0,1,1439,,,,,,
-    0000-01-01,0,0,1,1439,,,,,,
-    1969-12-30,0,0,1,1439,,,,,,
-    1969-12-31,0,0,1,1439,,,,,,
-    9999-12-31,0,0,1,1439,,,,,,
-    """
-  expect_rows("exposure - --day-starts 23", input, rows)
-}
-
-// That's 210 dB across 1.5 MHz, for 86,400 seconds.
-test "a whole day of the loudest spectrum has a level" with scenarios {
-  input = spectra_of("0,1000000", [(1440, "working,1,5,210,210")])
-  expect_rows(
-    "exposure -",
-    input,
-    "1970-01-01,1440,0,0,0,321.13,321.13,321.13,319.37,,",
-    floor: flat_floor(210, 0.001, 1e6),
-  )
-}
-
-test "gaps are filled with the minute that's loudest after weighting" with scenarios {
-  input = """
-    time,activity,tide,wind,1000,2000,4000,8000
-    2027-01-08T10:00Z,working,0,5,150,120,110,100
-    2027-01-09T10:00Z,working,0,5,110,110,110,135
-    """
-  rows = """
-    2027-01-08,1,0,0,1439,139.89,139.89,180.31,,,
-    2027-01-09,1,0,0,1439,148.73,148.73,180.31,,,
-    """
-  expect_rows("exposure - --hearing hf --levels total", input, rows)
-}
-
 // The first floor covers 20 Hz of these bands, and the second none.
 test "a day's floor is for its heard minutes, in as much as is covered" with scenarios {
   input = spectra_of("80,100,125", [(2, "quiet,1,5,60,60,60"), (1439, "ship,1,5,60,60,60")])
@@ -178,56 +96,6 @@ test "a day's floor is for its heard minutes, in as much as is covered" with sce
   }
 
   expect run("exposure -", input, floor: spectra).exit_code == 1
-}
-
-test "a day is over from the earliest minute whose rounded sum reaches the limit" with scenarios {
-  input = """
-    time,activity,tide,wind,80,100,125
-    2027-01-08T10:05Z,working,0,5,130,150,130
-    2027-01-08T10:03Z,working,0,5,130,150,130
-    2027-01-08T10:04Z,quiet,0,5,60,80,60
-    2027-01-08T10:00Z,working,0,5,130,150,130
-    2027-01-09T10:00Z,working,0,5,130,150,130
-    2027-01-09T10:01Z,working,0,5,130,150,130
-    2027-01-10T10:00Z,working,0,5,130,150,130
-    2027-01-10T10:01Z,working,0,5,130,149.98,130
-    """
-  rows = """
-    2027-01-08,3,1,0,1436,172.64,172.64,199.45,,over,2027-01-08T10:03:00Z
-    2027-01-09,2,0,0,1438,170.88,170.88,199.45,,over,2027-01-09T10:01:00Z
-    2027-01-10,2,0,0,1438,170.87,170.87,199.45,,unsure,
-    """
-  expect_rows("exposure - --levels total --limit 170.88 --min-heard 1", input, rows)
-}
-
-test "a day is under only if enough of it was heard" with scenarios {
-  input = """
-    time,activity,tide,wind,100,200,300
-    2027-01-08T05:58Z,quiet,0,5,70,70,70
-    2027-01-08T05:59Z,working,0,5,100,100,100
-    2027-01-08T06:00Z,working,0,5,90,90,90
-    2027-01-09T05:59Z,working,0,,90,90,90
-    2027-01-09T06:00Z,working,0,5,NaN,90,90
-    """
-  rows = """
-    2027-01-07,1,1,0,1438,142.55,142.56,174.13,,under,
-    2027-01-08,1,0,1,1438,132.55,132.55,174.13,,unsure,
-    2027-01-09,0,0,1,1439,,,174.14,,unsure,
-    """
-  expect_rows("exposure - --limit 174.15 --min-heard 2 --day-starts 6", input, rows)
-}
-
-test "a band from 0 Hz is weighted at half its edge, and bands are always third-octaves"
-    with scenarios {
-  input = """
-    time,activity,tide,wind,0,20,40
-    2027-01-08T10:00Z,working,0,5,130,100,95
-    2027-01-08T10:01Z,quiet,0,5,100,100,110
-    """
-  rows = """
-    2027-01-08,1,1,0,1438,127.11,130.01,158.70,,unsure,
-    """
-  expect_rows("exposure - --hearing lf --bands octave --limit 200", input, rows)
 }
 
 test "a day that isn't 3 dB above its floor isn't over" with scenarios {
@@ -252,29 +120,6 @@ test "a day that isn't 3 dB above its floor isn't over" with scenarios {
   )
 }
 
-test "a day whose gaps would reach the limit isn't under" with scenarios {
-  input = """
-    time,activity,tide,wind,500,1000,2000
-    2027-01-08T23:59Z,working,0,5,140,130,120
-    2027-01-09T00:00Z,quiet,0,5,90,90,90
-    """
-  rows = """
-    2027-01-08,1,0,0,1439,148.62,148.62,180.20,,unsure,
-    2027-01-09,0,1,0,1439,,107.79,180.20,,unsure,
-    """
-  expect_rows("exposure - --hearing pcw --levels total --min-heard 1 --limit 180.20", input, rows)
-}
-
-test "by default, a day needs 1,296 heard minutes to be under" with scenarios {
-  input =
-    spectra_of("1,2", [(144, "ship,1,5,60,60"), (2591, "quiet,1,5,60,60"), (1, "ship,1,5,60,60")])
-  rows = """
-    1970-01-01,0,1296,144,0,,111.92,112.38,,under,
-    1970-01-02,0,1295,1,144,,111.91,112.38,,unsure,
-    """
-  expect_rows("exposure - --limit 112.39", input, rows)
-}
-
 test "exactly 3 dB above the floor is enough, and the limit may be below 0 dB" with scenarios {
   for (level, ending) in [
     (-27.0, "-6.21,25.38,-9.21,over,1970-01-01T00:00:00Z"),
@@ -284,16 +129,6 @@ test "exactly 3 dB above the floor is enough, and the limit may be below 0 dB" w
     rows = "1970-01-01,0,1,0,1439,,{ending}\n,,,1,,,,,,,"
     expect_rows("exposure - --limit -7", input, rows, floor: flat_floor(-30, 0.5, 2.5))
   }
-}
-
-test "a whole survey's days agree with a plain model" (seed: u64) with scenarios {
-  drawn = model.Permit.new(seed)
-  expect_rows(
-    "exposure - {drawn.options()}",
-    drawn.spectra_csv(),
-    drawn.day_rows(),
-    floor: drawn.case.floor_csv(),
-  )
 }
 
 // The first spectrum is the floor's own total in each column, which regrouping lifts by 3.54 dB.
@@ -345,20 +180,6 @@ test "a correction is for the working minutes alone" with scenarios {
     2027-01-08,1,1,0,1438,152.55,152.97,184.13,,,
     """
   expect_rows("exposure - --correction 10 --levels total", input, rows)
-}
-
-test "gaps are filled with the minute that's loudest after correcting, even a quiet one"
-    with scenarios {
-  input = """
-    time,activity,tide,wind,80,100,125
-    2027-01-08T10:00Z,working,0,5,130,120,120
-    2027-01-08T10:01Z,quiet,0,5,124,110,110
-    2027-01-08T10:02Z,working,0,5,130,,110
-    """
-  rows = """
-    2027-01-08,1,1,1,1437,136.07,143.08,173.70,,,
-    """
-  expect_rows("exposure - --correction -12.5 --levels total", input, rows)
 }
 
 test "a correction comes after weighting, and fills the gaps of days that have no work"
@@ -483,68 +304,8 @@ test "the noise that wide columns lift is corrected like the floor" with scenari
   )
 }
 
-// One line that `exposure` prints, with each cell as it's written.
-data DayLine {
-  date: Text,
-  working: Text,
-  quiet: Text,
-  rejected: Text,
-  missing: Text,
-  working_exposure: Text,
-  exposure: Text,
-  with_gaps: Text,
-  floor: Text,
-  verdict: Text,
-  reached: Text,
-}
-
-// Reads back the lines that `exposure` prints, for a test that compares runs and not fixed rows.
-fn days_of(options: Str, input: Text, floor: Text? = none) -> List<DayLine> {
-  printed = run("exposure - {options}", input, floor)
-  expect printed.exit_code == 0
-  printed.stdout.lines()[1..].map(day_line)
-}
-
-fn day_line(line: Str) -> DayLine {
-  [
-    date,
-    working,
-    quiet,
-    rejected,
-    missing,
-    working_exposure,
-    exposure,
-    with_gaps,
-    floor,
-    verdict,
-    reached,
-  ] = line.split(',').list() else panic("a line has a cell for each column")
-  DayLine {
-    date,
-    working,
-    quiet,
-    rejected,
-    missing,
-    working_exposure,
-    exposure,
-    with_gaps,
-    floor,
-    verdict,
-    reached,
-  }
-}
-
 fn counts_in(day: DayLine) -> List<Text> {
   [day.date, day.working, day.quiet, day.rejected, day.missing]
-}
-
-// Expects a cell to stay empty, or else its level not to fall.
-fn expect_no_lower(before: Str, after: Str) {
-  if before.to_float() is some(level) {
-    expect after.to_float() is some(later) and later >= level
-  } else {
-    expect after == ""
-  }
 }
 
 // Expects a cell to stay empty, or else its level to move by the correction. Each level is rounded,
@@ -575,88 +336,6 @@ test "a larger correction lowers no level, and changes no count and no day witho
     expect_no_lower(day.exposure, higher[i].exposure)
     expect_no_lower(day.with_gaps, higher[i].with_gaps)
   }
-}
-
-test "a failed wind gauge doesn't make a loud day under" with scenarios {
-  whole_day =
-    spectra_of("100,200,300", [(1320, "quiet,1,5,70,70,70"), (120, "working,1,,140,140,140")])
-  four_minutes =
-    spectra_of("100,200,300", [(3, "quiet,1,5,70,70,70"), (1, "working,1,,140,140,140")])
-  expect_rows(
-    "exposure - --limit 170",
-    whole_day,
-    "1970-01-01,0,1320,120,0,,143.76,203.34,,unsure,",
-  )
-  expect_rows(
-    "exposure - --limit 170 --min-heard 3",
-    four_minutes,
-    "1970-01-01,0,3,1,1436,,117.32,214.13,,unsure,",
-  )
-}
-
-test "rows that disagree can fill the gaps, but not a ship or an impossible level" with scenarios {
-  input = """
-    time,activity,tide,wind,100,200,300
-    2027-01-08T10:00Z,quiet,1,5,70,70,70
-    2027-01-08T10:01Z,quiet,1,5,70,70,70
-    2027-01-08T10:02Z,quiet,1,5,70,70,70
-    2027-01-08T10:03Z,working,1,5,100,100,100
-    2027-01-08T10:03:59.999Z,working,1,5,110,110,110
-    2027-01-08T10:05Z,quiet,-999,5,112,112,112
-    2027-01-08T10:06Z,ship,1,5,150,150,150
-    2027-01-08T10:07Z,working,1,5,160,160,-999
-    2027-01-09T10:00Z,quiet,1,5,70,70,70
-    """
-  rows = """
-    2027-01-08,0,3,4,1433,,117.32,187.19,,unsure,
-    2027-01-09,0,1,0,1439,,112.55,187.19,,unsure,
-    """
-  expect_rows("exposure - --correction 3.06 --limit 185 --min-heard 1", input, rows)
-}
-
-test "a quiet row that has no time can fill the gaps, and isn't corrected" with scenarios {
-  input =
-    spectra_of("100,200,300", [(3, "quiet,1,5,70,70,70")]) + "yesterday,quiet,1,5,100,100,100\n"
-  rows = """
-    1970-01-01,0,3,0,1437,,117.32,174.13,,under,
-    ,,,1,,,,,,,
-    """
-  expect_rows("exposure - --correction 10 --limit 175 --min-heard 3", input, rows)
-}
-
-// Empties the tide or the wind in some of the rows, which may be none of them or all.
-fn with_failed_gauges(input: Str, edit rng: random.Rng) -> Text {
-  (tide_column, wind_column) = (2, 3)
-  share = [0.05, 0.5, 1.0][rng.below(3)]
-  var out = "{input.lines()[0]}\n"
-  for line in input.lines()[1..] {
-    var cells = line.split(',').list()
-    if rng.chance(share) { cells[[tide_column, wind_column][rng.below(2)]] = "" }
-    out.add("{cells.join(",")}\n")
-  }
-
-  out
-}
-
-test "emptying a tide or a wind lowers no with_gaps, and makes no day under" (seed: u64)
-    with scenarios {
-  drawn = model.Permit.new(seed)
-  var rng = random.new(seed)
-  emptied = with_failed_gauges(drawn.spectra_csv(), edit rng)
-  before = days_of(drawn.options(), drawn.spectra_csv())
-  after = days_of(drawn.options(), emptied)
-  expect after.map(day => day.date) == before.map(day => day.date)
-  for i, day in before {
-    expect_no_lower(day.with_gaps, after[i].with_gaps)
-    if after[i].verdict == "under" { expect day.verdict == "under" }
-  }
-}
-
-test "a gauge's garbled bytes don't hide a row's levels" with scenarios {
-  garbled: List<u8> = each([0xff], ['"'], ['5', '"'])
-  row = concat([`"1970-01-01T00:03:00,0Z","working",1,`, garbled, ",140,140,140"])
-  input = concat([spectra_of("100,200,300", [(3, "quiet,1,5,70,70,70")]), row])
-  expect_rows("exposure -", input, "1970-01-01,0,3,1,1436,,117.32,214.13,,,")
 }
 
 test "a correction doesn't make a day that's barely above the floor over" with scenarios {
