@@ -109,6 +109,23 @@ test "the wind's tolerance shrinks with the lighter wind, and isn't rounded" wit
   expect_rows("bands -", input, row)
 }
 
+// The floor covers all of the middle band, part of the first, and nearly all of the last.
+test "a floor that isn't listed for a band still decides its verdict" with scenarios {
+  input = spectra_of("80,100,125", [
+    (6, "quiet,1,5,50,50,50"),
+    (3, "quiet,1,12,56,56,56"),
+    (1, "working,1,5,61,61,61"),
+    (2, "working,1,12,62,62,62"),
+    (1, "working,1,20,99,99,99"),
+  ])
+  rows = """
+    70.795,89.125,62.63,68.63,68.63,67.38,73.63,74.63,74.63,74.32,,6.00,louder
+    89.125,112.202,63.63,69.63,69.63,68.38,74.63,75.63,75.63,75.32,73.63,6.00,at_floor
+    112.202,141.254,64.63,70.63,70.63,69.38,75.63,76.63,76.63,76.32,,6.00,at_floor
+    """
+  expect_rows("bands -", input, rows, floor: flat_floor(60, 85.0, 141.0))
+}
+
 test "work that comes and goes is louder at times, but one loud minute isn't" with scenarios {
   input = spectra_of("80,100,125,160,200", [
     (20, "quiet,1,5,90,90,90,90,90"),

@@ -16,6 +16,12 @@ test "a day's floor is for its heard minutes, in as much as is covered" with sce
   expect run("exposure -", input, floor: spectra).exit_code == 1
 }
 
+test "a floor that can't be used refuses the run, and its line is named" with scenarios {
+  input = "time,activity,tide,wind,100,200,300\n2027-01-08T10:00Z,quiet,1,5,70,70,70\n"
+  printed = run("exposure -", input, floor: "frequency,level\n100,60\n100,50\n")
+  expect printed.exit_code == 1 and printed.stdout == "" and printed.stderr.contains("line 3")
+}
+
 test "a day that isn't 3 dB above its floor isn't over" with scenarios {
   input = """
     time,activity,tide,wind,16000,20000,25000
@@ -197,6 +203,22 @@ test "the noise that wide columns lift is corrected like the floor" with scenari
     rows,
     floor: steep_floor,
   )
+}
+
+// The first day is 5 dB above its floor, but not 3 dB above the lifted noise.
+test "octave columns lift the noise of a floor that ends inside one of them" with scenarios {
+  input = """
+    time,activity,tide,wind,125,250,500
+    2027-01-08T10:00Z,working,1,5,62,62,53
+    2027-01-09T10:00Z,working,1,5,64,64,55.2
+    2027-01-09T10:01Z,quiet,1,5,64,64,55.2
+    """
+  rows = """
+    2027-01-08,1,0,0,1439,56.66,56.66,90.39,51.61,at_floor,
+    2027-01-09,1,1,0,1438,58.81,59.78,90.39,52.58,over,2027-01-09T10:00:00Z
+    """
+  floor = flat_floor(60, 50.0, 400.0)
+  expect_rows("exposure - --hearing vhf --correction 6 --limit 50", input, rows, floor)
 }
 
 type MinuteCount = Int where 0 <= it <= 30

@@ -99,6 +99,18 @@ test "a gauge's garbled bytes don't hide a row's levels" with scenarios {
   expect_rows("exposure -", input, "1970-01-01,0,3,1,1436,,117.32,214.13,,,")
 }
 
+test "a row with a stray quote can fill the gaps, but not one with an extra cell" with scenarios {
+  input = """
+    time,activity,tide,wind,100,200,300
+    2027-01-08T10:00Z,quiet,1,5,70,70,70
+    2027-01-08T10:01Z,working,4'6",5,121,121,121
+    2027-01-08T10:02Z,working,1,5,150,150,150,150
+    2027-01-08T10:03Z,working,1,5,90,90,90
+    """
+  row = "2027-01-08,1,1,2,1436,126.55,126.72,189.13,,unsure,"
+  expect_rows("exposure - --correction -6 --limit 185 --min-heard 2", input, row)
+}
+
 // Empties the tide or the wind in some of the rows, which may be none of them or all.
 fn with_failed_gauges(input: Str, edit rng: random.Rng) -> Text {
   (tide_column, wind_column) = (2, 3)

@@ -36,6 +36,25 @@ test "a survey is the same when it's joined from several files" (seed: u64) with
   expect_same_survey(case, as_joined_files(case, column_names(case), edit rng), case.floor_csv())
 }
 
+test "joined files keep their line numbers, however their lines end" with scenarios {
+  input = "time,activity,tide,wind,100,200,300\r\n"
+    + "2027-01-08T10:00Z,quiet,1,5,70,70,70\r"
+    + "2027-01-08T10:01Z,working,1,5,80,80,80"
+    + "\u{feff}\"Time\",\"Activity\",\"Tide\",\"Wind\",100,200,300\n\n"
+    + "2027-01-08T11:01:30+01:00,working,1,5,80,80,80\n"
+    + "time,activity,tide,wind,100,200,300\n"
+    + "\"2027-01-08T10:02:00,5Z\",quiet,1,5,70,70,70"
+  listing = """
+    line,time,counted_as,reason
+    2,2027-01-08T10:00:00Z,quiet,
+    3,2027-01-08T10:01:00Z,working,
+    7,2027-01-08T10:02:00Z,quiet,
+
+    """
+  printed = run("minutes -", input)
+  expect printed.exit_code == 0 and printed.stdout == listing
+}
+
 test "rows under a second header aren't read at the first one's pitches" with scenarios {
   input = """
     time,activity,tide,wind,100,200
@@ -111,6 +130,18 @@ test "joined files are refused if their columns have other names" (seed: u64) wi
     case.floor_csv(),
   )
   expect printed.exit_code == 1 and printed.stdout == ""
+}
+
+test "a damaged row that looks just like a header refuses the run" with scenarios {
+  input = """
+    time,activity,tide,wind,100,200,300
+    2027-01-08T10:00Z,quiet,1,5,70,70,70
+    NaT,ship,NaN,NaN,70,71,72
+    """
+  expect run("minutes -", input) == CommandResult {
+    exit_code: 1,
+    stderr: "seanoise: -: line 3: the header has to begin with time,activity,tide,wind\n",
+  }
 }
 
 test "a row of words isn't a header unless all of the rule fits it" with scenarios {

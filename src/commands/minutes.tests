@@ -23,6 +23,35 @@ test "minutes lists each minute once" with scenarios {
   })
 }
 
+test "a row with several faults is rejected for the first of them" with scenarios {
+  input = """
+    time,activity,tide,wind,100,200,300
+    2027-01-08T10:00Z,quiet,1,5,70,"70,70
+    2027-01-08T10:01Z,ship,1,5,70,70
+    2027-01-08T10:02Z,ship,-999,5,70,70,70
+    2027-01-08T10:03Z,quiet,50.001,99,70,70,70
+    2027-01-08T10:04Z,working,1,,70,70,-999
+    2027-01-08T10:05Z,quiet,1,5,70,210.01,70
+    2027-01-08T10:06Z,quiet,1,5,70,70,70
+    2027-01-08T10:06Z,quiet,1,5.1,70,70,70
+    noon,ship,1,5,70
+    """
+  listing = """
+    line,time,counted_as,reason
+    2,2027-01-08T10:00:00Z,rejected,the row isn't valid CSV
+    3,2027-01-08T10:01:00Z,rejected,the row and the header have different numbers of cells
+    4,2027-01-08T10:02:00Z,rejected,the activity isn't working or quiet
+    5,2027-01-08T10:03:00Z,rejected,the tide is missing or out of range
+    6,2027-01-08T10:04:00Z,rejected,the wind is missing or out of range
+    7,2027-01-08T10:05:00Z,rejected,a level is missing or out of range
+    8,2027-01-08T10:06:00Z,rejected,the minute has rows that disagree
+    10,,rejected,the time can't be read
+
+    """
+  printed = run("minutes -", input)
+  expect printed.exit_code == 0 and printed.stdout == listing
+}
+
 table Row | cells: Str          | counted_as: Str {
   working | "working,1,4,80,60" | "working"
   quiet   | "quiet,1,4,60,60"   | "quiet"

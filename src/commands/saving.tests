@@ -22,3 +22,11 @@ test "no command replaces either input" with scenarios {
     expect read_file("in") == spectra and read_file("floor") == floor_points
   })
 }
+
+test "the floor is spared under another name, when the spectra are piped" with scenarios {
+  with_tool(() => {
+    expect run_command("bands - --floor floor --out ./floor", input: spectra)
+      == CommandResult { exit_code: 1, stderr: "seanoise: --out is one of the inputs\n" }
+    expect read_file("floor") == floor_points
+  })
+}
