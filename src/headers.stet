@@ -1,8 +1,8 @@
 // Finds the headers among the rows, where several files of spectra have been joined.
 import unicode
 import ./bands
-import ./rough_csv
-import ./survey
+import ./csv_line
+import ./row_time
 
 pub const leading_names: List<Text> = ["time", "activity", "tide", "wind"]
 const around_name = ascii_set(" \t\"")
@@ -16,9 +16,9 @@ pub fn has_names(line: [u8]) -> Bool {
   if leading_names.count(name => lower.contains(name)) < 2 { return false }
 
   // A quoted activity that follows a time is a remark, even if it's just one of the names.
-  var cells = rough_csv.split(lower)
-  is_timed = survey.start_of(line) is not none
-  if is_timed and cells.get(1) is some(cell) and rough_csv.is_quoted(cell) { _ = cells.remove(1) }
+  var cells = csv_line.raw_cells(lower)
+  is_timed = row_time.start_of(line) is not none
+  if is_timed and cells.get(1) is some(cell) and csv_line.is_quoted(cell) { _ = cells.remove(1) }
 
   // A whole header may have been quoted as one cell.
   cells.extend(cells[0].split(',').list())
@@ -54,7 +54,7 @@ fn has_other_header(row: [u8], column_count: Int) -> Bool {
   start = (row.strip_prefix(byte_order_mark) else row).trim_start_chars(around_name)
   if not begins_with_letter(start) and row.count(byte => byte == ',') <= last { return false }
 
-  var cells = rough_csv.texts_in(row.replace(byte_order_mark, ""))
+  var cells = csv_line.rough_cells(row.replace(byte_order_mark, ""))
   if has_header_shape(cells) { return true }
 
   // Only a number comes before a name that runs on. The e of 7e1 isn't one, nor the T of a time.
@@ -76,7 +76,7 @@ pub fn rows_in(line: [u8]) -> List<[u8]> {
   if not has_names(line) { return [line] }
 
   lower = line.lower_ascii()
-  cells = rough_csv.split(lower)
+  cells = csv_line.raw_cells(lower)
   var rows = List<[u8]>(), start = 0, next_cell = 0
   for i in 1..cells.size {
     (cell, cell_start) = (cells[i - 1], next_cell)

@@ -1,8 +1,8 @@
 // Reads the instrument's own noise, as a data sheet gives it, and works out its level in a band.
 import csv
 import ./bands { Band, Millihertz, Ranges }
+import ./csv_line
 import ./energy { Decibels }
-import ./rough_csv
 
 // `level` is in dB re 1 µPa²/Hz.
 data Point { frequency: Millihertz, level: F64 }
@@ -41,7 +41,7 @@ pub fn parse(text: Str) -> Floor {
 pub fn has_names(line: [u8]) -> Bool {
   // Searching first saves splitting every line into cells.
   lower = line.lower_ascii()
-  lower.contains("frequency") and rough_csv.texts_in(lower).last() == "level"
+  lower.contains("frequency") and csv_line.rough_cells(lower).last() == "level"
 }
 
 fn read_points(edit rows: csv.Reader) -> List<Point> {

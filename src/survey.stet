@@ -1,13 +1,12 @@
 // Reads a survey's CSV file a line at a time, and keeps only each minute's bands.
-import csv
-import time
 import ./bands { Millihertz, Ranges, Spacing }
+import ./csv_line
 import ./energy { Density, Energy }
 import ./headers { is_header, leading_names }
 import ./minutes {
   Conditions, Ledger, Measure, MinuteId, Outcome, Reading, Reason, Sound, Tide, Wind,
 }
-import ./rough_csv
+import ./row_time
 
 pub table HeaderProblem | message: Str {
   wrong_names           | "the header has to begin with time,activity,tide,wind"
@@ -36,7 +35,7 @@ pub type Survey {
 }
 
 fn frequencies_in(header: [u8]) -> List<Millihertz> {
-  names = cells_of(header) else fail HeaderProblem.wrong_names
+  names = csv_line.strict_cells(header) else fail HeaderProblem.wrong_names
   if names.first_items(leading_names.size).map(name => name.trim().lower_ascii()) != leading_names {
     fail HeaderProblem.wrong_names
   }
@@ -85,12 +84,12 @@ pub fn Survey.add_row(edit self, line_number: Int, line: [u8]) {
     == old @ledger.minutes.size + old @ledger.repeated_rows + 1
 
   // The time is read apart from the other cells, so that a damaged row still names its minute.
-  start = start_of(line)
+  start = row_time.start_of(line)
   id: MinuteId = if start is some(moment) { :starting(moment) } else { :on_line(line_number) }
-  cells = cells_of(line)
+  cells = csv_line.strict_cells(line)
   outcome = @outcome_of(start, cells) catch reason { Outcome.rejected(reason) }
   @ledger.record(id, line_number, outcome)
-  if outcome is :rejected(_) and @sound_in(cells else rough_csv.texts_in(line)) is some(sound) {
+  if outcome is :rejected(_) and @sound_in(cells else csv_line.rough_cells(line)) is some(sound) {
     @ledger.keep_rejected(sound)
   }
 }
@@ -134,34 +133,6 @@ fn Survey.energies_in(self, cells: [Text]) -> List<Energy> {
   energy.regroup(@columns, densities, @bands)
 }
 
-// Each line is parsed by itself, so that an unclosed quote can't swallow the minutes after it.
-fn cells_of(line: [u8]) -> List<Text>? {
-  var rows = csv.rows(try line.utf8(), ',') catch _ { return none }
-  rows.pop()
-}
-
-// Returns the start of the minute that a row is for.
-pub fn start_of(line: [u8]) -> Moment? { parse_minute(first_cell(line)) }
-
-// A quote that's never closed doesn't protect a comma.
-fn first_cell(line: [u8]) -> [u8] {
-  quoted = line.trim().strip_prefix("\"") else return line.cut(',').0.trim()
-  quoted.cut(if quoted.has('"') { '"' } else { ',' }).0.trim()
-}
-
 fn parse_measure(cell: Str) -> Measure? {
   Measure.from_float(try cell.trim().to_float(), :half_even)
-}
-
-// Returns the start of the minute that a time is in. The seconds and the offset may be left out.
-fn parse_minute(cell: [u8]) -> Moment? {
-  text = cell.replace(",", ".")  // ISO 8601 allows a decimal comma.
-  seconds_at = "2027-01-08T10:00".size
-  var full = copy text
-  if text.size >= seconds_at and text.get(seconds_at) != ':' {
-    full = concat([text[..seconds_at], ":00", text[seconds_at..]])
-  }
-
-  moment = try (time.parse(full) else time.parse(concat([full, "Z"])))
-  Moment.from_seconds(moment.seconds().floor_div(60) * 60)
 }

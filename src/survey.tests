@@ -1,3 +1,4 @@
+import time
 import ./energy { Decibels }
 
 const header = "time,activity,tide,wind,999,1000"
@@ -40,16 +41,6 @@ test "a gap or a fill value is never taken for a measurement" {
   expect outcome_of_row("{at},quiet,1,5,60,{gap}") == :rejected(:bad_level)
 }
 
-test "every way of writing a time in a minute names that minute" {
-  text = each(
-    "2027-01-08T10:07:59.9Z",
-    "2027-01-08T11:07+01:00",
-    "2027-01-08T10:07",
-    "2027-01-08 10:07:30",
-  )
-  expect parse_minute(text) == time.parse("2027-01-08T10:07:00Z")
-}
-
 // `date -Ins` writes times like this one.
 test "a time with a decimal comma keeps its offset" {
   var survey = Survey.new(header, :third)
@@ -84,10 +75,6 @@ test "a row names its minute however the time is written, even if the rest is da
   }
 
   expect survey.ledger.minutes.keys() == [:starting(start)]
-}
-
-test "a time before 1970 is rounded down too" {
-  expect parse_minute("1969-12-31T23:59:59.5Z") == time.parse("1969-12-31T23:59:00Z")
 }
 
 test "a header that can't be used is refused" {
