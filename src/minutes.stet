@@ -28,7 +28,7 @@ pub type Outcome = working(Reading) | quiet(Reading) | rejected(Reason)
 // What a row's activity and levels say, whether or not its minute can be used.
 pub data Sound { is_working: Bool, energies: List<Energy> }
 
-pub fn Outcome.sound(self) -> Sound? {
+fn Outcome.sound(self) -> Sound? {
   match self {
     :working(reading) => Sound { is_working: true, energies: reading.energies }
     :quiet(reading) => Sound { is_working: false, energies: reading.energies }
@@ -38,6 +38,40 @@ pub fn Outcome.sound(self) -> Sound? {
 
 // A row whose time can't be read is a minute of its own, and is known by its line.
 pub type MinuteId = starting(Moment) | on_line(Int)
+
+// What could be read of one row. A part is none if it's missing or impossible.
+pub data Row {
+  start: Moment?,
+  is_csv: Bool,
+  has_all_cells: Bool = false,
+  is_working: Bool? = none,
+  tide: Tide? = none,
+  wind: Wind? = none,
+  energies: List<Energy>? = none,
+}
+
+fn Row.minute_id(self, line: Int) -> MinuteId {
+  if @start is some(moment) { :starting(moment) } else { :on_line(line) }
+}
+
+// A row with several faults is rejected for the first of them, in this order.
+fn Row.outcome(self) -> Outcome {
+  if @start is none { return :rejected(:bad_time) }
+  if not @is_csv { return :rejected(:malformed_row) }
+  if not @has_all_cells { return :rejected(:wrong_size) }
+
+  is_working = @is_working else return :rejected(:other_activity)
+  tide = @tide else return :rejected(:bad_tide)
+  wind = @wind else return :rejected(:bad_wind)
+  energies = @energies else return :rejected(:bad_level)
+  reading = Reading { conditions: Conditions { tide, wind }, energies }
+  if is_working { :working(reading) } else { :quiet(reading) }
+}
+
+// A sound needs no time, tide or wind.
+fn Row.sound(self) -> Sound? {
+  Sound { is_working: try @is_working, energies: try @energies }
+}
 
 // `line` is the first line that has this minute.
 pub data Minute { line: Int, outcome: Outcome }
@@ -58,27 +92,30 @@ spec fn Ledger.has_sound(self, sound: Sound) -> Bool {
   @rejected_sounds.has(sound) or any _, minute in @minutes { minute.outcome.sound() == sound }
 }
 
-pub fn Ledger.keep_rejected(edit self, take sound: Sound) { @rejected_sounds.push(sound) }
-
 // Records a row. A minute that has several rows still counts once, and is rejected if they
 // disagree, since there's no telling which is right.
-pub fn Ledger.record(edit self, id: MinuteId, line: Int, outcome: Outcome) {
-  claim @minutes.size == old @minutes.size + if (old @minutes).has(id) { 0 } else { 1 }
+pub fn Ledger.record(edit self, line: Int, row: Row) {
+  spec key = row.minute_id(line)
+  claim @minutes.size == old @minutes.size + if (old @minutes).has(key) { 0 } else { 1 }
   claim @minutes.size + @repeated_rows == old @minutes.size + old @repeated_rows + 1
-  claim @minutes.get(id) is some(minute)
-    and minute.outcome == match (old @minutes).get(id) {
-      some(earlier) if earlier.outcome != outcome => :rejected(:conflicting_rows)
-      else => outcome
+  claim @minutes.get(key) is some(minute)
+    and minute.outcome == match (old @minutes).get(key) {
+      some(earlier) if earlier.outcome != row.outcome() => :rejected(:conflicting_rows)
+      else => row.outcome()
     }
 
   claim every other: MinuteId {
-    other == id or @minutes.get(other) == (old @minutes).get(other)
+    other == key or @minutes.get(other) == (old @minutes).get(other)
   }
 
-  // Rows that disagree lose their minute, but not their sounds.
+  // Rows that are damaged or disagree lose their minute, but not their sounds.
   claim every sound: Sound {
-    @has_sound(sound) == ((old self).has_sound(sound) or outcome.sound() == sound)
+    @has_sound(sound) == ((old self).has_sound(sound) or row.sound() == sound)
   }
+
+  id = row.minute_id(line)
+  outcome = row.outcome()
+  if outcome is :rejected(_) and row.sound() is some(sound) { @rejected_sounds.push(sound) }
 
   if edit @minutes.get(id) is some(earlier) {
     if earlier.outcome != outcome {

@@ -3,9 +3,7 @@ import ./bands { Millihertz, Ranges, Spacing }
 import ./csv_line
 import ./energy { Density, Energy }
 import ./headers { is_header, leading_names }
-import ./minutes {
-  Conditions, Ledger, Measure, MinuteId, Outcome, Reading, Reason, Sound, Tide, Wind,
-}
+import ./minutes { Ledger, Measure, Row, Tide, Wind }
 import ./row_time
 
 pub table HeaderProblem | message: Str {
@@ -83,56 +81,50 @@ pub fn Survey.add_row(edit self, line_number: Int, line: [u8]) {
   claim @ledger.minutes.size + @ledger.repeated_rows
     == old @ledger.minutes.size + old @ledger.repeated_rows + 1
 
-  // The time is read apart from the other cells, so that a damaged row still names its minute.
-  start = row_time.start_of(line)
-  id: MinuteId = if start is some(moment) { :starting(moment) } else { :on_line(line_number) }
-  cells = csv_line.strict_cells(line)
-  outcome = @outcome_of(start, cells) catch reason { Outcome.rejected(reason) }
-  @ledger.record(id, line_number, outcome)
-  if outcome is :rejected(_) and @sound_in(cells else csv_line.rough_cells(line)) is some(sound) {
-    @ledger.keep_rejected(sound)
-  }
+  @ledger.record(line_number, @read_row(line))
 }
 
-fn Survey.outcome_of(self, start: Moment?, parsed: List<Text>?) -> Outcome {
-  if start is none { fail Reason.bad_time }
+// Reads each part of a row that can be read, whatever is wrong with the others.
+fn Survey.read_row(self, line: [u8]) -> Row {
+  strict = csv_line.strict_cells(line)
+  var row = Row { start: row_time.start_of(line), is_csv: strict is not none }
+  cells = strict else csv_line.rough_cells(line)
+  if cells.size != leading_names.size + @columns.count() { return row }
 
-  cells = parsed else fail Reason.malformed_row
-  if @is_working(cells) { :working(@reading_of(cells)) } else { :quiet(@reading_of(cells)) }
+  [_time, activity, tide, wind, ..] = cells else panic("a row has its leading cells")
+  row.has_all_cells = true
+  row.is_working = parse_is_working(activity)
+  row.tide = parse_tide(tide)
+  row.wind = parse_wind(wind)
+
+  // Nothing uses the levels of another activity, and they're most of the work.
+  if row.is_working is not none { row.energies = @parse_energies(cells[leading_names.size..]) }
+
+  row
 }
 
-// A sound needs no time, tide or wind.
-fn Survey.sound_in(self, cells: [Text]) -> Sound? {
-  (Sound { is_working: @is_working(cells), energies: @energies_in(cells) }) catch _ { none }
-}
-
-// Fails unless the row has the right number of cells, and is working or quiet.
-fn Survey.is_working(self, cells: [Text]) -> Bool {
-  if cells.size != leading_names.size + @columns.count() { fail Reason.wrong_size }
-
-  match cells[1].trim().lower_ascii() {
+fn parse_is_working(activity: Str) -> Bool? {
+  match activity.trim().lower_ascii() {
     "working" => true
     "quiet" => false
-    else => fail Reason.other_activity
+    else => none
   }
 }
 
-fn Survey.reading_of(self, cells: [Text]) -> Reading {
-  tide = Tide.of(parse_measure(cells[2]) else fail Reason.bad_tide) else fail Reason.bad_tide
-  wind = Wind.of(parse_measure(cells[3]) else fail Reason.bad_wind) else fail Reason.bad_wind
-  Reading { conditions: Conditions { tide, wind }, energies: @energies_in(cells) }
-}
-
-fn Survey.energies_in(self, cells: [Text]) -> List<Energy> {
-  var densities = List<Density>()
-  for column, cell in cells[leading_names.size..] {
-    level = cell.trim().to_float() else fail Reason.bad_level
-    densities.push(energy.density_of(level - @offsets[column]) else fail Reason.bad_level)
-  }
-
-  energy.regroup(@columns, densities, @bands)
-}
+fn parse_tide(cell: Str) -> Tide? { Tide.of(try parse_measure(cell)) }
+fn parse_wind(cell: Str) -> Wind? { Wind.of(try parse_measure(cell)) }
 
 fn parse_measure(cell: Str) -> Measure? {
   Measure.from_float(try cell.trim().to_float(), :half_even)
+}
+
+// Returns each band's energy, or none if any column's level is missing or out of range.
+fn Survey.parse_energies(self, levels: [Text]) -> List<Energy>? {
+  var densities = List<Density>()
+  for column, cell in levels {
+    level = try cell.trim().to_float()
+    densities.push(try energy.density_of(level - @offsets[column]))
+  }
+
+  energy.regroup(@columns, densities, @bands)
 }

@@ -1,5 +1,6 @@
 import time
 import ./energy { Decibels }
+import ./minutes { Conditions, Outcome }
 
 const header = "time,activity,tide,wind,999,1000"
 
