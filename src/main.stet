@@ -1,6 +1,5 @@
-// The command line, and all the reading and writing of files.
+// The command line, and what each command reads, makes and saves.
 import cli
-import file_details
 import io
 import system
 import time
@@ -10,14 +9,14 @@ import ./comparison { Margin }
 import ./correction { Correction }
 import ./days { Steady }
 import ./energy { Decibels }
-import ./headers
 import ./hearing { Hearing }
+import ./inputs { BadInput }
 import ./matching { MinQuiet, Rule, Tolerance }
-import ./noise_floor { BadFloor, Floor }
+import ./out_guard
 import ./permit { Limit, MinHeard, Noise }
 import ./sample
 import ./study { Settings, Study }
-import ./survey { HeaderProblem, LevelUnit, Survey }
+import ./survey { LevelUnit, Survey }
 import ./tables
 
 // Shows which pitches construction work raises above the sea's background. SPECTRA is a CSV file,
@@ -57,123 +56,16 @@ Options is cli.Cli {
 
 ExposureOptions is cli.Cli { hearing as "--hearing" }
 
-// An input that can't be used, with the message for the user.
-type BadInput { message: Text }
-
-fn refuse_to_overwrite(input: io.Stat?, options: Options) {
-  (some(source), some(out)) = (input, options.out) else return
-  written = io.stat(out.path()) else return
-  if source.is_same_file(written) { fail BadInput { message: "--out is one of the inputs" } }
-}
-
-// A pipe doesn't say which files it was filled from, and nor does a deleted file, which is how a
-// shell passes a large here-string.
-fn is_untraceable(input: Path) -> Bool {
-  source = file_details.metadata(input, follow: true) else return false
-  source.kind is :pipe | :socket or (source.kind is :file and source.links == 0)
-}
-
-fn has_untraceable_input(options: Options) -> Bool {
-  if options.floor is some(floor) and is_untraceable(floor.path()) { return true }
-
-  match options.command {
-    :chart(file) | :bands(file) | :minutes(file) | :exposure(file, _) =>
-      is_untraceable(file.path() else "/dev/stdin")
-    :sample => false
-  }
-}
-
-// An untraceable input could be any file but an earlier result. This has to wait until the inputs
-// have ended, since `tee` may be saving one to `out`, and would be cut short if the run stopped.
-fn refuse_to_overwrite_untraceable(out: Path, options: Options) {
-  is_floor_unread = options.command is :minutes(_) | :sample
-  if is_floor_unread and options.floor is some(floor) and io.stat(floor.path())?.kind == :pipe {
-    _ = io.read(floor.path())
-  }
-
-  written = io.stat(out) else return
-  if written.kind is :file and written.size > 0 and not is_earlier_result(out) {
-    fail BadInput { message: "--out may be a piped input, as it isn't an earlier result" }
-  }
-}
-
-// A result to which an input has been added, as by `tee -a`, doesn't count.
-fn is_earlier_result(path: Path) -> Bool {
-  var file = io.reader(path)
-  openings = ["<svg ", tables.bands_header, tables.minutes_header, tables.exposure_header]
-  for opening in openings { _ = file.fill(opening.size) }
-  if not openings.any(opening => file.buffered().starts_with(opening)) { return false }
-
-  var has_input = false
-  each_line(file, line => {
-    if headers.has_names(line) or noise_floor.has_names(line) { has_input = true }
-  })
-
-  not has_input
-}
-
-// Opens a file, or standard input if there's none, unless the output would replace it.
-fn open_input(path: Path?, options: Options) -> io.Reader {
-  if path is some(named) {
-    refuse_to_overwrite(io.stat(named), options)
-    return io.reader(named)
-  }
-
-  redirected = io.open_stdin() else {
-    // This is a pipe, or a file that's partly read or is open for writing too. A terminal is left
-    // out, since it can safely be both the input and the output.
-    if options.out is not none
-        and io.stat("/dev/stdin") is some(source)
-        and source.kind is not :char_device {
-      refuse_to_overwrite(source, options)
-    }
-
-    return io.stdin()
-  }
-
-  refuse_to_overwrite(redirected.stat(), options)
-  redirected.into_reader()
-}
-
-// A CR alone ends a line too, or the rows around it would be counted as one minute.
-fn each_line<E>(take input: io.Reader, handle: fn([u8]) fails E) {
-  input.each_line(lines => {
-    for line in lines.split('\r') { handle(line) }
-  })
-}
-
 fn read_survey(file: cli.FileOrDash, spacing: Spacing, options: Options) -> Survey {
-  var started: Survey? = none, line_number = 0
-  each_line(open_input(file.path(), options), line => {
-    line_number += 1
-    for row in headers.rows_in(line) {
-      if row.trim().is_empty() { continue }
-
-      if edit started is some(so_far) {
-        so_far.add_row_or_header(line_number, row)
-      } else {
-        started = Survey.new(row, spacing, options.levels)
-      }
-    }
-  }) catch HeaderProblem(problem) {
-    fail BadInput { message: "{file.text()}: line {line_number}: {problem.message}" }
-  }
-
-  started else fail BadInput { message: "{file.text()}: there's no header row" }
-}
-
-fn read_floor(options: Options) -> Floor {
-  file = options.floor else return Floor.unknown()
-  noise_floor.parse(io.read_text(file.path())) catch BadFloor(bad) {
-    fail BadInput { message: "{file.text()}: line {bad.line}: {bad.problem.message}" }
-  }
+  input = out_guard.open_spectra(file.path(), options.out?.path())
+  inputs.read_survey(input, file.text(), spacing, options.levels)
 }
 
 // `summary` is for standard error, so that it can't end up in the output.
 data Product { output: Text, summary: Text }
 
 fn study_and_write(file: cli.FileOrDash, options: Options, write: fn(Study) -> Text) -> Product {
-  floor = read_floor(options)
+  floor = inputs.read_floor(options.floor)
   measured = read_survey(file, options.spacing, options)
   rule = Rule { tide: options.tide_within, wind: options.wind_within, min_quiet: options.min_quiet }
   results =
@@ -183,7 +75,7 @@ fn study_and_write(file: cli.FileOrDash, options: Options, write: fn(Study) -> T
 }
 
 fn list_exposure(file: cli.FileOrDash, own: ExposureOptions, options: Options) -> Product {
-  floor = read_floor(options)
+  floor = inputs.read_floor(options.floor)
   measured = read_survey(file, :third, options)
   gains = bands.describe(measured.bands, :third).map(band => own.hearing.gain_in(band))
   factor = correction.factor_of(own.correction)
@@ -203,11 +95,7 @@ fn list_exposure(file: cli.FileOrDash, own: ExposureOptions, options: Options) -
 }
 
 fn make(options: Options) -> Product {
-  if options.floor is some(file) { refuse_to_overwrite(io.stat(file.path()), options) }
-
-  // A named pipe may be gone once it has been read.
-  may_hide_out = options.out is not none and has_untraceable_input(options)
-  product = match options.command {
+  match options.command {
     :chart(file) => study_and_write(file, options, chart.svg)
     :bands(file) => study_and_write(file, options, results => tables.bands_csv(results.comparison))
     :minutes(file) => {
@@ -218,17 +106,29 @@ fn make(options: Options) -> Product {
     :exposure(file, own) => list_exposure(file, own, options)
     :sample => Product { output: sample.spectra_csv(), summary: "These spectra are made up" }
   }
+}
 
-  if may_hide_out and options.out is some(out) {
-    refuse_to_overwrite_untraceable(out.path(), options)
+// Fails if saving the product could replace an input.
+fn make_guarded(options: Options) -> Product {
+  spectra: Path? = match options.command {
+    :chart(file) | :bands(file) | :minutes(file) | :exposure(file, _) =>
+      file.path() else "/dev/stdin"
+    :sample => none
   }
 
-  product
+  files = out_guard.Files {
+    out: options.out?.path(),
+    spectra,
+    floor: options.floor?.path(),
+    is_floor_used: options.command is not :minutes(_) | :sample,
+  }
+
+  out_guard.around(files, () => make(options))
 }
 
 fn main() -> u8 {
   options = cli.read<Options>("seanoise") catch e { return cli.report(e) }
-  product = make(options) catch e {
+  product = make_guarded(options) catch e {
     return match e {
       BadInput(bad) => io.report(1, "seanoise: {system.unquoted_line(bad.message)}")
       io.Error(reason) => io.report(2, "seanoise: {reason}")
