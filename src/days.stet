@@ -1,83 +1,33 @@
 // Sorts a survey's minutes into days, and adds up the sound energy that was heard in each.
 import big { Integer }
 import time { Hour }
-import ./correction { Factor, unit_factor }
 import ./energy { Decibels }
-import ./hearing { Gain }
+import ./exposure {
+  Adjustment, Exposure, Steady, flat_unit, in_quiet_minute, in_working_minute, is_flat, level_of,
+}
 import ./minutes { Ledger, Minute, MinuteId, Outcome, Sound }
 
 pub const minutes_per_day = 1440
-
-// A sum of minutes' energies, each times its band's gain and its minute's factor. It's exact, and
-// too large for 128 bits.
-pub type Exposure = Integer
-
-// In dB re 1 µPa²·s. Returns none if nothing was added up.
-pub fn level_of(exposure: Exposure) -> Decibels? {
-  if exposure.is_zero() { return none }
-
-  scaled = exposure.to_float() else panic("a day's exposure is far below the largest float")
-  units = scaled / F64(unit_factor)
-  energy.decibels_of(60.0 * units / F64(hearing.unit_gain) / energy.units_per_mean_square())
-}
-
-spec fn weighted(energies: [Int], gains: [Int]) -> Int {
-  range_list(0, gains.size).sum(band => (energies.get(band) else 0) * gains[band])
-}
-
-// Whether nothing is weighted or corrected.
-spec fn is_flat(gains: [Int], factor: Int) -> Bool {
-  factor == unit_factor and every gain in gains { gain == hearing.unit_gain }
-}
-
-// The exposure of one unit of energy, if nothing is.
-spec fn flat_unit() -> Int { unit_factor * hearing.unit_gain }
-
-// The exposure in one minute that has this energy in each band.
-fn exposure_of(energies: [i128], gains: [Gain], factor: Factor) -> Exposure {
-  require energies.size == gains.size
-  claim result.value() == factor * weighted(energies, gains)
-  claim if is_flat(gains, factor) { result.value() == flat_unit() * energies.sum() }
-
-  var total = Integer.from_int(0)
-  for band, gain in gains {
-    invariant total.value() == range_list(0, band).sum(i => (energies.get(i) else 0) * gains[i])
-
-    total = total.add(Integer.from_i128(energies[band]).mul(Integer.from_i128(gain)))
-  }
-
-  total.mul(Integer.from_i128(factor))
-}
-
-// The exposure that a sound which never stops gives in a working minute, and in a quiet one.
-pub type Steady { working: Exposure, quiet: Exposure }
-
-pub fn Steady.new(energies: [i128], gains: [Gain], factor: Factor) -> Steady {
-  require energies.size == gains.size
-  claim result.working.value() == factor * weighted(energies, gains)
-  claim result.quiet.value() == unit_factor * weighted(energies, gains)
-
-  Steady {
-    working: exposure_of(energies, gains, factor),
-    quiet: exposure_of(energies, gains, unit_factor),
-  }
-}
 
 pub type CountedAs = working | quiet | rejected
 
 // A minute whose time is known. Nothing was heard in one that's rejected.
 pub data Dated { start: Moment, counted_as: CountedAs, exposure: Exposure }
 
-spec fn heard_in(outcome: Outcome, gains: [Int], factor: Int) -> Int {
+spec fn heard_in(outcome: Outcome, adjustment: Adjustment) -> Int {
   match outcome {
-    :working(reading) => factor * weighted(reading.energies, gains)
-    :quiet(reading) => unit_factor * weighted(reading.energies, gains)
+    :working(reading) => in_working_minute(reading.energies, adjustment)
+    :quiet(reading) => in_quiet_minute(reading.energies, adjustment)
     :rejected(_) => 0
   }
 }
 
-spec fn loudness(sound: Sound, gains: [Int], factor: Int) -> Int {
-  (if sound.is_working { factor } else { unit_factor }) * weighted(sound.energies, gains)
+spec fn loudness(sound: Sound, adjustment: Adjustment) -> Int {
+  if sound.is_working {
+    in_working_minute(sound.energies, adjustment)
+  } else {
+    in_quiet_minute(sound.energies, adjustment)
+  }
 }
 
 spec fn energy_in(outcome: Outcome) -> Int {
@@ -94,21 +44,21 @@ spec fn timed_in(ledger: Ledger) -> [Entry] {
   ledger.minutes.entry_list().filter(entry => entry.key is :starting(_))
 }
 
-spec fn stands_for(dated: Dated, entry: Entry, gains: [Int], factor: Int) -> Bool {
+spec fn stands_for(dated: Dated, entry: Entry, adjustment: Adjustment) -> Bool {
   entry.key == :starting(dated.start)
     and (dated.counted_as is :working) == (entry.value.outcome is :working(_))
     and (dated.counted_as is :quiet) == (entry.value.outcome is :quiet(_))
-    and dated.exposure.value() == heard_in(entry.value.outcome, gains, factor)
-    and if is_flat(gains, factor) {
+    and dated.exposure.value() == heard_in(entry.value.outcome, adjustment)
+    and if is_flat(adjustment) {
       dated.exposure.value() == flat_unit() * energy_in(entry.value.outcome)
     } else {
       true
     }
 }
 
-fn dated_minutes(ledger: Ledger, gains: [Gain], factor: Factor) -> List<Dated> {
+fn dated_minutes(ledger: Ledger, adjustment: Adjustment) -> List<Dated> {
   claim result.size == timed_in(ledger).size
-  claim every i, entry in timed_in(ledger) { stands_for(result[i], entry, gains, factor) }
+  claim every i, entry in timed_in(ledger) { stands_for(result[i], entry, adjustment) }
 
   var dated = List<Dated>()
   for id, minute in ledger.minutes {
@@ -117,12 +67,12 @@ fn dated_minutes(ledger: Ledger, gains: [Gain], factor: Factor) -> List<Dated> {
       :working(reading) => Dated {
         start,
         counted_as: :working,
-        exposure: exposure_of(reading.energies, gains, factor),
+        exposure: adjustment.exposure_of(reading.energies, is_working: true),
       }
       :quiet(reading) => Dated {
         start,
         counted_as: :quiet,
-        exposure: exposure_of(reading.energies, gains, unit_factor),
+        exposure: adjustment.exposure_of(reading.energies, is_working: false),
       }
       :rejected(_) => Dated { start, counted_as: :rejected, exposure: Integer.from_int(0) }
     })
@@ -139,12 +89,12 @@ fn total_of(minutes: [Dated]) -> Exposure {
   total
 }
 
-fn loudest_of(minutes: [Dated], rejected: [Sound], gains: [Gain], factor: Factor) -> Exposure {
+fn loudest_of(minutes: [Dated], rejected: [Sound], adjustment: Adjustment) -> Exposure {
   claim every minute in minutes { minute.exposure.value() <= result.value() }
-  claim every sound in rejected { loudness(sound, gains, factor) <= result.value() }
+  claim every sound in rejected { loudness(sound, adjustment) <= result.value() }
   claim result.value() == 0
     or (any minute in minutes { minute.exposure.value() == result.value() })
-    or (any sound in rejected { loudness(sound, gains, factor) == result.value() })
+    or (any sound in rejected { loudness(sound, adjustment) == result.value() })
 
   var loudest = Integer.from_int(0)
   for minute in minutes {
@@ -152,8 +102,7 @@ fn loudest_of(minutes: [Dated], rejected: [Sound], gains: [Gain], factor: Factor
   }
 
   for sound in rejected {
-    exposure =
-      exposure_of(sound.energies, gains, if sound.is_working { factor } else { unit_factor })
+    exposure = adjustment.exposure_of(sound.energies, sound.is_working)
     if exposure.compare(loudest) > 0 { loudest = exposure }
   }
 
@@ -180,9 +129,7 @@ pub fn Day.heard(self) -> Int { @working + @quiet }
 pub fn Day.missing(self) -> Int { minutes_per_day - @heard() - @rejected }
 
 // The level that the day would have if each minute that was heard had just this sound.
-pub fn Day.level_with(self, sound: Steady) -> Decibels? {
-  level_of(sound.working.mul_int(@working).add(sound.quiet.mul_int(@quiet)))
-}
+pub fn Day.level_with(self, sound: Steady) -> Decibels? { level_of(sound.over(@working, @quiet)) }
 
 // Returns the earliest minute by whose end the day's exposure was at least this level.
 pub fn Day.reached(self, limit: Decibels) -> Moment? {
@@ -235,55 +182,51 @@ spec fn is_on(id: MinuteId, number: Int, day_starts: Int) -> Bool {
 }
 
 // Whether a day has the counts and sums of just the minutes that are on it.
-spec fn adds_up(day: Day, timed: [Entry], gains: [Int], factor: Int, day_starts: Int) -> Bool {
+spec fn adds_up(day: Day, timed: [Entry], adjustment: Adjustment, day_starts: Int) -> Bool {
   own = timed.filter(entry => is_on(entry.key, day.number, day_starts))
   own.size > 0
     and day.working == own.count(entry => entry.value.outcome is :working(_))
     and day.quiet == own.count(entry => entry.value.outcome is :quiet(_))
     and day.working + day.quiet + day.rejected == own.size
-    and day.exposure.value() == own.sum(entry => heard_in(entry.value.outcome, gains, factor))
+    and day.exposure.value() == own.sum(entry => heard_in(entry.value.outcome, adjustment))
     and day.working_exposure.value() == own.sum(entry => {
-      if entry.value.outcome is :working(_) {
-        heard_in(entry.value.outcome, gains, factor)
-      } else {
-        0
-      }
+      if entry.value.outcome is :working(_) { heard_in(entry.value.outcome, adjustment) } else { 0 }
     })
 }
 
-// Lists each day that has a row, in date order. `factor` corrects just the working minutes.
-pub fn diary_of(ledger: Ledger, gains: [Gain], factor: Factor, day_starts: Hour) -> Diary {
+// Lists each day that has a row, in date order.
+pub fn diary_of(ledger: Ledger, adjustment: Adjustment, day_starts: Hour) -> Diary {
   spec timed = timed_in(ledger)
   claim every i in 1..result.days.size { result.days[i - 1].number < result.days[i].number }
   claim every entry in timed {
     any day in result.days { is_on(entry.key, day.number, day_starts) }
   }
 
-  claim every day in result.days { adds_up(day, timed, gains, factor, day_starts) }
+  claim every day in result.days { adds_up(day, timed, adjustment, day_starts) }
 
   // No minute is lost or counted twice, and nor is any of its energy.
   claim result.days.sum(day => day.working + day.quiet + day.rejected) + result.undated
     == ledger.minutes.size
   claim result.days.sum(day => day.exposure.value())
-    == timed.sum(entry => heard_in(entry.value.outcome, gains, factor))
-  claim if is_flat(gains, factor) {
+    == timed.sum(entry => heard_in(entry.value.outcome, adjustment))
+  claim if is_flat(adjustment) {
     result.days.sum(day => day.exposure.value())
       == flat_unit() * timed.sum(entry => energy_in(entry.value.outcome))
   }
 
   // Every minute that wasn't heard counts as the survey's loudest row, even a rejected one.
   claim any gap: Exposure {
-    is_loudest(gap.value(), ledger, gains, factor) and every day in result.days {
+    is_loudest(gap.value(), ledger, adjustment) and every day in result.days {
       day.with_gaps.value() == day.exposure.value() + (1440 - day.working - day.quiet) * gap.value()
     }
   }
 
-  dated = dated_minutes(ledger, gains, factor)
-  loudest = loudest_of(dated, ledger.rejected_sounds, gains, factor)
+  dated = dated_minutes(ledger, adjustment)
+  loudest = loudest_of(dated, ledger.rejected_sounds, adjustment)
   by_day = dated.group_by(minute => day_of(minute.start, day_starts))
   days = by_day.entry_list().map(entry => add_up(entry.key, entry.value, loudest))
-  prove every day in days { adds_up(day, timed, gains, factor, day_starts) } by {
-    day_adds_up(day, dated, timed, gains, factor, day_starts)
+  prove every day in days { adds_up(day, timed, adjustment, day_starts) } by {
+    day_adds_up(day, dated, timed, adjustment, day_starts)
   }
 
   proof sum_by_groups(dated, minute => day_of(minute.start, day_starts), by_day, _ => 1)
@@ -301,8 +244,8 @@ pub fn diary_of(ledger: Ledger, gains: [Gain], factor: Factor, day_starts: Hour)
   prove days.sum(day => day.working + day.quiet + day.rejected) == dated.size
   prove days.sum(day => day.exposure.value()) == dated.sum(minute => minute.exposure.value())
   prove dated.sum(minute => minute.exposure.value())
-    == timed.sum(entry => heard_in(entry.value.outcome, gains, factor))
-  prove if is_flat(gains, factor) {
+    == timed.sum(entry => heard_in(entry.value.outcome, adjustment))
+  prove if is_flat(adjustment) {
     dated.sum(minute => minute.exposure.value())
       == timed.sum(entry => flat_unit() * energy_in(entry.value.outcome))
   }
@@ -316,19 +259,23 @@ pub fn diary_of(ledger: Ledger, gains: [Gain], factor: Factor, day_starts: Hour)
   Diary { days: days.sorted_by(day => day.number), undated: ledger.minutes.size - dated.size }
 }
 
+// Whether two adjustments differ at most in that the second has a larger correction.
+spec fn is_raised(low: Adjustment, high: Adjustment) -> Bool {
+  identical(low.gains, high.gains) and low.factor <= high.factor
+}
+
 // Compares one day under two corrections. A real day has no more than 1,440 heard minutes.
 pub proof fn a_larger_factor_lowers_nothing(
   ledger: Ledger,
-  gains: [Gain],
-  low: Factor,
-  high: Factor,
+  low: Adjustment,
+  high: Adjustment,
   day_starts: Hour,
   before: Day,
   after: Day,
 ) {
-  require low <= high and before.number == after.number
-  require diary_of(ledger, gains, low, day_starts).days.has(before)
-  require diary_of(ledger, gains, high, day_starts).days.has(after)
+  require is_raised(low, high) and before.number == after.number
+  require diary_of(ledger, low, day_starts).days.has(before)
+  require diary_of(ledger, high, day_starts).days.has(after)
   claim before.working == after.working and before.quiet == after.quiet
   claim before.rejected == after.rejected
   claim before.exposure.value() <= after.exposure.value()
@@ -338,39 +285,32 @@ pub proof fn a_larger_factor_lowers_nothing(
   }
 
   own = timed_in(ledger).filter(entry => is_on(entry.key, before.number, day_starts))
-  sum_rises(own, gains, low, high)
-  prove fills_gaps(before, ledger, gains, low)
-  prove fills_gaps(after, ledger, gains, high)
-  gaps_rise(before, after, ledger, gains, low, high)
+  sum_rises(own, low, high)
+  prove fills_gaps(before, ledger, low)
+  prove fills_gaps(after, ledger, high)
+  gaps_rise(before, after, ledger, low, high)
 }
 
-spec fn fills_gaps(day: Day, ledger: Ledger, gains: [Int], factor: Int) -> Bool {
+spec fn fills_gaps(day: Day, ledger: Ledger, adjustment: Adjustment) -> Bool {
   any gap: Exposure {
-    is_loudest(gap.value(), ledger, gains, factor)
+    is_loudest(gap.value(), ledger, adjustment)
       and day.with_gaps.value()
         == day.exposure.value() + (1440 - day.working - day.quiet) * gap.value()
   }
 }
 
-spec fn is_loudest(gap: Int, ledger: Ledger, gains: [Int], factor: Int) -> Bool {
+spec fn is_loudest(gap: Int, ledger: Ledger, adjustment: Adjustment) -> Bool {
   (timed, rejected) = (timed_in(ledger), ledger.rejected_sounds)
-  (every entry in timed { heard_in(entry.value.outcome, gains, factor) <= gap })
-    and (every sound in rejected { loudness(sound, gains, factor) <= gap })
+  (every entry in timed { heard_in(entry.value.outcome, adjustment) <= gap })
+    and (every sound in rejected { loudness(sound, adjustment) <= gap })
     and (gap == 0
-      or (any entry in timed { heard_in(entry.value.outcome, gains, factor) == gap })
-      or (any sound in rejected { loudness(sound, gains, factor) == gap }))
+      or (any entry in timed { heard_in(entry.value.outcome, adjustment) == gap })
+      or (any sound in rejected { loudness(sound, adjustment) == gap }))
 }
 
-proof fn gaps_rise(
-  before: Day,
-  after: Day,
-  ledger: Ledger,
-  gains: [Gain],
-  low: Factor,
-  high: Factor,
-) {
-  require low <= high and timed_in(ledger).size > 0
-  require fills_gaps(before, ledger, gains, low) and fills_gaps(after, ledger, gains, high)
+proof fn gaps_rise(before: Day, after: Day, ledger: Ledger, low: Adjustment, high: Adjustment) {
+  require is_raised(low, high) and timed_in(ledger).size > 0
+  require fills_gaps(before, ledger, low) and fills_gaps(after, ledger, high)
   require before.working == after.working and before.quiet == after.quiet
   require before.exposure.value() <= after.exposure.value()
   claim if before.working + before.quiet <= 1440 {
@@ -378,44 +318,43 @@ proof fn gaps_rise(
   }
 
   prove every a: Exposure, b: Exposure {
-    if is_loudest(a.value(), ledger, gains, low) and is_loudest(b.value(), ledger, gains, high) {
+    if is_loudest(a.value(), ledger, low) and is_loudest(b.value(), ledger, high) {
       a.value() <= b.value()
     }
   }
 }
 
-proof fn sum_rises(own: [Entry], gains: [Gain], low: Factor, high: Factor) {
-  require low <= high
+proof fn sum_rises(own: [Entry], low: Adjustment, high: Adjustment) {
+  require is_raised(low, high)
 
-  spec before = own.sum(entry => heard_in(entry.value.outcome, gains, low))
-  spec after = own.sum(entry => heard_in(entry.value.outcome, gains, high))
+  spec before = own.sum(entry => heard_in(entry.value.outcome, low))
+  spec after = own.sum(entry => heard_in(entry.value.outcome, high))
   claim before <= after
   claim if own.count(entry => entry.value.outcome is :working(_)) == 0 { before == after }
 
-  if own.size > 0 { sum_rises(own[..own.size - 1], gains, low, high) }
+  if own.size > 0 { sum_rises(own[..own.size - 1], low, high) }
 }
 
 proof fn day_adds_up(
   day: Day,
   dated: [Dated],
   timed: [Entry],
-  gains: [Int],
-  factor: Int,
+  adjustment: Adjustment,
   day_starts: Hour,
 ) {
   require dated.size == timed.size,
-    every i, entry in timed { stands_for(dated[i], entry, gains, factor) }
+    every i, entry in timed { stands_for(dated[i], entry, adjustment) }
   require identical(
     day.minutes,
     dated.filter(minute => day_of(minute.start, day_starts) == day.number),
   )
   require day.minutes.size > 0 and is_tallied(day)
-  claim adds_up(day, timed, gains, factor, day_starts)
+  claim adds_up(day, timed, adjustment, day_starts)
 
   own = timed.filter(entry => is_on(entry.key, day.number, day_starts))
-  same_day(dated, timed, gains, factor, day.number, day_starts)
+  same_day(dated, timed, adjustment, day.number, day_starts)
   prove day.minutes.size == own.size
-  prove every i, entry in own { stands_for(day.minutes[i], entry, gains, factor) }
+  prove every i, entry in own { stands_for(day.minutes[i], entry, adjustment) }
   prove day.working == own.count(entry => entry.value.outcome is :working(_))
   prove day.quiet == own.count(entry => entry.value.outcome is :quiet(_))
 }
@@ -423,20 +362,18 @@ proof fn day_adds_up(
 proof fn same_day(
   dated: [Dated],
   timed: [Entry],
-  gains: [Int],
-  factor: Int,
+  adjustment: Adjustment,
   number: Int,
   day_starts: Hour,
 ) {
   require dated.size == timed.size,
-    every i, entry in timed { stands_for(dated[i], entry, gains, factor) }
+    every i, entry in timed { stands_for(dated[i], entry, adjustment) }
 
   spec ours = dated.filter(minute => day_of(minute.start, day_starts) == number)
   spec own = timed.filter(entry => is_on(entry.key, number, day_starts))
-  claim ours.size == own.size
-    and every i, entry in own { stands_for(ours[i], entry, gains, factor) }
+  claim ours.size == own.size and every i, entry in own { stands_for(ours[i], entry, adjustment) }
 
   if dated.size > 0 {
-    same_day(dated[..dated.size - 1], timed[..timed.size - 1], gains, factor, number, day_starts)
+    same_day(dated[..dated.size - 1], timed[..timed.size - 1], adjustment, number, day_starts)
   }
 }

@@ -7,8 +7,9 @@ import ./bands { Spacing }
 import ./chart
 import ./comparison { Margin }
 import ./correction { Correction }
-import ./days { Steady }
+import ./days
 import ./energy { Decibels }
+import ./exposure { Adjustment, Steady }
 import ./hearing { Hearing }
 import ./inputs { BadInput }
 import ./matching { MinQuiet, Rule, Tolerance }
@@ -78,18 +79,14 @@ fn list_exposure(file: cli.FileOrDash, own: ExposureOptions, options: Options) -
   floor = inputs.read_floor(options.floor)
   measured = read_survey(file, :third, options)
   gains = bands.describe(measured.bands, :third).map(band => own.hearing.gain_in(band))
-  factor = correction.factor_of(own.correction)
+  adjustment = Adjustment { gains, factor: correction.factor_of(own.correction) }
   noise = Noise {
-    floor: Steady.new(floor.known_energies(measured.bands), gains, factor),
-    regrouped: Steady.new(
-      floor.regrouped_energies(measured.columns, measured.bands),
-      gains,
-      factor,
-    ),
+    floor: Steady.new(floor.known_energies(measured.bands), adjustment),
+    regrouped: Steady.new(floor.regrouped_energies(measured.columns, measured.bands), adjustment),
   }
 
   limit = own.limit.map(level => Limit { level, min_heard: own.min_heard })
-  diary = days.diary_of(measured.ledger, gains, factor, own.day_starts)
+  diary = days.diary_of(measured.ledger, adjustment, own.day_starts)
   summary = tables.counts_line(measured.ledger.groups(), measured.ledger.repeated_rows)
   Product { output: tables.exposure_csv(diary, noise, limit), summary }
 }

@@ -1,7 +1,8 @@
 // Judges a day's exposure against a permit's limit.
 import ./comparison { floor_clearance }
-import ./days { Day, Steady }
+import ./days { Day }
 import ./energy { Decibels }
+import ./exposure { Steady, level_of }
 
 pub type MinHeard = Int where 1 <= it <= days.minutes_per_day
 
@@ -32,7 +33,7 @@ spec fn raised(threshold: Int, noise: Decibels?) -> Int {
 }
 
 pub fn judge(day: Day, noise: Noise, limit: Limit) -> Verdict {
-  spec exposure = days.level_of(day.exposure)
+  spec exposure = level_of(day.exposure)
   spec floor = day.level_with(noise.floor)
   spec alone = day.level_with(noise.regrouped)
   claim (result is :over(_) | :at_floor) == reaches(exposure, limit.level.units)
@@ -45,7 +46,7 @@ pub fn judge(day: Day, noise: Noise, limit: Limit) -> Verdict {
   claim (result is :under)
     == (not reaches(exposure, limit.level.units)
       and day.working + day.quiet >= limit.min_heard
-      and days.level_of(day.with_gaps) is some(filled)
+      and level_of(day.with_gaps) is some(filled)
       and filled < limit.level)
 
   // A day that's no louder than the instrument alone would make it is never over.
@@ -56,7 +57,7 @@ pub fn judge(day: Day, noise: Noise, limit: Limit) -> Verdict {
   // Nor is one that's less than 3 dB above its floor.
   claim if result is :over(_) and floor is some(level) { reaches(exposure, level.units + 300) }
 
-  if days.level_of(day.exposure) is some(level) and level >= limit.level {
+  if level_of(day.exposure) is some(level) and level >= limit.level {
     if level_to_clear(day, noise) is some(floor) and level < floor + floor_clearance {
       return :at_floor
     }
@@ -64,6 +65,6 @@ pub fn judge(day: Day, noise: Noise, limit: Limit) -> Verdict {
     return :over(day.reached(limit.level) else panic("the whole day reaches the limit"))
   }
 
-  is_below = days.level_of(day.with_gaps) is some(level) and level < limit.level
+  is_below = level_of(day.with_gaps) is some(level) and level < limit.level
   if is_below and day.heard() >= limit.min_heard { :under } else { :unsure }
 }

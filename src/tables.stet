@@ -5,6 +5,7 @@ import ./bands { Millihertz }
 import ./comparison { Comparison }
 import ./days { Diary }
 import ./energy { Decibels }
+import ./exposure
 import ./minutes { Groups, Ledger }
 import ./permit { Limit, Noise, Verdict }
 import ./spread { Spread }
@@ -56,7 +57,7 @@ pub fn exposure_csv(diary: Diary, noise: Noise, limit: Limit?) -> Text {
   var out = exposure_header
   for day in diary.days {
     levels = [day.working_exposure, day.exposure, day.with_gaps].map(
-      exposure => level_cell(days.level_of(exposure))
+      sum => level_cell(exposure.level_of(sum))
     )
     verdict = limit.map(given => permit.judge(day, noise, given))
     out.add("{day_cell(day.number)},{day.working},{day.quiet},{day.rejected},{day.missing()},")
