@@ -1,9 +1,10 @@
 // The sentences on the chart: what was found, and how.
 import ./axes { pitch_text }
+import ./bands
 import ./comparison { Finding }
 import ./matching { calm_wind, full_wind }
+import ./noise_floor
 import ./study { Study }
-import ./bands
 
 // Returns the headline's lines. Each is short enough for the page, whatever its numbers are.
 pub fn headline(results: Study) -> List<Text> {
@@ -58,7 +59,7 @@ pub fn footnotes(results: Study) -> List<Text> {
     "If the lighter of two winds is under {full} m/s, the wind's tolerance is multiplied by that wind divided by {full} m/s, "
       + "counting a wind under {calm} m/s as {calm}.",
     "Each {results.settings.spacing.title} band is shaded if its median rose by {short(results.settings.margin.text())} dB or more, "
-      + "and is at least {short(comparison.floor_clearance.text())} dB above the noise floor where that's known.",
+      + "and is at least {short(noise_floor.clearance.text())} dB above the noise floor where that's known.",
     "Any other band is hatched, as louder at times, if its 95th percentile passes the same tests, "
       + "and at least {enough} working and {enough} quiet minutes are matched.",
   ]

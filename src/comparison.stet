@@ -9,9 +9,6 @@ import ./spread { Sample, Spread }
 // The smallest rise of the median, or of the 95th percentile, that counts as louder.
 pub type Margin = Decibels where it > 0
 
-// Closer to the floor than this, the instrument makes more of the noise than the sea does.
-pub const floor_clearance: Decibels = 3
-
 // With fewer matched minutes of either kind, the 95th percentile could be a single minute's level.
 pub const min_minutes_at_times = 20
 
@@ -94,7 +91,7 @@ pub fn compare(
   // Nor is it for the instrument's own noise: some matched work was heard well above that.
   claim every i, finding in result.findings {
     if finding.verdict is :louder | :louder_at_times
-        and floor.known_level_in(bands[i]) is some(noise) {
+        and floor.level_of_covered_part(bands[i]) is some(noise) {
       any work in groups.working {
         is_matched(work, groups, rule) and reaches(work, i, noise.units + 300)
       }
@@ -106,7 +103,7 @@ pub fn compare(
   claim every finding in result.findings {
     (finding.verdict == :louder)
       == (result.matched_working > 0
-        and stands_out(finding, floor.known_level_in(finding.band), margin))
+        and stands_out(finding, floor.level_of_covered_part(finding.band), margin))
   }
 
   // Any other band is louder at times exactly if 20 minutes of each kind are matched, and its 95th
@@ -116,12 +113,12 @@ pub fn compare(
       == (finding.verdict != :louder
         and result.matched_working >= 20
         and result.matched_quiet >= 20
-        and stands_out_at_times(finding, floor.known_level_in(finding.band), margin))
+        and stands_out_at_times(finding, floor.level_of_covered_part(finding.band), margin))
   }
 
   // Each finding is about its own band.
   claim every i, finding in result.findings {
-    finding.band == bands[i] and finding.floor == floor.level_in(bands[i])
+    finding.band == bands[i] and finding.floor == floor.level_if_covered(bands[i])
   }
 
   // A band's curves sum up that band's energies in the matched minutes, or in all if none is.
@@ -201,7 +198,7 @@ pub fn compare(
       none
     }
 
-    noise = floor.known_level_in(bands[i])
+    noise = floor.level_of_covered_part(bands[i])
     by_median = judge(working_spread?.median, rise, noise, margin)
     is_at_times = by_median is not :louder
       and has_enough
@@ -210,7 +207,7 @@ pub fn compare(
       band: bands[i],
       quiet: quiet_spread,
       working: working_spread,
-      floor: floor.level_in(bands[i]),
+      floor: floor.level_if_covered(bands[i]),
       rise,
       high_rise,
       verdict: if is_at_times { :louder_at_times } else { by_median },
@@ -273,7 +270,7 @@ fn rise_between(quiet: Decibels?, working: Decibels?) -> Decibels? { (try workin
 // Judges one percentile, by its level during the work and how far that rose.
 fn judge(working: Decibels?, rise: Decibels?, floor: Decibels?, margin: Margin) -> Verdict {
   (some(during), some(amount)) = (working, rise) else return :not_compared
-  if floor is some(level) and during < level + floor_clearance { return :at_floor }
+  if not noise_floor.is_clear(during, floor) { return :at_floor }
 
   if amount >= margin { :louder } else { :not_louder }
 }

@@ -81,8 +81,8 @@ fn list_exposure(file: cli.FileOrDash, own: ExposureOptions, options: Options) -
   gains = bands.describe(measured.bands, :third).map(band => own.hearing.gain_in(band))
   adjustment = Adjustment { gains, factor: correction.factor_of(own.correction) }
   noise = Noise {
-    floor: Steady.new(floor.known_energies(measured.bands), adjustment),
-    regrouped: Steady.new(floor.regrouped_energies(measured.columns, measured.bands), adjustment),
+    floor: Steady.new(floor.covered_energies(measured.bands), adjustment),
+    lifted: Steady.new(floor.lifted_energies(measured.columns, measured.bands), adjustment),
   }
 
   limit = own.limit.map(level => Limit { level, min_heard: own.min_heard })

@@ -4,6 +4,15 @@ import ./bands { Band, Millihertz, Ranges }
 import ./csv_line
 import ./energy { Decibels }
 
+// Closer to the floor than this, the instrument makes more of the noise than the sea does.
+pub const clearance: Decibels = 3
+
+// Whether a level is far enough above the instrument's noise. Noise that isn't known isn't guessed.
+pub fn is_clear(level: Decibels, noise: Decibels?) -> Bool {
+  known = noise else return true
+  level >= known + clearance
+}
+
 // `level` is in dB re 1 µPa²/Hz.
 data Point { frequency: Millihertz, level: F64 }
 
@@ -66,41 +75,42 @@ fn read_points(edit rows: csv.Reader) -> List<Point> {
 }
 
 // Returns none unless the floor is known across the whole band.
-pub fn Floor.level_in(self, band: Band) -> Decibels? {
+pub fn Floor.level_if_covered(self, band: Band) -> Decibels? {
   if band.low < (try @points.first()).frequency or band.high > (try @points.last()).frequency {
     return none
   }
 
-  @known_level_in(band)
+  @level_of_covered_part(band)
 }
 
 // The level of as much of the floor as is known in the band, so the instrument makes at least this
 // much noise there. Returns none if the floor doesn't reach the band.
-pub fn Floor.known_level_in(self, band: Band) -> Decibels? {
+pub fn Floor.level_of_covered_part(self, band: Band) -> Decibels? {
   if band.high <= (try @points.first()).frequency or band.low >= (try @points.last()).frequency {
     return none
   }
 
-  energy.decibels_of(@known_between(band.low, band.high))
+  energy.decibels_of(@covered_between(band.low, band.high))
 }
 
 // As much of the floor as is known in each band, in an Energy's units. That may be 0.
-pub fn Floor.known_energies(self, over: Ranges) -> List<i128> {
+pub fn Floor.covered_energies(self, over: Ranges) -> List<i128> {
   List.filled_by(
     over.count(),
-    i => energy.units_of(@known_between(over.edges[i], over.edges[i + 1])),
+    i => energy.units_of(@covered_between(over.edges[i], over.edges[i + 1])),
   )
 }
 
 // The same, after the floor in each column is spread evenly across it, as a spectrum's energy is.
-pub fn Floor.regrouped_energies(self, columns: Ranges, over: Ranges) -> List<i128> {
+// Wide columns can lift the noise that way, by moving it to pitches that have more weight.
+pub fn Floor.lifted_energies(self, columns: Ranges, over: Ranges) -> List<i128> {
   List.filled_by(over.count(), i => {
     var total = 0.0
     for column in 0..columns.count() {
       (low, high) = (columns.edges[column], columns.edges[column + 1])
       overlap = min(high, over.edges[i + 1]) - max(low, over.edges[i])
       if overlap > 0 {
-        total += @known_between(low, high) * F64(overlap) / F64(high - low)
+        total += @covered_between(low, high) * F64(overlap) / F64(high - low)
       }
     }
 
@@ -109,7 +119,7 @@ pub fn Floor.regrouped_energies(self, columns: Ranges, over: Ranges) -> List<i12
 }
 
 // In µPa².
-fn Floor.known_between(self, from: Millihertz, to: Millihertz) -> F64 {
+fn Floor.covered_between(self, from: Millihertz, to: Millihertz) -> F64 {
   var total = 0.0
   for i in 1..@points.size {
     low = max(from, @points[i - 1].frequency)

@@ -1,6 +1,6 @@
 fn level_between(rows: Str, low_hertz: Int, high_hertz: Int) -> Decibels? {
   band = Band { low: low_hertz * 1000, high: high_hertz * 1000, is_whole: false }
-  parse("frequency,level\n{rows}").level_in(band)
+  parse("frequency,level\n{rows}").level_if_covered(band)
 }
 
 test "a flat floor grows with the band's width, however many points it has" {
@@ -41,7 +41,7 @@ test "any floor's level is the sum of its thin slices in the band" (
     from = to
   }
 
-  known = parse(text).known_level_in(band)
+  known = parse(text).level_of_covered_part(band)
   expect (known is none) == (power == 0.0)
 
   // The level is rounded by up to half a hundredth of a decibel, and slicing adds a little.
@@ -57,7 +57,7 @@ test "the steepest floor that can be written has a level" {
 test "the floor isn't guessed beyond its points" {
   expect level_between("100,30\n200,30", 99, 150) is none
   expect level_between("100,30\n200,30", 150, 201) is none
-  expect Floor.unknown().level_in(Band { low: 0, high: 1, is_whole: false }) is none
+  expect Floor.unknown().level_if_covered(Band { low: 0, high: 1, is_whole: false }) is none
 }
 
 test "a mistake is reported with its line" {
