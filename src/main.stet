@@ -3,18 +3,17 @@ import cli
 import io
 import system
 import time
+import ./assessment { Assessment, Terms }
 import ./bands { Spacing }
 import ./chart
 import ./comparison { Margin }
 import ./correction { Correction }
-import ./days
 import ./energy { Decibels }
-import ./exposure { Adjustment, Steady }
 import ./hearing { Hearing }
 import ./inputs { BadInput }
 import ./matching { MinQuiet, Rule, Tolerance }
 import ./out_guard
-import ./permit { Limit, MinHeard, Noise }
+import ./permit { Limit, MinHeard }
 import ./sample
 import ./study { Settings, Study }
 import ./survey { LevelUnit, Survey }
@@ -78,17 +77,17 @@ fn study_and_write(file: cli.FileOrDash, options: Options, write: fn(Study) -> T
 fn list_exposure(file: cli.FileOrDash, own: ExposureOptions, options: Options) -> Product {
   floor = inputs.read_floor(options.floor)
   measured = read_survey(file, :third, options)
-  gains = bands.describe(measured.bands, :third).map(band => own.hearing.gain_in(band))
-  adjustment = Adjustment { gains, factor: correction.factor_of(own.correction) }
-  noise = Noise {
-    floor: Steady.new(floor.covered_energies(measured.bands), adjustment),
-    lifted: Steady.new(floor.lifted_energies(measured.columns, measured.bands), adjustment),
+  limit = own.limit.map(level => Limit { level, min_heard: own.min_heard })
+  terms = Terms {
+    hearing: own.hearing,
+    correction: own.correction,
+    day_starts: own.day_starts,
+    limit,
   }
 
-  limit = own.limit.map(level => Limit { level, min_heard: own.min_heard })
-  diary = days.diary_of(measured.ledger, adjustment, own.day_starts)
+  results = Assessment.new(measured, floor, terms)
   summary = tables.counts_line(measured.ledger.groups(), measured.ledger.repeated_rows)
-  Product { output: tables.exposure_csv(diary, noise, limit), summary }
+  Product { output: tables.exposure_csv(results), summary }
 }
 
 fn make(options: Options) -> Product {

@@ -1,13 +1,13 @@
 // Writes the results as CSV, and the counts as a line of text. No cell comes from the input as it
 // was written, so none needs quotes.
 import time
+import ./assessment { Assessment }
 import ./bands { Millihertz }
 import ./comparison { Comparison }
-import ./days { Diary }
 import ./energy { Decibels }
 import ./exposure
 import ./minutes { Groups, Ledger }
-import ./permit { Limit, Noise, Verdict }
+import ./permit { Verdict }
 import ./spread { Spread }
 
 pub const minutes_header: Text = "line,time,counted_as,reason\n"
@@ -53,7 +53,8 @@ pub fn bands_csv(comparison: Comparison) -> Text {
 }
 
 // Lists each day, and then the rows that belong to none.
-pub fn exposure_csv(diary: Diary, noise: Noise, limit: Limit?) -> Text {
+pub fn exposure_csv(results: Assessment) -> Text {
+  Assessment { diary, noise, limit } = results
   var out = exposure_header
   for day in diary.days {
     levels = [day.working_exposure, day.exposure, day.with_gaps].map(
