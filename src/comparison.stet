@@ -4,7 +4,7 @@ import ./energy { Decibels }
 import ./matching { Rule, Weight, Weights, are_alike }
 import ./minutes { Groups, Reading }
 import ./noise_floor { Floor }
-import ./spread { Sample, Spread }
+import ./spread { Percentile, Sample, Spread }
 
 // The smallest rise of the median, or of the 95th percentile, that counts as louder.
 pub type Margin = Decibels where it > 0
@@ -54,18 +54,40 @@ spec fn reaches(reading: Reading, band: Int, hundredths: Int) -> Bool {
   reading.energies.get(band) is some(heard) and energy.level_of(heard).units >= hundredths
 }
 
-spec fn stands_out(finding: Finding, floor: Decibels?, margin: Margin) -> Bool {
-  finding.quiet is some(before)
-    and finding.working is some(during)
-    and during.median.units >= before.median.units + margin.units
-    and if floor is some(level) { during.median.units >= level.units + 300 } else { true }
+spec fn stands_out(
+  finding: Finding,
+  percentile: Percentile,
+  noise: Decibels?,
+  margin: Margin,
+) -> Bool {
+  (some(before), some(during)) = (finding.quiet, finding.working) else return false
+  level = during.at(percentile).units
+  level >= before.at(percentile).units + margin.units
+    and if noise is some(floor) { level >= floor.units + 300 } else { true }
 }
 
-spec fn stands_out_at_times(finding: Finding, floor: Decibels?, margin: Margin) -> Bool {
-  finding.quiet is some(before)
+spec fn rise_at(finding: Finding, percentile: Percentile) -> Decibels? {
+  if percentile is :median { finding.rise } else { finding.high_rise }
+}
+
+// Whether a rise is from a level in a matched quiet minute to one in a matched working minute.
+spec fn is_matched_rise(
+  finding: Finding,
+  percentile: Percentile,
+  band: Int,
+  groups: Groups,
+  rule: Rule,
+) -> Bool {
+  rise_at(finding, percentile) is some(rise)
     and finding.working is some(during)
-    and during.high.units >= before.high.units + margin.units
-    and if floor is some(level) { during.high.units >= level.units + 300 } else { true }
+    and finding.quiet is some(before)
+    and rise.units == during.at(percentile).units - before.at(percentile).units
+    and (any work in groups.working {
+      is_matched(work, groups, rule) and has_level(work, band, during.at(percentile))
+    })
+    and any other in groups.quiet {
+      is_counterpart(other, groups, rule) and has_level(other, band, before.at(percentile))
+    }
 }
 
 pub fn compare(
@@ -103,7 +125,7 @@ pub fn compare(
   claim every finding in result.findings {
     (finding.verdict == :louder)
       == (result.matched_working > 0
-        and stands_out(finding, floor.level_of_covered_part(finding.band), margin))
+        and stands_out(finding, :median, floor.level_of_covered_part(finding.band), margin))
   }
 
   // Any other band is louder at times exactly if 20 minutes of each kind are matched, and its 95th
@@ -113,7 +135,7 @@ pub fn compare(
       == (finding.verdict != :louder
         and result.matched_working >= 20
         and result.matched_quiet >= 20
-        and stands_out_at_times(finding, floor.level_of_covered_part(finding.band), margin))
+        and stands_out(finding, :high, floor.level_of_covered_part(finding.band), margin))
   }
 
   // Each finding is about its own band.
@@ -133,37 +155,12 @@ pub fn compare(
       and spread.sums_up(finding.quiet, samples_in(groups.quiet, say.quiet, i))
   }
 
-  // Weather isn't blamed on the work: both medians behind a rise were heard in matched minutes.
+  // Weather isn't blamed on the work, even at times: the levels behind each rise were heard in
+  // matched minutes.
   claim every i, finding in result.findings {
-    if finding.rise is some(rise) {
-      finding.working is some(during)
-        and finding.quiet is some(before)
-        and rise.units == during.median.units - before.median.units
-        and (any work in groups.working {
-          is_matched(work, groups, rule) and has_level(work, i, during.median)
-        })
-        and any other in groups.quiet {
-          is_counterpart(other, groups, rule) and has_level(other, i, before.median)
-        }
-    } else {
-      result.matched_working == 0
-    }
-  }
-
-  // Nor is it at times: the same goes for both 95th percentiles.
-  claim every i, finding in result.findings {
-    if finding.high_rise is some(rise) {
-      finding.working is some(during)
-        and finding.quiet is some(before)
-        and rise.units == during.high.units - before.high.units
-        and (any work in groups.working {
-          is_matched(work, groups, rule) and has_level(work, i, during.high)
-        })
-        and any other in groups.quiet {
-          is_counterpart(other, groups, rule) and has_level(other, i, before.high)
-        }
-    } else {
-      result.matched_working == 0
+    every percentile: Percentile {
+      is_matched_rise(finding, percentile, i, groups, rule)
+        or (rise_at(finding, percentile) is none and result.matched_working == 0)
     }
   }
 
@@ -252,12 +249,12 @@ fn spread_in_band(readings: [Reading], weights: [Weight], band: Int) -> Spread? 
   require weights.size == readings.size
   claim spread.sums_up(result, samples_in(readings, weights, band))
   claim (result is not none) == any weight in weights { weight > 0 }
-  claim if result is some(found) {
-    any i, reading in readings { weights[i] > 0 and has_level(reading, band, found.median) }
-  }
-
-  claim if result is some(found) {
-    any i, reading in readings { weights[i] > 0 and has_level(reading, band, found.high) }
+  claim every percentile: Percentile {
+    if result is some(found) {
+      any i, reading in readings {
+        weights[i] > 0 and has_level(reading, band, found.at(percentile))
+      }
+    }
   }
 
   spread.spread_of(List.filled_by(readings.size, i => {

@@ -9,6 +9,13 @@ pub data Sample { energy: Energy, weight: Weight }
 // The 5th, 50th and 95th percentiles, and the level of the average energy.
 pub data Spread { low: Decibels, median: Decibels, high: Decibels, average: Decibels }
 
+// The percentiles that a band is judged by, so that one claim can speak of both.
+pub type Percentile = median | high
+
+pub spec fn Spread.at(self, percentile: Percentile) -> Decibels {
+  if percentile is :median { @median } else { @high }
+}
+
 spec fn weight_at_most(samples: [Sample], hundredths: Int) -> Int {
   samples.sum(sample => {
     if energy.level_of(sample.energy).units <= hundredths { sample.weight } else { 0 }
@@ -39,17 +46,13 @@ pub spec fn sums_up(spread: Spread?, samples: [Sample]) -> Bool {
 pub fn spread_of(samples: [Sample]) -> Spread? {
   claim sums_up(result, samples)
 
-  // The median was measured in a minute that has a say, and is never a blend of decibels.
-  claim if result is some(found) {
-    any sample in samples {
-      sample.weight > 0 and energy.level_of(sample.energy) == found.median
-    }
-  }
-
-  // So was the 95th percentile.
-  claim if result is some(found) {
-    any sample in samples {
-      sample.weight > 0 and energy.level_of(sample.energy) == found.high
+  // The median and the 95th percentile were each measured in a minute that has a say, and are never
+  // a blend of decibels.
+  claim every percentile: Percentile {
+    if result is some(found) {
+      any sample in samples {
+        sample.weight > 0 and energy.level_of(sample.energy) == found.at(percentile)
+      }
     }
   }
 
