@@ -164,54 +164,83 @@ pub fn compare(
     }
   }
 
+  matches = match_minutes(groups, rule)
+  findings =
+    List.filled_by(bands.size, i => finding_in(bands[i], i, groups, matches, floor, margin))
+  Comparison { findings, matched_working: matches.working, matched_quiet: matches.quiet }
+}
+
+// How many minutes of each kind are matched, and the say that each minute has in the curves.
+data Matches { working: Int, quiet: Int, say: Weights }
+
+fn match_minutes(groups: Groups, rule: Rule) -> Matches {
   weights = weights_of(groups, rule)
   prove every i, work in groups.working {
     (weights.working[i] > 0) == is_matched(work, groups, rule)
   }
 
-  matched_working = weights.working.count(weight => weight > 0)
-  matched_quiet = weights.quiet.count(weight => weight > 0)
-
-  has_match = matched_working > 0
-  prove if has_match {
+  working = weights.working.count(weight => weight > 0)
+  quiet = weights.quiet.count(weight => weight > 0)
+  prove if working > 0 {
     any other in groups.quiet { is_counterpart(other, groups, rule) }
   }
 
-  prove if has_match {
+  prove if working > 0 {
     any weight in weights.quiet { weight > 0 }
   }
 
-  has_enough = min(matched_working, matched_quiet) >= min_minutes_at_times
-
   // With nothing to compare, the curves still show what was heard, in every minute.
-  shown = if has_match { weights } else { equal_weights(groups) }
-  findings = List.filled_by(bands.size, i => {
-    quiet_spread = spread_in_band(groups.quiet, shown.quiet, i)
-    working_spread = spread_in_band(groups.working, shown.working, i)
-    rise = if has_match { rise_between(quiet_spread?.median, working_spread?.median) } else { none }
-    high_rise = if has_match {
-      rise_between(quiet_spread?.high, working_spread?.high)
-    } else {
-      none
-    }
+  Matches { working, quiet, say: if working > 0 { weights } else { equal_weights(groups) } }
+}
 
-    noise = floor.level_of_covered_part(bands[i])
-    by_median = judge(working_spread?.median, rise, noise, margin)
-    is_at_times = by_median is not :louder
-      and has_enough
-      and judge(working_spread?.high, high_rise, noise, margin) is :louder
-    Finding {
-      band: bands[i],
-      quiet: quiet_spread,
-      working: working_spread,
-      floor: floor.level_if_covered(bands[i]),
-      rise,
-      high_rise,
-      verdict: if is_at_times { :louder_at_times } else { by_median },
-    }
-  })
+// `index` is the band's position among each minute's energies.
+fn finding_in(
+  band: Band,
+  index: Int,
+  groups: Groups,
+  matches: Matches,
+  floor: Floor,
+  margin: Margin,
+) -> Finding {
+  quiet = spread_in_band(groups.quiet, matches.say.quiet, index)
+  working = spread_in_band(groups.working, matches.say.working, index)
+  var finding = Finding {
+    band,
+    quiet,
+    working,
+    floor: floor.level_if_covered(band),
+    rise: none,
+    high_rise: none,
+    verdict: :not_compared,
+  }
 
-  Comparison { findings, matched_working, matched_quiet }
+  if matches.working > 0 and quiet is some(before) and working is some(during) {
+    finding.rise = during.median - before.median
+    finding.high_rise = during.high - before.high
+    finding.verdict = verdict_of(before, during, matches, floor.level_of_covered_part(band), margin)
+  }
+
+  finding
+}
+
+fn verdict_of(
+  before: Spread,
+  during: Spread,
+  matches: Matches,
+  noise: Decibels?,
+  margin: Margin,
+) -> Verdict {
+  if is_louder(before.median, during.median, noise, margin) { return :louder }
+
+  has_enough = min(matches.working, matches.quiet) >= min_minutes_at_times
+  if has_enough and is_louder(before.high, during.high, noise, margin) { return :louder_at_times }
+
+  if noise_floor.is_clear(during.median, noise) { :not_louder } else { :at_floor }
+}
+
+// Whether one percentile rose by the margin, to a level that's clear of the instrument's noise.
+fn is_louder(before: Decibels, during: Decibels, noise: Decibels?, margin: Margin) -> Bool {
+  during - before >= margin and noise_floor.is_clear(during, noise)
 }
 
 fn weights_of(groups: Groups, rule: Rule) -> Weights {
@@ -260,14 +289,4 @@ fn spread_in_band(readings: [Reading], weights: [Weight], band: Int) -> Spread? 
   spread.spread_of(List.filled_by(readings.size, i => {
     Sample { energy: readings[i].energies[band], weight: weights[i] }
   }))
-}
-
-fn rise_between(quiet: Decibels?, working: Decibels?) -> Decibels? { (try working) - (try quiet) }
-
-// Judges one percentile, by its level during the work and how far that rose.
-fn judge(working: Decibels?, rise: Decibels?, floor: Decibels?, margin: Margin) -> Verdict {
-  (some(during), some(amount)) = (working, rise) else return :not_compared
-  if not noise_floor.is_clear(during, floor) { return :at_floor }
-
-  if amount >= margin { :louder } else { :not_louder }
 }
