@@ -39,7 +39,7 @@ fn Outcome.sound(self) -> Sound? {
 // A row whose time can't be read is a minute of its own, and is known by its line.
 pub type MinuteId = starting(Moment) | on_line(Int)
 
-// What could be read of one row. A part is none if it's missing or impossible.
+// What could be read of one row. A part is none if it's missing or impossible, or wasn't reached.
 pub data Row {
   start: Moment?,
   is_csv: Bool,

@@ -84,7 +84,7 @@ pub fn Survey.add_row(edit self, line_number: Int, line: [u8]) {
   @ledger.record(line_number, @read_row(line))
 }
 
-// Reads each part of a row that can be read, whatever is wrong with the others.
+// Reads past a bad time, tide or wind, since the levels can still fill the gaps in a day.
 fn Survey.read_row(self, line: [u8]) -> Row {
   strict = csv_line.strict_cells(line)
   var row = Row { start: row_time.start_of(line), is_csv: strict is not none }
@@ -94,12 +94,13 @@ fn Survey.read_row(self, line: [u8]) -> Row {
   [_time, activity, tide, wind, ..] = cells else panic("a row has its leading cells")
   row.has_all_cells = true
   row.is_working = parse_is_working(activity)
+
+  // Nothing uses the rest of a row that has another activity.
+  if row.is_working is none { return row }
+
   row.tide = parse_tide(tide)
   row.wind = parse_wind(wind)
-
-  // Nothing uses the levels of another activity, and they're most of the work.
-  if row.is_working is not none { row.energies = @parse_energies(cells[leading_names.size..]) }
-
+  row.energies = @parse_energies(cells[leading_names.size..])
   row
 }
 
