@@ -174,6 +174,9 @@ pub fn compare(
 data Matches { working: Int, quiet: Int, say: Weights }
 
 fn match_minutes(groups: Groups, rule: Rule) -> Matches {
+  claim result.working == groups.working.count(work => is_matched(work, groups, rule))
+  claim result.quiet == groups.quiet.count(other => is_counterpart(other, groups, rule))
+
   weights = weights_of(groups, rule)
   prove every i, work in groups.working {
     (weights.working[i] > 0) == is_matched(work, groups, rule)
