@@ -1,17 +1,41 @@
 # seanoise
 
-Shows which pitches construction work raises above the sea's ordinary background. It regroups one-minute hydrophone spectra into third-octave bands, matches working minutes with quiet ones at a similar tide and wind, and draws both as percentile curves in an SVG chart. The bands that the work made louder are shaded, those that it made louder at times are hatched, and the instrument's noise floor is marked. It also reports each day's sound exposure against a permit's limit.
+seanoise shows which pitches construction work raises above the sea's ordinary background. It's for a survey team that has a hydrophone spectrum for each minute, and knows when the work was going on.
 
-## Try it
-`stet build` writes the program to tmp/main. `sample` makes up three days of spectra.
+It regroups the spectra into third-octave bands, matches working minutes with quiet ones at a similar tide and wind, and draws both in an SVG chart. It can also report each day's sound exposure against a permit's limit.
 
+## Make a chart
+Run these commands in the project's folder. The first builds the program as tmp/main, the second makes up three days of spectra, and the third draws them.
+
+    stet build
     tmp/main sample --out tmp/spectra.csv
     tmp/main chart tmp/spectra.csv --floor examples/floor.csv --out tmp/chart.svg
+
+The last command prints these counts to standard error:
+
+    4,320 minutes: 1,177 working, 3,058 quiet, 85 rejected
+    1,017 of 1,177 working minutes matched with 2,231 quiet minutes
+
+Open tmp/chart.svg in a browser. Its headline says that construction work raised 35.5 Hz to 7.08 kHz. The curves show the 5th, 50th and 95th percentiles of the working and the quiet minutes. Bands that the work made louder are shaded, those that it made louder at times are hatched, and the instrument's noise floor is gray.
+
+To chart your own survey, write it as CSV with a row for each minute. The activity is `working` or `quiet`, the tide is in metres, and the wind is in m/s. Each later column is headed by its frequency in hertz, and holds levels in dB re 1 µPa²/Hz.
+
+    time,activity,tide,wind,100,200,300
+    2027-01-08T10:00Z,quiet,1.20,4.5,71.2,69.0,66.4
+    2027-01-08T10:01Z,working,1.21,4.7,98.3,101.5,97.0
+
+The floor is the instrument's own noise, and you can leave it out. It's CSV too, with the columns `frequency,level`, and its levels are always in dB re 1 µPa²/Hz. A few points from a data sheet will do, as in examples/floor.csv.
+
+Before you rely on a result, read [what's proved](#whats-proved-and-whats-tested) and the [limits](#limits).
+
+## Commands and options
+Three more commands print CSV. `bands` lists the chart's numbers, along with each band's energy average. `minutes` lists how each minute was counted, and why any was rejected. `exposure` lists each day's sound energy, and has [options of its own](#daily-exposure).
+
     tmp/main bands tmp/spectra.csv --floor examples/floor.csv
     tmp/main minutes tmp/spectra.csv
     tmp/main exposure tmp/spectra.csv --floor examples/floor.csv --hearing lf --limit 170
 
-`bands` lists the chart's numbers as CSV, along with each band's energy average. `minutes` lists how each minute was counted, and why any was rejected. `exposure` lists each day's sound energy, and has [options of its own](#daily-exposure). The counts go to standard error.
+To read the spectra from standard input, write `-` in place of their file.
 
 | Option | Default | Meaning |
 |-|-|-|
@@ -24,53 +48,33 @@ Shows which pitches construction work raises above the sea's ordinary background
 | `--min-quiet` | 3 | How many similar quiet minutes a working minute needs |
 | `--margin` | 3 | The smallest rise of the median, or of the 95th percentile, that counts as louder, in dB |
 
-The exit code is 1 for a header or a floor that can't be used, or an `--out` that may be an input, 2 for a wrong option or a file that can't be read, and 3 if the output can't be written. Rejected minutes don't fail a run. If an input comes by a pipe or a here-string, `--out` has to be a new file, an empty one or an earlier result when that input ends, so a copy that `tee` saves is safe. A file that another program only fills after that can't be seen in time, and nothing stops the shell's own redirection, such as `>`, from writing onto an input.
+The exit code is 1 for a header or a floor that can't be used, or an `--out` that may be an input. It's 2 for a wrong option or a file that can't be read, and 3 if the output can't be written. Rejected minutes don't fail a run.
 
-## The input
-The spectra are CSV, from a file or from `-` for standard input. Each row is a minute. The tide is in metres and the wind in m/s. Each later column is headed by its frequency in hertz, and holds levels in dB re 1 µPa²/Hz.
+If an input comes by a pipe or a here-string, `--out` has to be a new file, an empty one or an earlier result when that input ends. So a copy that `tee` saves is safe.
 
-    time,activity,tide,wind,100,200,300
-    2027-01-08T10:00Z,quiet,1.20,4.5,71.2,69.0,66.4
-    2027-01-08T10:01Z,working,1.21,4.7,98.3,101.5,97.0
-
+## How it reads the spectra
 If there are three or more frequencies, and they're successive standard third-octave centers or successive standard octave centers, each column is exactly that band. Each may be up to 2% from its exact center, so 31.5, 125 and 160 count. Otherwise every column reaches halfway to its neighbors.
 
 Files can be joined, as in `cat day*.csv | tmp/main chart -`. Their headers have to have the same names and frequencies, or the run is refused. Wrong names refuse it whatever the frequencies. A later line is a header in either of these cases, even if it runs on from a whole row before it:
 - Two of the names `time`, `activity`, `tide` and `wind` are among its cells. A quoted remark in the activity cell, such as `"standby, wind, tide"`, doesn't count, and only rejects its minute.
 - Its first four cells each begin with a letter, none of them is `working` or `quiet`, and the rest are two or more rising frequencies.
 
-**Other headers may go unnoticed.** Such a header counts as one rejected minute, and the rows below it are read at the first file's pitches.
-
-A damaged row that looks just like a header, such as `NaT,ship,NaN,NaN,70,71,72`, refuses the run. The message names its line, so that you can remove it.
-
-Two rows with no line ending between them count as one rejected minute, and a file that's cut off inside its last number isn't seen to be damaged.
-
-The floor is CSV too, with the columns `frequency,level`, always in dB re 1 µPa²/Hz. A few points from a data sheet will do, as in examples/floor.csv.
-
 ## How it compares
-**A similar tide is a similar height, so flood and ebb aren't told apart.** If the current's noise differs between them, it can be mistaken for the work's. Where that matters, put a signed current in the tide column instead.
-
-The sea's noise climbs fastest in light winds. So if the lighter of two winds is under 5 m/s, `--wind-within` is multiplied by that wind divided by 5 m/s, counting a wind under 1 m/s as 1. By default that allows 0.4 m/s at 2 m/s, and 0.2 m/s in a flat calm.
-
 Each working minute has one vote, which it splits among the quiet minutes like it. Weighted by those votes, the quiet curves have the same mix of weather as the work, so a windy working day isn't mistaken for noise. A working minute with too few counterparts is still counted, but is left out of the curves. Each band then gets a verdict:
 
 | Verdict | Meaning |
 |-|-|
 | `louder` | The working median is at least the margin above the quiet one, and 3 dB clear of the noise floor. These are shaded with a plain color. |
-| `louder_at_times` | It isn't `louder`, but the working 95th percentile is at least the margin above the quiet one, and 3 dB clear of the noise floor. At least 20 working and 20 quiet minutes have to be matched, so that one loud minute never decides. These are hatched. |
+| `louder_at_times` | It isn't `louder`, but the working 95th percentile is at least the margin above the quiet one, and 3 dB clear of the noise floor. At least 20 working and 20 quiet minutes have to be matched. That makes it harder for one loud minute to decide, though [it still can](#limits-of-the-comparison). These are hatched. |
 | `not_louder` | It's neither. |
 | `at_floor` | It's neither, and the working median isn't 3 dB clear of the noise floor, so there's no telling. |
 | `not_compared` | No working minute was matched. The curves then show all working and quiet minutes. |
 
-**As few as 20 minutes can hatch silent work by chance,** since their 95th percentile is the second loudest. In a made-up sea whose level has a standard deviation of 3.5 dB, silent work was hatched in 76 of 1,000 trials with 20 minutes of each kind, and in 1 with 100.
+The sea's noise climbs fastest in light winds. So if the lighter of two winds is under 5 m/s, `--wind-within` is multiplied by that wind divided by 5 m/s, counting a wind under 1 m/s as 1. By default that allows 0.4 m/s at 2 m/s, and 0.2 m/s in a flat calm.
 
 The headline's pitches cover both kinds of louder band. It gives the largest rise of the 95th percentile among them, and of the median among those that are `louder`. The `rise` in `bands` is always the median's.
 
 If some working minutes are matched, but fewer than half, the headline begins as in "Only 1 of 51 working minutes could be compared". The verdicts are then about just those minutes.
-
-Where the quiet curve lies on the floor, the sea is quieter than the instrument can show, and the true rise is larger.
-
-5,000 spectra of 24,000 frequencies take about 10 seconds. Matching takes time in proportion to the working minutes times the quiet ones: about a second for a month, and half a minute for half a year.
 
 ## Daily exposure
 `exposure` lists each day that has a row, in date order. It counts the day's `working`, `quiet` and `rejected` minutes, and those that are `missing` because they have no row. Rows whose time can't be read share a last line.
@@ -109,13 +113,7 @@ The loudest row is any that says `working` or `quiet`, has the right number of c
 | `under` | `with_gaps` is below the limit, and at least `--min-heard` minutes were heard. |
 | `unsure` | Any other day. |
 
-No verdict changes the exit code. The instrument's noise isn't guessed where `--floor` doesn't reach, so give a floor that covers all the measured pitches. Very wide columns can spread the instrument's noise to pitches that have more weight. If that alone would lift it 3 dB above `floor`, a day has to be 3 dB above the lifted level to be `over`. The lifted noise is corrected as `floor` is.
-
-Before you hold a day against a permit:
-- **The levels are the hydrophone's, apart from `--correction`, and over the measured pitches only.** An animal somewhere else, or one that hears other pitches, may get more.
-- **One correction serves every pitch and every day,** though the real loss with distance varies with both.
-- **A gap may have been louder than any row,** as when a hammer overloads the recorder. So `with_gaps` is an estimate, and not an upper bound.
-- **Work that spans a day's start is split** between two days, and each may be `under` though the whole job wouldn't be.
+No verdict changes the exit code. Very wide columns can spread the instrument's noise to pitches that have more weight. If that alone would lift it 3 dB above `floor`, a day has to be 3 dB above the lifted level to be `over`. The lifted noise is corrected as `floor` is.
 
 Weighting multiplies a band's energy by the factor below. Here f is the geometric mean of the band's edges, or half its upper edge if it starts at 0 Hz.
 
@@ -128,11 +126,9 @@ Weighting multiplies a band's energy by the factor below. Here f is the geometri
 | `vhf` (porpoises) | 1.8 | 12 kHz | 140 kHz | 1.36 |
 | `pcw` (seals) | 1 | 1.9 kHz | 30 kHz | 0.75 |
 
-Two years of minutes in 41 bands take about 10 seconds and 1.7 GB.
-
 ## What's proved, and what's tested
-The proofs hold for every run that finishes. Each is about one step, and takes what it's given as right. So these jobs, which feed the steps or use their answers, are only tested:
-- Reading the input: splitting it into rows, telling which are headers, and reading times and cells.
+The compiler proves the rules below for every input, and they hold in every run that finishes. Each proof is about one step, and takes what it's given as right. So these jobs, which feed the steps or use their answers, are only tested:
+- Reading the input: splitting it into rows, telling which are headers, reading times and cells, and telling whether a row is damaged.
 - Placing the edges of the columns and bands, and telling whether the columns are standard bands.
 - Converting between decibels and energy, which rounds. That includes the hearing weights, and the factor that `--correction` multiplies by.
 - Working out the instrument's noise, in a band or over a day, and so that a correction moves `floor` as it does `exposure`.
@@ -157,11 +153,55 @@ Proved of `exposure`:
 - The days are in date order, and every minute is on exactly one line.
 - Each day counts and adds up exactly the minutes that start in it, with the working ones corrected and the quiet ones left alone. Its `missing` count is only tested.
 - With no weighting or correction, the days add up to exactly the energy that was heard. A rejected minute adds nothing, even if its levels could be read.
-- `with_gaps` fills each of a day's 1,440 minutes that wasn't heard with the loudest of the heard minutes and of the rejected rows that were kept, after weighting and correcting. Rows that are rejected only for disagreeing are always kept. That the other rejected rows are kept if their levels can be used is only tested.
+- `with_gaps` fills each of a day's 1,440 minutes that wasn't heard with the loudest of the heard minutes and of the rejected rows that were kept, after weighting and correcting. A rejected row is always kept if its activity and levels were read. Reading them is only tested.
 - A correction changes no day's working, quiet or rejected count, nor the `exposure` of a day with no working minute.
 - A larger correction never lowers a day's `exposure` or `with_gaps`. For `with_gaps` that rests on a day having at most 1,440 heard minutes, which is only tested.
 - A day is `under` exactly if enough minutes were heard, and both its `exposure` and its `with_gaps` are below the limit.
 - A day is `over` or `at_floor` exactly as [Daily exposure](#daily-exposure) says. The time in `reached` is only tested.
-- A day that has a `floor` is never `over` if it's less than 3 dB above that, or no louder than the given noise alone would make it. **With very wide columns, that promises no margin.** They can lift the noise 2.99 dB above `floor`, so a day that's only 0.01 dB louder than that noise can be `over`, and a real instrument's noise varies by more.
+- A day that has a `floor` is never `over` if it's less than 3 dB above that, or no louder than the given noise alone would make it. With very wide columns, that [promises no margin](#limits-of-the-noise-floor).
 
 To test the steps together, generated surveys are run through the whole command and compared with a plain model, src/model.tests. That covers every cell of `bands`, the counts, the headline's decibels, and where the chart's shading, hatching, curves, floor and bars lie, and every cell of `exposure`, whose surveys have damaged rows too. Those surveys have up to 60 rows, one set of frequencies and a flat floor. Generated frequencies, runs of standard bands and sloping floors are compared with plain sums in tests of their own.
+
+## Limits
+### Limits of the comparison
+- **One minute can decide a shading** where the work spans two kinds of weather, or where a few quiet minutes carry many votes. Silent work can then be shaded by chance, and neither the counts nor the chart shows that.
+- **As few as 20 minutes can hatch silent work by chance,** since their 95th percentile is the second loudest. In a made-up sea whose level has a standard deviation of 3.5 dB, silent work was hatched in 76 of 1,000 trials with 20 minutes of each kind, and in 1 with 100.
+- **Work that's loud in 5% of the minutes or fewer isn't shaded,** however loud it is. The working average in `bands` may still show it.
+- **A similar tide is a similar height, so flood and ebb aren't told apart.** If the current's noise differs between them, it can be mistaken for the work's. Where that matters, put a signed current in the tide column instead.
+- **One odd column stops the rest from being standard bands,** with no warning. With the columns 80, 100, 125 and 200, a rise at 100 Hz alone can shade the next band too.
+
+### Limits of the noise floor
+- **The noise isn't guessed where the floor doesn't reach,** so give one that covers all the measured pitches. A floor at just the header's frequencies doesn't cover the end columns, which reach further. Nothing warns of that, and a day of just the instrument's noise can then be `over`.
+- **The legend can say "Noise floor unknown" though the floor decides a verdict.** A floor is drawn only in the bands that it wholly covers, but it counts in those that it partly covers too.
+- **With a small `--margin`, octave columns can get the instrument's noise shaded,** since each is spread evenly over three bands. `--bands octave` avoids that.
+- **Very wide columns can use up a day's margin over the noise.** They can lift the noise 2.99 dB above `floor`, so a day that's only 0.01 dB louder than that noise can be `over`, and a real instrument's noise varies by more.
+- **Where the quiet curve lies on the floor, the true rise is larger,** since the sea is quieter than the instrument can show.
+
+### Limits of the daily exposure
+- **A day with no row has no line.** So a search for `over` and `unsure` won't find a day on which the recorder was dead.
+- **The levels are the hydrophone's, apart from `--correction`, and over the measured pitches only.** An animal somewhere else, or one that hears other pitches, may get more.
+- **One correction serves every pitch and every day,** though the real loss with distance varies with both.
+- **A gap may have been louder than any row,** as when a hammer overloads the recorder. So `with_gaps` is an estimate, and not an upper bound.
+- **Work that spans a day's start is split** between two days, and each may be `under` though the whole job wouldn't be.
+
+### Limits of the files
+- **A dropout that's written as 0 is taken for a measurement.** Leave its cells empty, or write -999, to have its minute rejected.
+- **A damaged row that looks just like a header refuses the run.** `NaT,ship,NaN,NaN,70,71,72` is one, even if its activity is quoted. The message names its line, so that you can remove it.
+- **A later header that fits neither [rule](#how-it-reads-the-spectra) goes unnoticed.** It counts as one rejected minute, and the rows below it are read at the first file's pitches.
+- Two rows with no line ending between them count as one rejected minute, and a file that's cut off inside its last number isn't seen to be damaged.
+- A leap second, such as 23:59:60, counts in the next minute.
+- A line of only a space in the floor fails the run.
+- `--out` can't see an input in a file that another program only fills after that input has ended. Nothing stops the shell's own redirection, such as `>`, from writing onto an input.
+
+### Limits of speed
+- Reading 5,000 spectra of 24,000 frequencies takes about 10 seconds.
+- Matching takes time in proportion to the working minutes times the quiet ones. That's about a second for a month, and half a minute for half a year.
+- `exposure` takes about 10 seconds and 1.7 GB for two years of minutes in 41 bands.
+- `exposure` is slow with a floor as fine as the spectra. That takes about a second at 24,000 frequencies, and two minutes at 256,000. A floor of a few points avoids it.
+
+## Changing the program
+NOTES.md has the rules that must always hold. Check a change with `stet prove --thorough`, and then `stet test --thorough --scripts`.
+
+src/main.stet has the commands. They read their files through src/inputs.stet, and src/out_guard.stet keeps `--out` off those. src/study.stet leads to the code behind `chart` and `bands`, and src/assessment.stet to the code behind `exposure`.
+
+A module's own tests are beside it. Those in src/commands/ run whole commands, with a file for each subject, and the scripts in test/ run the built program. The spec functions and src/model.tests repeat the rules on purpose, so keep them apart from the code that they check.
